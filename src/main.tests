@@ -1,0 +1,20 @@
+import server/db { Schema }
+import server/scenarios { anonymous }
+import server/test_db
+import ./district { add_person, manager }
+
+with scenarios
+with Keys, KeyChecks = district.server_keys()
+
+pub fn with_server(scene: fn()) { test_db.run(main, database.Migrations.steps, scene) }
+
+test "only managers hand out tokens, and a new token ends the last one" {
+  with_server(() => {
+    (ann, rex) = (add_person("ann", "farmer"), add_person("rex", "rider"))
+    path = "/accounts/{ann.id}/token"
+    expect anonymous().post(path, "").status() == 401
+    expect ann.client.post(path, "").status() == 403 and rex.client.post(path, "").status() == 403
+    expect manager().post(path, "").status() == 201
+    expect ann.client.post(path, "").status() == 401
+  })
+}
