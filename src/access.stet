@@ -5,7 +5,8 @@ import json { Json }
 import keys
 import sql { Row }
 import server/auth
-import server/http
+import server/http { SignedIn }
+import server/row_ids
 import server/tables
 import server/verbs
 
@@ -18,6 +19,20 @@ pub Role is Row
 
 pub type Manager = verbs.HasRole<Text, 2>
 expect Int(Role.manager) == 2
+
+// Anyone who has signed in.
+pub check User { pub id: Int, pub role: Role }
+
+fn User.of(caller: SignedIn<Text>) -> User {
+  id = caller.id.to_int() else panic("sign_in only gives out accounts' ids")
+  User { id, role: Role.all[caller.role] }
+}
+
+pub User is verbs.Caller<Text> {
+  checks = []
+  never_refuses = true
+  fn admit(take by: SignedIn<Text>, _given: (), edit _tx: verbs.NoDatabase) -> User { User.of(by) }
+}
 
 // The first migration adds this account, which is a manager's.
 const admin_id: Str = "1"
@@ -50,3 +65,50 @@ Accounts is tables.Shared {
 }
 
 pub fn accounts(_: Manager) -> sql.Writable<Accounts, sql.Everyone> { Accounts.rows() }
+
+pub type Canals {}
+Canals is tables.Shared { name = "canal" }
+
+pub Canals is row_ids.Table {
+  Key = Int
+  fn column() -> row_ids.Column { Canals.whole().ids_in("id") }
+}
+
+pub fn canals() -> sql.Rows<Canals> { Canals.rows().read_only() }
+pub fn managed_canals(_: Manager) -> sql.Writable<Canals, sql.Everyone> { Canals.rows() }
+
+pub type Sections {}
+
+Sections is tables.Shared {
+  name = "section"
+  fixed = ["canal_id", "above"]
+}
+
+pub Sections is row_ids.Table {
+  Key = Int
+  fn column() -> row_ids.Column { Sections.whole().ids_in("id") }
+}
+
+pub fn sections() -> sql.Rows<Sections> { Sections.rows().read_only() }
+pub fn managed_sections(_: Manager) -> sql.Writable<Sections, sql.Everyone> { Sections.rows() }
+
+pub type Gates {}
+
+Gates is tables.Shared {
+  name = "gate"
+  fixed = ["section_id", "farmer_id"]
+}
+
+pub Gates is row_ids.Table {
+  Key = Int
+  fn column() -> row_ids.Column { Gates.whole().ids_in("id") }
+}
+
+// A farmer sees their own gates, and the district's staff see them all.
+pub fn gates(user: User) -> sql.Rows<Gates> {
+  Gates.rows()
+    .where(if user.role == :farmer { "farmer_id = {user.id}" } else { "true" })
+    .read_only()
+}
+
+pub fn managed_gates(_: Manager) -> sql.Writable<Gates, sql.Everyone> { Gates.rows() }

@@ -24,5 +24,25 @@ pub Migrations is db.Schema {
         insert into account (name, role) values ('admin', 'manager')
         """,
     ),
+    db.step(
+      "create_canals",
+      """
+        create table canal (id bigserial primary key, name text not null unique);
+        create table section (
+          id bigserial primary key,
+          canal_id bigint not null references canal,
+          name text not null,
+          capacity bigint not null check (capacity >= 0),
+          above bigint[] not null);
+        create index on section (canal_id);
+        create table gate (
+          id bigserial primary key,
+          section_id bigint not null references section,
+          farmer_id bigint not null references account,
+          name text not null);
+        create index on gate (section_id);
+        create index on gate (farmer_id, id)
+        """,
+    ),
   ]
 }

@@ -25,3 +25,42 @@ pub fn add_person(name: Str, role: Str) -> Person {
   token = manager().post("/accounts/{id}/token", "").text_at("token")
   Person { id, client: with_token(name, token) }
 }
+
+pub fn add_canal(name: Str) -> Int {
+  manager().post("/canals", json.object().text("name", name).finish()).int_at("id")
+}
+
+pub fn add_section(canal_id: Int, capacity: Int, fed_by: Int? = none) -> Int {
+  var body = json.object().int("canal_id", canal_id).text("name", "reach").int("capacity", capacity)
+  if fed_by is some(id) { body = body.int("fed_by", id) }
+  manager().post("/sections", body.finish()).int_at("id")
+}
+
+pub data Farmer { id: Int, client: TestClient, gate_id: Int }
+
+pub fn add_farmer(name: Str, section_id: Int) -> Farmer {
+  Person { id, client } = add_person(name, "farmer")
+  body = json.object().int("section_id", section_id).int("farmer_id", id).text("name", name)
+  Farmer { id, client, gate_id: manager().post("/gates", body.finish()).int_at("id") }
+}
+
+// The main canal has a head of 150 L/s and then a tail of 100, where Ann's gate is. A lateral of
+// 100 also leaves the head, and has Bo's gate.
+pub data District {
+  main: Int,
+  lateral: Int,
+  head: Int,
+  tail: Int,
+  ann: Farmer,
+  bo: Farmer,
+  rider: TestClient,
+}
+
+pub fn add_district() -> District {
+  (main, lateral) = (add_canal("Main"), add_canal("Lateral"))
+  head = add_section(main, 150)
+  tail = add_section(main, 100, fed_by: head)
+  ann = add_farmer("ann", tail)
+  bo = add_farmer("bo", add_section(lateral, 100, fed_by: head))
+  District { main, lateral, head, tail, ann, bo, rider: add_person("rex", "rider").client }
+}
