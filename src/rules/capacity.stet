@@ -1,0 +1,179 @@
+// When the canals have room for a run.
+import ./water { Flow, PositiveFlow, Run, Span }
+
+pub data Section { id: Int, capacity: Flow }
+
+// A gate, and every section that its water passes through.
+pub data Route { gate_id: Int, sections: List<Section> }
+
+// A run that's already planned, anywhere in the district.
+pub data Booking { gate_id: Int, section_ids: List<Int>, run: Run }
+
+// The flow that's booked through a section during one second.
+pub spec fn load(bookings: [Booking], section_id: Int, second: Int) -> Int {
+  bookings.sum(booking => {
+    if booking.section_ids.has(section_id) and booking.run.span.covers(second) {
+      Int(booking.run.flow)
+    } else {
+      0
+    }
+  })
+}
+
+spec fn is_open(bookings: [Booking], gate_id: Int, second: Int) -> Bool {
+  any booking in bookings {
+    booking.gate_id == gate_id and booking.run.span.covers(second)
+  }
+}
+
+// Whether the gate is idle during this second, and each section above it can carry `flow` more.
+pub spec fn is_free(route: Route, bookings: [Booking], flow: Int, second: Int) -> Bool {
+  not is_open(bookings, route.gate_id, second) and every section in route.sections {
+    load(bookings, section.id, second) + flow <= section.capacity
+  }
+}
+
+pub fn has_room(route: Route, bookings: [Booking], run: Run) -> Bool {
+  claim result
+    == every second in run.span.from..run.span.to { is_free(route, bookings, run.flow, second) }
+
+  first_opening(route, bookings, run) == run.span
+}
+
+// Moves `wanted` later, by as little as it takes for there to be room all through it. Returns none
+// if some section is too small for its flow even when it's empty.
+pub fn first_opening(route: Route, bookings: [Booking], wanted: Run) -> Span? {
+  claim (result is none) == route.sections.any(section => section.capacity < wanted.flow)
+  claim if result is some(span) {
+    span.from >= wanted.span.from and span.to - span.from == wanted.span.to - wanted.span.from
+  }
+
+  claim if result is some(span) {
+    every second in span.from..span.to { is_free(route, bookings, wanted.flow, second) }
+  }
+
+  // No earlier start would do.
+  claim if result is some(span) {
+    every start in wanted.span.from..span.from {
+      any second in start..start + (span.to - span.from) {
+        not is_free(route, bookings, wanted.flow, second)
+      }
+    }
+  }
+
+  if route.sections.any(section => section.capacity < wanted.flow) { return none }
+  first_gap(busy_times(route, bookings, wanted.flow), wanted.span)
+}
+
+spec fn is_in(spans: [Span], second: Int) -> Bool {
+  any span in spans { span.covers(second) }
+}
+
+fn first_gap(busy: [Span], wanted: Span) -> Span {
+  claim result.from >= wanted.from and result.to - result.from == wanted.to - wanted.from
+  claim every second in result.from..result.to { not is_in(busy, second) }
+  claim every start in wanted.from..result.from {
+    any second in start..start + (wanted.to - wanted.from) { is_in(busy, second) }
+  }
+
+  length = wanted.to - wanted.from
+  var from = wanted.from
+  in_order = busy.sorted_by(span => span.from)
+  for at, span in in_order {
+    invariant every i in 0..at { in_order[i].to <= from }
+    invariant every start in wanted.from..from {
+      any second in start..start + length { is_in(busy, second) }
+    }
+
+    if span.from >= from + length { break }
+    prove every start in from..span.to { is_in(busy, max(start, span.from)) }
+    from = max(from, span.to)
+  }
+
+  prove every span in in_order { span.to <= from or span.from >= from + length }
+  prove every span in busy { span.to <= from or span.from >= from + length }
+  Span { from, to: from + length }
+}
+
+// The times when the gate or a section has no room for `flow`.
+fn busy_times(route: Route, bookings: [Booking], flow: PositiveFlow) -> List<Span> {
+  require route.sections.all(section => section.capacity >= flow)
+  claim every second: Int {
+    is_in(result, second) == not is_free(route, bookings, flow, second)
+  }
+
+  var busy = times_open(route.gate_id, bookings)
+  for at, section in route.sections {
+    invariant every second: Int {
+      is_in(busy, second)
+        == (is_open(bookings, route.gate_id, second) or any done in route.sections[..at] {
+          load(bookings, done.id, second) + flow > done.capacity
+        })
+    }
+
+    busy.append(times_above(changes_in(section.id, bookings), section.capacity - flow))
+  }
+
+  busy
+}
+
+fn times_open(gate_id: Int, bookings: [Booking]) -> List<Span> {
+  claim every second: Int { is_in(result, second) == is_open(bookings, gate_id, second) }
+
+  bookings.filter(booking => booking.gate_id == gate_id).map(booking => booking.run.span)
+}
+
+// A step up or down in a section's load.
+data Change { at: Int, by: Int }
+
+spec fn level(changes: [Change], second: Int) -> Int {
+  changes.sum(change => if change.at <= second { change.by } else { 0 })
+}
+
+spec fn is_in_order(changes: [Change]) -> Bool {
+  every i in 0..changes.size {
+    every j in i..changes.size { changes[i].at <= changes[j].at }
+  }
+}
+
+fn changes_in(section_id: Int, bookings: [Booking]) -> List<Change> {
+  claim every second: Int { level(result, second) == load(bookings, section_id, second) }
+  claim is_in_order(result) and result.sum(change => change.by) == 0
+
+  var changes = List<Change>()
+  for at, booking in bookings {
+    invariant changes.sum(change => change.by) == 0
+    invariant every second: Int {
+      level(changes, second) == load(bookings[..at], section_id, second)
+    }
+
+    if booking.section_ids.has(section_id) {
+      changes.push(Change { at: booking.run.span.from, by: booking.run.flow })
+      changes.push(Change { at: booking.run.span.to, by: -booking.run.flow })
+    }
+  }
+
+  changes.sort_by_int(change => change.at)
+  changes
+}
+
+fn times_above(changes: [Change], limit: Flow) -> List<Span> {
+  proved require is_in_order(changes) and changes.sum(change => change.by) == 0
+  claim every second: Int { is_in(result, second) == (level(changes, second) > limit) }
+
+  var spans = List<Span>(), total = 0
+  for i, change in changes {
+    invariant total == changes[..i].sum(each => each.by)
+    invariant every second: Int {
+      is_in(spans, second)
+        == ((i == changes.size or second < changes[i].at) and level(changes, second) > limit)
+    }
+
+    total += change.by
+    if total > limit and changes.get(i + 1) is some(next) and change.at < next.at {
+      spans.push(Span { from: change.at, to: next.at })
+    }
+  }
+
+  spans
+}

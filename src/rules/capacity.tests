@@ -1,0 +1,39 @@
+fn run(from: Int, to: Int, flow: PositiveFlow) -> Run { Run { span: Span { from, to }, flow } }
+
+// Gate 1 is below sections 1 and 2, and gate 2 is below section 1 alone.
+fn route() -> Route {
+  Route {
+    gate_id: 1,
+    sections: [Section { id: 1, capacity: 150 }, Section { id: 2, capacity: 100 }],
+  }
+}
+
+fn upstream(from: Int, to: Int, flow: PositiveFlow) -> Booking {
+  Booking { gate_id: 2, section_ids: [1], run: run(from, to, flow) }
+}
+
+test "a section may be filled exactly, and no further" {
+  expect has_room(route(), [upstream(0, 10, 50)], run(0, 10, 100))
+  expect not has_room(route(), [upstream(9, 20, 51)], run(0, 10, 100))
+  expect not has_room(route(), [], run(0, 10, 101))
+}
+
+test "runs that only touch don't add up" {
+  expect has_room(route(), [upstream(5, 10, 50), upstream(0, 5, 50)], run(0, 10, 100))
+  expect has_room(route(), [upstream(0, 5, 150), upstream(10, 15, 150)], run(5, 10, 100))
+}
+
+test "a gate takes one run at a time, however small" {
+  own = Booking { gate_id: 1, section_ids: [1, 2], run: run(3, 8, 1) }
+  expect first_opening(route(), [own], run(0, 4, 1)) == Span { from: 8, to: 12 }
+}
+
+test "an opening passes over a gap that's too short" {
+  bookings = [upstream(30, 40, 60), upstream(0, 10, 60), upstream(14, 25, 60)]
+  expect first_opening(route(), bookings, run(0, 5, 100)) == Span { from: 25, to: 30 }
+}
+
+test "another branch's water doesn't count" {
+  elsewhere = Booking { gate_id: 3, section_ids: [7], run: run(0, 10, 500) }
+  expect has_room(route(), [elsewhere], run(0, 10, 100))
+}
