@@ -1,11 +1,13 @@
 // Who is calling, and which rows they may reach. A statement takes each table from one of these
 // functions, so a handler can't forget whose rows it's reading.
 
+import error
 import json { Json }
 import keys
 import sql { Row }
 import server/auth
 import server/http { SignedIn }
+import server/rate
 import server/row_ids
 import server/tables
 import server/verbs
@@ -32,6 +34,26 @@ pub User is verbs.Caller<Text> {
   checks = []
   never_refuses = true
   fn admit(take by: SignedIn<Text>, _given: (), edit _tx: verbs.NoDatabase) -> User { User.of(by) }
+}
+
+// Someone who may order water: a farmer for their own gates, or a manager for anyone's.
+pub check Customer { pub user: User }
+
+const customer_writes = rate.Rate { name: "customer writes", n: 5_000, per: 1h }
+
+pub Customer is verbs.Caller<Text> {
+  checks = ["not a rider"]
+
+  fn admit(take by: SignedIn<Text>, _given: (), edit _tx: verbs.NoDatabase) -> Customer {
+    user = User.of(by)
+    if user.role == :rider {
+      fail error.forbidden("only farmers and managers may do that")
+    }
+
+    Customer { user }
+  }
+
+  fn enter(by: SignedIn<Text>, _request: http.Request) { rate.enforce(customer_writes, by.id) }
 }
 
 // The first migration adds this account, which is a manager's.
@@ -112,3 +134,26 @@ pub fn gates(user: User) -> sql.Rows<Gates> {
 }
 
 pub fn managed_gates(_: Manager) -> sql.Writable<Gates, sql.Everyone> { Gates.rows() }
+
+pub type Orders {}
+
+Orders is tables.Shared {
+  name = "water_order"
+  fixed = ["gate_id", "flow", "starts_at", "ends_at", "ordered"]
+}
+
+pub fn orders(user: User) -> sql.Rows<Orders> { orders_of(user).read_only() }
+
+pub fn own_orders(customer: Customer) -> sql.Writable<Orders, sql.Everyone> {
+  orders_of(customer.user)
+}
+
+fn orders_of(user: User) -> sql.Writable<Orders, sql.Everyone> {
+  Orders.rows().where("water_order.gate_id in (select gate.id from {gates(user)})")
+}
+
+// ## Everyone's rows
+// These have no caller, so package.stet says which modules may use them.
+
+pub fn all_gates() -> sql.Rows<Gates> { Gates.rows().read_only() }
+pub fn all_orders() -> sql.Writable<Orders, sql.Everyone> { Orders.rows() }

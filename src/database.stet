@@ -44,5 +44,20 @@ pub Migrations is db.Schema {
         create index on gate (farmer_id, id)
         """,
     ),
+    db.step(
+      "create_orders",
+      """
+        create table water_order (
+          id bigserial primary key,
+          gate_id bigint not null references gate,
+          flow bigint not null check (flow > 0),
+          starts_at timestamptz not null,
+          ends_at timestamptz not null check (ends_at > starts_at),
+          status text not null default 'booked',
+          ordered bigint not null check (ordered = flow * extract(epoch from ends_at - starts_at)));
+        create index on water_order (gate_id, ends_at);
+        create index on water_order (ends_at)
+        """,
+    ),
   ]
 }

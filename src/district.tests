@@ -2,7 +2,8 @@
 // and clock.
 import json
 import keys { FakeKeys }
-import server/scenarios { TestClient, as_user }
+import time
+import server/scenarios { Reply, TestClient, as_user, move_clock }
 
 const admin_token: Str = "the admin's token for tests"
 
@@ -63,4 +64,14 @@ pub fn add_district() -> District {
   ann = add_farmer("ann", tail)
   bo = add_farmer("bo", add_section(lateral, 100, fed_by: head))
   District { main, lateral, head, tail, ann, bo, rider: add_person("rex", "rider").client }
+}
+
+// Scenes count in hours from the first midnight, which is 15 hours after they begin.
+pub fn at_hour(hour: Int) -> Moment {
+  (time.parse("2027-03-02T00:00:00Z") else panic("that's a time")) + 1h * hour
+}
+
+pub fn Farmer.order(self, flow: Int, from: Int, to: Int) -> Reply {
+  body = json.object().int("gate_id", @gate_id).int("flow", flow).int("hours", to - from)
+  @client.post("/orders", body.put("starts_at", at_hour(from)).finish())
 }

@@ -12,3 +12,19 @@ pub spec fn Span.covers(self, second: Int) -> Bool { @from <= second < @to }
 
 // Water at a steady flow through one gate.
 pub data Run { span: Span, flow: PositiveFlow }
+
+pub fn Span.between(starts_at: Moment, ends_at: Moment) -> Span {
+  Span { from: starts_at.seconds(), to: ends_at.seconds() }
+}
+
+pub fn Span.starts_at(self) -> Moment { Moment.from_seconds(@from) }
+pub fn Span.ends_at(self) -> Moment { Moment.from_seconds(@to) }
+
+pub type WholeSecond = Moment where it.micros() % 1_000_000 == 0, "must be a whole second"
+
+// No order or reading is longer than this, which is 31 days.
+pub const max_hours = 744
+
+pub type Litres = Int where it >= 0
+
+pub fn Run.litres(self) -> Litres { @flow * (@span.to - @span.from) }

@@ -1,0 +1,81 @@
+// Farmers order a flow at one of their gates, for a number of hours.
+import error
+import json { Json }
+import sql { Row }
+import server/db { Page, Tx }
+import server/http { Created }
+import server/row
+import server/verbs { Verbs }
+import ./access { Customer, User }
+import ./canals { Gate, Paging }
+import ./rules/water { Litres, PositiveFlow, Run, Span, WholeSecond }
+import ./schedule
+
+pub fn add_routes(edit router: http.Router<Text>) {
+  router.read("GET /orders", list_orders)
+  router.read("GET /orders/:id", show_order)
+  router.change("POST /orders", place)
+  router.change("POST /orders/:id/cancel", cancel)
+}
+
+pub type Status = booked | cancelled
+pub Status is Json
+pub Status is Row
+
+pub data Order is Json, Row {
+  id: Int,
+  gate_id: Int,
+  flow: PositiveFlow,
+  starts_at: Moment,
+  ends_at: Moment,
+  status: Status,
+  ordered: Litres,
+}
+
+data Filter is http.Query { gate_id: Int? = none, status: Status? = none }
+
+fn list_orders(user: User, filter: Filter, paging: Paging) -> Page<Order> {
+  var rows = access.orders(user)
+  if filter.gate_id is some(gate_id) { rows = rows.where("gate_id = {gate_id}") }
+  if filter.status is some(status) { rows = rows.where("status = {status}") }
+  db.page<Order>(rows, "id", paging.page())
+}
+
+fn show_order(user: User, id: Int) -> Order { error.found(db.find<Order>(access.orders(user), id)) }
+
+type Hours = Int where 1 <= it <= water.max_hours
+
+data NewOrder is Json { gate_id: Int, flow: PositiveFlow, starts_at: WholeSecond, hours: Hours }
+
+// An order can't begin in the past, so it never changes how a stored reading was credited.
+pub fn check_start(starts_at: Moment, now: Moment) {
+  error.check(starts_at > now, "the start has to be in the future", code: "in_the_past")
+  error.check(starts_at <= now + 24h * 366, "the start is over a year away", code: "too_far_ahead")
+}
+
+fn place(customer: Customer, edit tx: Tx, new: NewOrder) -> Created<Order> {
+  _ = error.found(tx.find<Gate>(access.gates(customer.user), new.gate_id))
+  check_start(new.starts_at, Clock.now())
+
+  ends_at = new.starts_at + 1h * new.hours
+  run = Run { span: Span.between(new.starts_at, ends_at), flow: new.flow }
+  if not schedule.has_room(edit tx, new.gate_id, run) {
+    fail error.conflict("the gate or a section above it is fully booked then", code: "no_room")
+  }
+
+  Created(row.required(tx.execute_one<Order>("""
+    insert into {access.own_orders(customer)} (gate_id, flow, starts_at, ends_at, ordered)
+    values ({new.gate_id}, {new.flow}, {new.starts_at}, {ends_at}, {run.litres()}) returning *
+    """)))
+}
+
+// Once its hours have begun, water that the farmer doesn't want is turned away at the gate.
+fn cancel(customer: Customer, edit tx: Tx, id: Int) -> Order {
+  order = error.found(tx.find<Order>(access.own_orders(customer), id))
+  if order.status == :cancelled { return order }
+  if order.starts_at <= Clock.now() { fail error.conflict("it has begun", code: "already_begun") }
+
+  cancelled = Order { ..order, status: :cancelled }
+  tx.save(access.own_orders(customer), order, cancelled)
+  cancelled
+}

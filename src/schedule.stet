@@ -1,0 +1,50 @@
+// Loads what's planned for the canals, for the rules of capacity to judge.
+import sql { Row }
+import server/db { Tx }
+import ./access
+import ./rules/capacity { Booking, Route, Section }
+import ./rules/water { Flow, PositiveFlow, Run, Span }
+
+data SectionRow is Row { id: Int, capacity: Flow }
+
+pub fn route_to(edit tx: Tx, gate_id: Int) -> Route {
+  rows = tx.all<SectionRow>("""
+    select id, capacity from {access.sections()}
+    where id in (
+      select unnest(section.above || section.id)
+      from {access.all_gates()} join {access.sections()} on section.id = gate.section_id
+      where gate.id = {gate_id})
+    """)
+  Route { gate_id, sections: rows.map(row => Section { id: row.id, capacity: row.capacity }) }
+}
+
+data BookingRow is Row {
+  gate_id: Int,
+  section_ids: List<Int>,
+  flow: PositiveFlow,
+  starts_at: Moment,
+  ends_at: Moment,
+}
+
+// Every farmer's runs that share a section with `route`, and overlap `span`.
+fn bookings_along(edit tx: Tx, route: Route, span: Span) -> List<Booking> {
+  section_ids = route.sections.map(section => section.id)
+  rows = tx.all<BookingRow>("""
+    select gate_id, section.above || section.id as section_ids, flow, starts_at, ends_at
+    from {access.all_orders()}
+      join {access.all_gates()} on gate.id = gate_id
+      join {access.sections()} on section.id = gate.section_id
+    where status <> 'cancelled' and ends_at > {span.starts_at()} and starts_at < {span.ends_at()}
+      and (section.above || section.id) && {section_ids}::bigint[]
+    """)
+  rows.map(row => Booking {
+    gate_id: row.gate_id,
+    section_ids: row.section_ids,
+    run: Run { span: Span.between(row.starts_at, row.ends_at), flow: row.flow },
+  })
+}
+
+pub fn has_room(edit tx: Tx, gate_id: Int, run: Run) -> Bool {
+  route = route_to(edit tx, gate_id)
+  capacity.has_room(route, bookings_along(edit tx, route, run.span), run)
+}
