@@ -28,3 +28,17 @@ pub const max_hours = 744
 pub type Litres = Int where it >= 0
 
 pub fn Run.litres(self) -> Litres { @flow * (@span.to - @span.from) }
+
+// How many seconds are in both.
+pub spec fn Span.overlap(self, other: Span) -> Int {
+  claim result >= 0
+
+  if @to <= other.from or other.to <= @from { return 0 }
+  (@to - @from) - max(other.from - @from, 0) - max(@to - other.to, 0)
+}
+
+pub fn Span.seconds_shared(self, other: Span) -> Int {
+  claim result == @overlap(other)
+
+  max(min(@to, other.to) - max(@from, other.from), 0)
+}

@@ -1,0 +1,152 @@
+// Which orders a reading's water is credited to, and how much of each the farmer turned away.
+import ./water { Flow, Litres, Run, Span }
+
+// `flow` went through the gate, and the farmer was offered `turned_away_flow` more and refused it.
+pub data Reading { span: Span, flow: Flow, turned_away_flow: Flow }
+
+// `due` is what hasn't been delivered or turned away yet. `runs` are when it's meant to flow.
+pub data Order { id: Int, due: Litres, runs: List<Run> }
+
+pub data Credit { order_id: Int, delivered: Litres, turned_away: Litres }
+
+// There's a credit for each order, in the same position.
+pub data Match { credits: List<Credit>, unordered: Litres }
+
+// The water that went through the gate during an order's runs.
+spec fn measured_during(reading: Reading, order: Order) -> Int {
+  claim result >= 0
+
+  order.runs.sum(run => reading.flow * reading.span.overlap(run.span))
+}
+
+// The water that the farmer refused during an order's runs. Refusing more flow than they had
+// ordered doesn't count against them.
+spec fn refused_during(reading: Reading, order: Order) -> Int {
+  order.runs.sum(run => {
+    accepted = min(reading.flow, run.flow)
+    offered = min(reading.flow + reading.turned_away_flow, run.flow)
+    (offered - accepted) * reading.span.overlap(run.span)
+  })
+}
+
+// Each order gets the water that ran during its own hours first. What's left over, because the
+// flow was high or the gate was open early or late, fills the orders from first to last.
+// `orders` are those with a run that the reading overlaps.
+pub fn match_reading(reading: Reading, orders: [Order]) -> Match {
+  claim result.credits.size == orders.size
+  claim every i, credit in result.credits { credit.order_id == orders[i].id }
+
+  // Each litre is counted exactly once.
+  claim result.credits.sum(credit => credit.delivered) + result.unordered
+    == reading.flow * (reading.span.to - reading.span.from)
+
+  // No order gets more than it's due, and no water is unordered while an order is still short.
+  claim every i, credit in result.credits { credit.delivered + credit.turned_away <= orders[i].due }
+  claim if result.unordered > 0 {
+    every i, credit in result.credits { credit.delivered + credit.turned_away == orders[i].due }
+  }
+
+  // Nothing that the farmer refused is still due, and they're blamed for nothing else.
+  claim every i, credit in result.credits {
+    still_due = orders[i].due - credit.delivered - credit.turned_away
+    still_due <= max(orders[i].due - credit.delivered - refused_during(reading, orders[i]), 0)
+  }
+
+  claim every i, credit in result.credits {
+    credit.turned_away <= refused_during(reading, orders[i])
+  }
+
+  // One order doesn't take water that another needed from its own hours. The condition is true
+  // unless their runs overlap, and a gate only takes one at a time.
+  claim if orders.sum(order => measured_during(reading, order)) <= reading.litres() {
+    every i, credit in result.credits {
+      credit.delivered >= min(orders[i].due, measured_during(reading, orders[i]))
+    }
+  }
+
+  var matched = credit_own_hours(reading, orders)
+  fill_from_spare(edit matched, orders)
+  matched
+}
+
+spec fn fits(credits: [Credit], orders: [Order]) -> Bool {
+  credits.size == orders.size and every i, credit in credits {
+    credit.order_id == orders[i].id and credit.delivered + credit.turned_away <= orders[i].due
+  }
+}
+
+spec fn Match.total(self) -> Int { @credits.sum(credit => credit.delivered) + @unordered }
+
+fn credit_own_hours(reading: Reading, orders: [Order]) -> Match {
+  claim fits(result.credits, orders) and result.total() == reading.litres()
+  claim every i, credit in result.credits {
+    credit.turned_away == min(refused_during(reading, orders[i]), orders[i].due - credit.delivered)
+  }
+
+  claim if orders.sum(order => measured_during(reading, order)) <= reading.litres() {
+    every i, credit in result.credits {
+      credit.delivered == min(orders[i].due, measured_during(reading, orders[i]))
+    }
+  }
+
+  var credits = List<Credit>(), left = reading.litres()
+  for at, order in orders {
+    invariant fits(credits, orders[..at])
+    invariant credits.sum(credit => credit.delivered) + left == reading.litres()
+    invariant every i, credit in credits {
+      credit.turned_away
+        == min(refused_during(reading, orders[i]), orders[i].due - credit.delivered)
+    }
+
+    invariant if orders.sum(each => measured_during(reading, each)) <= reading.litres() {
+      orders[at..].sum(each => measured_during(reading, each)) <= left
+        and every i, credit in credits {
+          credit.delivered == min(orders[i].due, measured_during(reading, orders[i]))
+        }
+    }
+
+    delivered = min(min(measured_in(reading, order), order.due), left)
+    turned_away = min(refused_in(reading, order), order.due - delivered)
+    credits.push(Credit { order_id: order.id, delivered, turned_away })
+    left -= delivered
+  }
+
+  Match { credits, unordered: left }
+}
+
+fn fill_from_spare(edit matched: Match, orders: [Order]) {
+  proved require fits(matched.credits, orders)
+  claim fits(matched.credits, orders) and matched.total() == (old matched).total()
+  claim every i, credit in matched.credits {
+    before = (old matched).credits[i]
+    credit.delivered >= before.delivered and credit.turned_away == before.turned_away
+  }
+
+  claim if matched.unordered > 0 {
+    every i, credit in matched.credits { credit.delivered + credit.turned_away == orders[i].due }
+  }
+
+  for i, order in orders {
+    edit credit = matched.credits[i]
+    extra = min(order.due - credit.delivered - credit.turned_away, matched.unordered)
+    credit.delivered += extra
+    matched.unordered -= extra
+  }
+}
+
+fn Reading.litres(self) -> Litres { @flow * (@span.to - @span.from) }
+
+fn measured_in(reading: Reading, order: Order) -> Litres {
+  claim result == measured_during(reading, order)
+
+  order.runs.sum(run => reading.flow * reading.span.seconds_shared(run.span))
+}
+
+fn refused_in(reading: Reading, order: Order) -> Litres {
+  claim result == refused_during(reading, order)
+
+  order.runs.sum(run => {
+    flow_lacking = max(run.flow - reading.flow, 0)
+    min(reading.turned_away_flow, flow_lacking) * reading.span.seconds_shared(run.span)
+  })
+}

@@ -1,0 +1,39 @@
+import ./water { PositiveFlow }
+
+fn order(id: Int, from: Int, to: Int, flow: PositiveFlow) -> Order {
+  Order { id, due: flow * (to - from), runs: [Run { span: Span { from, to }, flow }] }
+}
+
+fn reading(from: Int, to: Int, flow: Flow, turned_away_flow: Flow = 0) -> Reading {
+  Reading { span: Span { from, to }, flow, turned_away_flow }
+}
+
+// What each order had delivered and turned away, and then what was unordered.
+fn outcome(measured: Reading, orders: [Order]) -> Text {
+  matched = match_reading(measured, orders)
+  credits = matched.credits.map(credit => "{credit.delivered}/{credit.turned_away} ")
+  "{credits.join("")}+{matched.unordered}"
+}
+
+test outcome {
+  // A reading that runs across two orders is split where they meet.
+  reading(3, 12, 10), [order(1, 0, 6, 10), order(2, 6, 12, 10)] => "30/0 60/0 +0"
+
+  // Too little and then too much can come to the right volume, in either order.
+  reading(0, 12, 15), [order(1, 0, 6, 20), order(2, 6, 12, 10)] => "120/0 60/0 +0"
+  reading(0, 12, 15), [order(1, 0, 6, 10), order(2, 6, 12, 20)] => "60/0 120/0 +0"
+
+  // So can a gate that's opened and shut late.
+  reading(1, 7, 10), [order(1, 0, 6, 10)]                       => "60/0 +0"
+  reading(1, 9, 10), [order(1, 0, 6, 10)]                       => "60/0 +20"
+  reading(0, 5, 10), []                                         => "+50"
+
+  // A farmer may turn away all of the flow or part of it, but only what they ordered.
+  reading(0, 9, 0, 10), [order(1, 0, 6, 10), order(2, 6, 12, 10)] => "0/60 0/30 +0"
+  reading(0, 6, 5, 3), [order(1, 0, 6, 10)]                     => "30/18 +0"
+  reading(0, 1, 0, 500), [order(1, 0, 6, 10)]                   => "0/10 +0"
+  reading(0, 3, 10, 10), [order(1, 0, 6, 10)]                   => "30/0 +0"
+
+  // Spare water doesn't refill what was turned away.
+  reading(0, 9, 5, 5), [order(1, 0, 6, 10)]                     => "30/30 +15"
+}
