@@ -7,5 +7,7 @@ limits src/main.stet
 
   // One file says which rows a statement can reach. Plain SQL can reach any (stet doc POSTGRES).
   only src/access may use server/tables
-  only src/schedule may use src/access.all_gates, src/access.all_orders
+  only src/schedule may use src/access.all_gates
+  only src/ledger, src/schedule may use src/access.all_orders
+  only src/ledger may use src/access.all_readings, src/access.all_credits
   nobody may use db.unchecked

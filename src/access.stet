@@ -56,6 +56,18 @@ pub Customer is verbs.Caller<Text> {
   fn enter(by: SignedIn<Text>, _request: http.Request) { rate.enforce(customer_writes, by.id) }
 }
 
+// Someone who may record readings: a ditch rider, or a manager.
+pub check Rider { pub user: User }
+
+pub Rider is verbs.Caller<Text> {
+  checks = ["not a farmer"]
+  role = Int(Role.rider)
+
+  fn admit(take by: SignedIn<Text>, _given: (), edit _tx: verbs.NoDatabase) -> Rider {
+    Rider { user: User.of(by) }
+  }
+}
+
 // The first migration adds this account, which is a manager's.
 const admin_id: Str = "1"
 
@@ -152,8 +164,30 @@ fn orders_of(user: User) -> sql.Writable<Orders, sql.Everyone> {
   Orders.rows().where("water_order.gate_id in (select gate.id from {gates(user)})")
 }
 
+pub type Readings {}
+
+Readings is tables.Shared {
+  name = "reading"
+  fixed = ["gate_id", "starts_at", "ends_at", "flow", "turned_away_flow", "measured", "recorded_by"]
+}
+
+pub fn readings(user: User) -> sql.Rows<Readings> {
+  Readings.rows().where("reading.gate_id in (select gate.id from {gates(user)})").read_only()
+}
+
+pub fn recorded_readings(_: Rider) -> sql.Writable<Readings, sql.Everyone> { Readings.rows() }
+
+pub type Credits {}
+Credits is tables.Shared { name = "credit" }
+
+pub fn credits(user: User) -> sql.Rows<Credits> {
+  Credits.rows().where("credit.reading_id in (select reading.id from {readings(user)})").read_only()
+}
+
 // ## Everyone's rows
 // These have no caller, so package.stet says which modules may use them.
 
 pub fn all_gates() -> sql.Rows<Gates> { Gates.rows().read_only() }
 pub fn all_orders() -> sql.Writable<Orders, sql.Everyone> { Orders.rows() }
+pub fn all_readings() -> sql.Writable<Readings, sql.Everyone> { Readings.rows() }
+pub fn all_credits() -> sql.Writable<Credits, sql.Everyone> { Credits.rows() }

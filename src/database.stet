@@ -1,5 +1,6 @@
 // The tables. `stet test` checks every statement in the program against them.
 import server/db
+import server/db_rules
 import server/idempotency_sql
 
 pub type Migrations {}
@@ -57,6 +58,55 @@ pub Migrations is db.Schema {
           ordered bigint not null check (ordered = flow * extract(epoch from ends_at - starts_at)));
         create index on water_order (gate_id, ends_at);
         create index on water_order (ends_at)
+        """,
+    ),
+    db.step(
+      "create_readings",
+      """
+        create table reading (
+          id bigserial primary key,
+          gate_id bigint not null references gate,
+          starts_at timestamptz not null,
+          ends_at timestamptz not null check (ends_at > starts_at),
+          flow bigint not null check (flow >= 0),
+          turned_away_flow bigint not null check (turned_away_flow >= 0),
+          measured bigint not null
+            check (measured = flow * extract(epoch from ends_at - starts_at)),
+          unordered bigint not null default 0 check (unordered >= 0),
+          recorded_by bigint not null references account,
+          voided_by bigint references account,
+          constraint measured_once exclude using gist (
+            int8range(gate_id, gate_id, '[]') with &&, tstzrange(starts_at, ends_at) with &&)
+            where (voided_by is null));
+        create index on reading (gate_id, ends_at);
+        create table credit (
+          reading_id bigint not null references reading,
+          order_id bigint not null references water_order,
+          delivered bigint not null check (delivered >= 0),
+          turned_away bigint not null check (turned_away >= 0),
+          primary key (reading_id, order_id));
+        create index on credit (order_id);
+        alter table water_order
+          add delivered bigint not null default 0,
+          add turned_away bigint not null default 0,
+          add constraint within_order check (delivered + turned_away <= ordered)
+        """,
+    ),
+    db_rules.always(
+      "reading_adds_up",
+      "reading",
+      """
+        unordered + (select coalesce(sum(delivered), 0) from credit where reading_id = reading.id)
+          = case when voided_by is null then measured else 0 end
+        """,
+    ),
+    db_rules.always(
+      "order_adds_up",
+      "water_order",
+      """
+        delivered = (select coalesce(sum(delivered), 0) from credit where order_id = water_order.id)
+          and turned_away
+            = (select coalesce(sum(turned_away), 0) from credit where order_id = water_order.id)
         """,
     ),
   ]

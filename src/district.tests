@@ -3,7 +3,7 @@
 import json
 import keys { FakeKeys }
 import time
-import server/scenarios { Reply, TestClient, as_user, move_clock }
+import server/scenarios { Reply, TestClient, as_user, checkpoint, move_clock }
 
 const admin_token: Str = "the admin's token for tests"
 
@@ -74,4 +74,30 @@ pub fn at_hour(hour: Int) -> Moment {
 pub fn Farmer.order(self, flow: Int, from: Int, to: Int) -> Reply {
   body = json.object().int("gate_id", @gate_id).int("flow", flow).int("hours", to - from)
   @client.post("/orders", body.put("starts_at", at_hour(from)).finish())
+}
+
+pub fn go_to_hour(hour: Int) { move_clock(at_hour(hour) - Moment.from_ms(checkpoint().at)) }
+
+// The litres in so many hours at this flow.
+pub fn litres(flow: Int, hours: Int) -> Int { flow * hours * 3600 }
+
+pub fn District.read(
+  self,
+  farmer: Farmer,
+  flow: Int,
+  from: Int,
+  to: Int,
+  turned_away: Int = 0,
+) -> Reply {
+  body = json.object()
+    .int("gate_id", farmer.gate_id)
+    .int("flow", flow)
+    .int("turned_away_flow", turned_away)
+    .put("starts_at", at_hour(from))
+    .put("ends_at", at_hour(to))
+  @rider.post("/readings", body.finish())
+}
+
+pub fn District.void(self, reading_id: Int) -> Reply {
+  @rider.post("/readings/{reading_id}/void", "")
 }

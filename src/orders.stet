@@ -30,6 +30,8 @@ pub data Order is Json, Row {
   ends_at: Moment,
   status: Status,
   ordered: Litres,
+  delivered: Litres,
+  turned_away: Litres,
 }
 
 data Filter is http.Query { gate_id: Int? = none, status: Status? = none }
