@@ -7,6 +7,7 @@ import keys
 import sql { Row }
 import server/auth
 import server/http { SignedIn }
+import server/owned
 import server/rate
 import server/row_ids
 import server/tables
@@ -191,3 +192,4 @@ pub fn all_gates() -> sql.Rows<Gates> { Gates.rows().read_only() }
 pub fn all_orders() -> sql.Writable<Orders, sql.Everyone> { Orders.rows() }
 pub fn all_readings() -> sql.Writable<Readings, sql.Everyone> { Readings.rows() }
 pub fn all_credits() -> sql.Writable<Credits, sql.Everyone> { Credits.rows() }
+pub fn orders_for_job() -> owned.Whole<Orders, tables.Nobody> { Orders.whole() }

@@ -2,6 +2,7 @@
 import server/db
 import server/db_rules
 import server/idempotency_sql
+import server/jobs_sql
 
 pub type Migrations {}
 
@@ -107,6 +108,14 @@ pub Migrations is db.Schema {
         delivered = (select coalesce(sum(delivered), 0) from credit where order_id = water_order.id)
           and turned_away
             = (select coalesce(sum(turned_away), 0) from credit where order_id = water_order.id)
+        """,
+    ),
+    jobs_sql.create_calls_table,
+    db.step(
+      "settle_orders",
+      """
+        alter table water_order add review_at timestamptz;
+        create index on water_order (review_at, id) where review_at is not null
         """,
     ),
   ]

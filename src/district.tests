@@ -3,7 +3,7 @@
 import json
 import keys { FakeKeys }
 import time
-import server/scenarios { Reply, TestClient, as_user, checkpoint, move_clock }
+import server/scenarios { Reply, TestClient, as_user, checkpoint, move_clock, wait }
 
 const admin_token: Str = "the admin's token for tests"
 
@@ -76,7 +76,12 @@ pub fn Farmer.order(self, flow: Int, from: Int, to: Int) -> Reply {
   @client.post("/orders", body.put("starts_at", at_hour(from)).finish())
 }
 
-pub fn go_to_hour(hour: Int) { move_clock(at_hour(hour) - Moment.from_ms(checkpoint().at)) }
+pub fn let_jobs_run() { wait(3s) }
+
+pub fn go_to_hour(hour: Int) {
+  move_clock(at_hour(hour) - Moment.from_ms(checkpoint().at))
+  let_jobs_run()
+}
 
 // The litres in so many hours at this flow.
 pub fn litres(flow: Int, hours: Int) -> Int { flow * hours * 3600 }

@@ -5,6 +5,7 @@ import server/db { Tx }
 import ./access
 import ./rules/matching { Order, Reading }
 import ./rules/water { Flow, Litres, PositiveFlow, Run, Span }
+import ./settlement
 
 data ReadingRow is Row {
   id: Int,
@@ -21,7 +22,7 @@ data CreditRow is Row { reading_id: Int, order_id: Int, delivered: Litres, turne
 
 // Call this after adding or voiding the gate's reading for `changed`. That can alter what each
 // later reading finds due, so those are matched again too.
-pub fn rematch(edit tx: Tx, gate_id: Int, changed: Span) {
+pub fn rematch(edit tx: Tx, gate_id: Int, changed: Span, now: Moment) {
   tx.execute("""
     delete from {access.all_credits()} where reading_id in (
       select reading.id from {access.all_readings()}
@@ -43,6 +44,7 @@ pub fn rematch(edit tx: Tx, gate_id: Int, changed: Span) {
 
   _ = tx.insert_all(access.all_credits(), credits)
   add_up(edit tx, orders.keys())
+  for id, _ in orders { settlement.review(edit tx, id, now) }
 }
 
 // Takes the reading's water off what the orders are due, and returns how much of it is unordered.

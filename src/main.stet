@@ -14,12 +14,14 @@ import ./database
 import ./readings
 import ./orders
 import ./canals
+import ./settlement
 
 fn add_routes(edit router: http.Router<Text>) {
   accounts.add_routes(edit router)
   canals.add_routes(edit router)
   orders.add_routes(edit router)
   readings.add_routes(edit router)
+  router.background(settlement.review_when_due)
   router.health("/healthz", () => true)
 }
 

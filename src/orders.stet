@@ -10,6 +10,7 @@ import ./access { Customer, User }
 import ./canals { Gate, Paging }
 import ./rules/water { Litres, PositiveFlow, Run, Span, WholeSecond }
 import ./schedule
+import ./rules/shortfall { Fault, Tally }
 
 pub fn add_routes(edit router: http.Router<Text>) {
   router.read("GET /orders", list_orders)
@@ -18,11 +19,12 @@ pub fn add_routes(edit router: http.Router<Text>) {
   router.change("POST /orders/:id/cancel", cancel)
 }
 
-pub type Status = booked | cancelled
+// An order is settled once its shortfall has been decided.
+pub type Status = booked | settled | cancelled
 pub Status is Json
 pub Status is Row
 
-pub data Order is Json, Row {
+pub data Order is Row {
   id: Int,
   gate_id: Int,
   flow: PositiveFlow,
@@ -32,18 +34,59 @@ pub data Order is Json, Row {
   ordered: Litres,
   delivered: Litres,
   turned_away: Litres,
+  review_at: Moment?,
+}
+
+pub fn Order.span(self) -> Span { Span.between(@starts_at, @ends_at) }
+
+pub fn Order.tally(self) -> Tally {
+  Tally { ordered: @ordered, delivered: @delivered, turned_away: @turned_away }
+}
+
+data OrderView is Json {
+  id: Int,
+  gate_id: Int,
+  flow: Int,
+  starts_at: Moment,
+  ends_at: Moment,
+  status: Status,
+  ordered: Litres,
+  delivered: Litres,
+  turned_away: Litres,
+  owed: Litres,
+  fault: Fault?,
+}
+
+fn Order.view(self) -> OrderView {
+  is_settled = @status == :settled
+  OrderView {
+    id: @id,
+    gate_id: @gate_id,
+    flow: @flow,
+    starts_at: @starts_at,
+    ends_at: @ends_at,
+    status: @status,
+    ordered: @ordered,
+    delivered: @delivered,
+    turned_away: @turned_away,
+    owed: if is_settled { @tally().owed() } else { 0 },
+    fault: if is_settled { @tally().fault() } else { none },
+  }
 }
 
 data Filter is http.Query { gate_id: Int? = none, status: Status? = none }
 
-fn list_orders(user: User, filter: Filter, paging: Paging) -> Page<Order> {
+fn list_orders(user: User, filter: Filter, paging: Paging) -> Page<OrderView> {
   var rows = access.orders(user)
   if filter.gate_id is some(gate_id) { rows = rows.where("gate_id = {gate_id}") }
   if filter.status is some(status) { rows = rows.where("status = {status}") }
-  db.page<Order>(rows, "id", paging.page())
+  page = db.page<Order>(rows, "id", paging.page())
+  Page { items: page.items.map(order => order.view()), next: page.next }
 }
 
-fn show_order(user: User, id: Int) -> Order { error.found(db.find<Order>(access.orders(user), id)) }
+fn show_order(user: User, id: Int) -> OrderView {
+  error.found(db.find<Order>(access.orders(user), id)).view()
+}
 
 type Hours = Int where 1 <= it <= water.max_hours
 
@@ -55,7 +98,7 @@ pub fn check_start(starts_at: Moment, now: Moment) {
   error.check(starts_at <= now + 24h * 366, "the start is over a year away", code: "too_far_ahead")
 }
 
-fn place(customer: Customer, edit tx: Tx, new: NewOrder) -> Created<Order> {
+fn place(customer: Customer, edit tx: Tx, new: NewOrder) -> Created<OrderView> {
   _ = error.found(tx.find<Gate>(access.gates(customer.user), new.gate_id))
   check_start(new.starts_at, Clock.now())
 
@@ -65,19 +108,21 @@ fn place(customer: Customer, edit tx: Tx, new: NewOrder) -> Created<Order> {
     fail error.conflict("the gate or a section above it is fully booked then", code: "no_room")
   }
 
-  Created(row.required(tx.execute_one<Order>("""
-    insert into {access.own_orders(customer)} (gate_id, flow, starts_at, ends_at, ordered)
-    values ({new.gate_id}, {new.flow}, {new.starts_at}, {ends_at}, {run.litres()}) returning *
-    """)))
+  order = tx.execute_one<Order>("""
+    insert into {access.own_orders(customer)} (gate_id, flow, starts_at, ends_at, ordered, review_at)
+    values ({new.gate_id}, {new.flow}, {new.starts_at}, {ends_at}, {run.litres()}, {ends_at})
+    returning *
+    """)
+  Created(row.required(order).view())
 }
 
 // Once its hours have begun, water that the farmer doesn't want is turned away at the gate.
-fn cancel(customer: Customer, edit tx: Tx, id: Int) -> Order {
+fn cancel(customer: Customer, edit tx: Tx, id: Int) -> OrderView {
   order = error.found(tx.find<Order>(access.own_orders(customer), id))
-  if order.status == :cancelled { return order }
+  if order.status == :cancelled { return order.view() }
   if order.starts_at <= Clock.now() { fail error.conflict("it has begun", code: "already_begun") }
 
-  cancelled = Order { ..order, status: :cancelled }
+  cancelled = Order { ..order, status: :cancelled, review_at: none }
   tx.save(access.own_orders(customer), order, cancelled)
-  cancelled
+  cancelled.view()
 }

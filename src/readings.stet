@@ -80,7 +80,8 @@ fn NewReading.span(self, now: Moment) -> Span {
 
 fn record(rider: Rider, edit tx: Tx, new: NewReading) -> Created<Credited> {
   _ = error.found(tx.find<Gate>(access.gates(rider.user), new.gate_id))
-  span = new.span(Clock.now())
+  now = Clock.now()
+  span = new.span(now)
 
   readings = access.recorded_readings(rider)
   overlapped = tx.one<Int>("""
@@ -99,7 +100,7 @@ fn record(rider: Rider, edit tx: Tx, new: NewReading) -> Created<Credited> {
       {new.flow * (span.to - span.from)}, {rider.user.id})
     returning id
     """))
-  ledger.rematch(edit tx, new.gate_id, span)
+  ledger.rematch(edit tx, new.gate_id, span, now)
   Created(show_reading(rider.user, edit tx, id))
 }
 
@@ -109,7 +110,8 @@ fn void(rider: Rider, edit tx: Tx, id: Int) -> Credited {
   reading = error.found(tx.find<Reading>(readings, id))
   if reading.voided_by is none {
     tx.save(readings, reading, Reading { ..reading, voided_by: rider.user.id, unordered: 0 })
-    ledger.rematch(edit tx, reading.gate_id, Span.between(reading.starts_at, reading.ends_at))
+    span = Span.between(reading.starts_at, reading.ends_at)
+    ledger.rematch(edit tx, reading.gate_id, span, Clock.now())
   }
 
   show_reading(rider.user, edit tx, id)

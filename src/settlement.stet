@@ -1,0 +1,40 @@
+// Decides each order's shortfall once its readings are in.
+import server/db { Tx }
+import server/jobs_sql
+import server/row
+import ./access
+import ./orders { Order }
+import ./rules/shortfall
+import ./rules/water { Span }
+
+pub fn review_when_due() {
+  jobs_sql.times(access.orders_for_job(), "review_at", key: "id").when_due(review_due)
+}
+
+fn review_due(_owner: Text, edit tx: Tx, id: Str) {
+  review(edit tx, id.to_int() else panic("an order's id is a number"), Clock.now())
+}
+
+// Brings an order up to date with its readings and the clock, and notes when time alone could next
+// change it. It's safe to call this at any time.
+pub fn review(edit tx: Tx, order_id: Int, now: Moment) {
+  order = row.required(tx.find<Order>(access.all_orders(), order_id))
+  var status = order.status, review_at: Moment? = none
+  if status == :booked {
+    seconds = seconds_read(edit tx, order.gate_id, order.span())
+    review_at = shortfall.wait_for_readings(order.span(), seconds, order.tally(), now)
+    if review_at is none { status = :settled }
+  }
+
+  tx.save(access.all_orders(), order, Order { ..order, status, review_at })
+}
+
+// How much of `span` the gate's readings cover.
+fn seconds_read(edit tx: Tx, gate_id: Int, span: Span) -> Int {
+  (from, to) = (span.starts_at(), span.ends_at())
+  row.required(tx.one<Int>("""
+    select coalesce(sum(extract(epoch from least(ends_at, {to}) - greatest(starts_at, {from}))), 0)::bigint
+    from {access.all_readings()}
+    where gate_id = {gate_id} and voided_by is null and ends_at > {from} and starts_at < {to}
+    """))
+}

@@ -1,0 +1,66 @@
+import keys
+import server/scenarios { kill, start }
+import ./district { District, add_district, go_to_hour, litres }
+import ./main { with_server }
+
+with scenarios
+with Keys, keys.KeyChecks = district.server_keys()
+
+// An order's status, whose fault its shortfall was, and what's owed in hours of one litre a second.
+fn verdict(world: District, order_id: Int) -> Text {
+  order = world.rider.get("/orders/{order_id}")
+  if order.text_at("status") != "settled" { return order.text_at("status") }
+  "{order.text_at("fault")} {order.int_at("owed") / litres(1, 1)}"
+}
+
+test "a shortfall is the farmer's as far as they turned water away, and otherwise the district's" {
+  with_server(() => {
+    world = add_district()
+    ids = [0, 10, 20, 30].map(from => world.ann.order(100, from, from + 10).int_at("id"))
+    go_to_hour(41)
+
+    _ = world.read(world.ann, 100, 0, 15)
+    _ = world.read(world.ann, 40, 15, 20)
+    _ = world.read(world.ann, 30, 20, 35, turned_away: 70)
+    _ = world.read(world.ann, 0, 35, 40)
+    expect ids.map(id => verdict(world, id)) == ["nobody 0", "district 300", "farmer 0", "both 500"]
+  })
+}
+
+test "hours that nobody read count as dry after a day, even if the server was off" {
+  with_server(() => {
+    world = add_district()
+    id = world.ann.order(100, 0, 10).int_at("id")
+    go_to_hour(11)
+    _ = world.read(world.ann, 100, 0, 8)
+
+    go_to_hour(33)
+    expect verdict(world, id) == "booked" and world.rider.get("/orders/{id}").int_at("owed") == 0
+
+    kill()
+    go_to_hour(34)
+    start([])
+    district.let_jobs_run()
+    expect verdict(world, id) == "district 200"
+
+    _ = world.read(world.ann, 0, 8, 10, turned_away: 100)
+    expect verdict(world, id) == "farmer 0"
+  })
+}
+
+test "an order that's filled early is settled when its hours end, and a cancelled one never is" {
+  with_server(() => {
+    world = add_district()
+    id = world.ann.order(50, 0, 10).int_at("id")
+    cancelled = world.bo.order(50, 0, 10).int_at("id")
+    _ = world.bo.client.post("/orders/{cancelled}/cancel", "")
+
+    go_to_hour(6)
+    _ = world.read(world.ann, 100, 0, 5)
+    expect verdict(world, id) == "booked"
+    go_to_hour(10)
+    expect verdict(world, id) == "nobody 0"
+    go_to_hour(99)
+    expect verdict(world, cancelled) == "cancelled"
+  })
+}
