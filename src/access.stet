@@ -185,6 +185,17 @@ pub fn credits(user: User) -> sql.Rows<Credits> {
   Credits.rows().where("credit.reading_id in (select reading.id from {readings(user)})").read_only()
 }
 
+pub type Makeups {}
+
+Makeups is tables.Shared {
+  name = "makeup"
+  fixed = ["order_id", "gate_id", "flow", "starts_at"]
+}
+
+pub fn makeups(user: User) -> sql.Rows<Makeups> {
+  Makeups.rows().where("makeup.gate_id in (select gate.id from {gates(user)})").read_only()
+}
+
 // ## Everyone's rows
 // These have no caller, so package.stet says which modules may use them.
 
@@ -192,4 +203,5 @@ pub fn all_gates() -> sql.Rows<Gates> { Gates.rows().read_only() }
 pub fn all_orders() -> sql.Writable<Orders, sql.Everyone> { Orders.rows() }
 pub fn all_readings() -> sql.Writable<Readings, sql.Everyone> { Readings.rows() }
 pub fn all_credits() -> sql.Writable<Credits, sql.Everyone> { Credits.rows() }
+pub fn all_makeups() -> sql.Writable<Makeups, sql.Everyone> { Makeups.rows() }
 pub fn orders_for_job() -> owned.Whole<Orders, tables.Nobody> { Orders.whole() }

@@ -118,5 +118,25 @@ pub Migrations is db.Schema {
         create index on water_order (review_at, id) where review_at is not null
         """,
     ),
+    db.step(
+      "create_makeups",
+      """
+        create table makeup (
+          id bigserial primary key,
+          order_id bigint not null references water_order,
+          gate_id bigint not null references gate,
+          flow bigint not null check (flow > 0),
+          starts_at timestamptz not null,
+          ends_at timestamptz not null check (ends_at > starts_at),
+          litres bigint not null
+            generated always as (flow * extract(epoch from ends_at - starts_at)) stored,
+          status text not null default 'offered');
+        create unique index one_open_makeup on makeup (order_id)
+          where status in ('offered', 'accepted');
+        create index on makeup (order_id, id);
+        create index on makeup (gate_id, ends_at);
+        create index on makeup (ends_at)
+        """,
+    ),
   ]
 }

@@ -106,3 +106,31 @@ pub fn District.read(
 pub fn District.void(self, reading_id: Int) -> Reply {
   @rider.post("/readings/{reading_id}/void", "")
 }
+
+pub fn hour_of(text: Str) -> Int {
+  ((time.parse(text) else panic("that's a time")) - at_hour(0)).seconds() / 3600
+}
+
+// Each of an order's makeups, as its status and hours.
+pub fn District.makeups(self, order_id: Int) -> List<Text> {
+  page = @rider.get("/makeups?order_id={order_id}")
+  List.filled_by(page.int_at("items.size"), i => {
+    (from, to) = (page.text_at("items.{i}.starts_at"), page.text_at("items.{i}.ends_at"))
+    "{page.text_at("items.{i}.status")} {hour_of(from)}-{hour_of(to)}"
+  })
+}
+
+// Answers the order's latest makeup.
+pub fn Farmer.answer(self, order_id: Int, verb: Str) -> Reply {
+  page = @client.get("/makeups?order_id={order_id}")
+  @client.post("/makeups/{page.int_at("items.{page.int_at("items.size") - 1}.id")}/{verb}", "")
+}
+
+// Ann orders 100 L/s for the first 10 hours, and the last 4 are dry. It's then just after hour 10.
+pub fn District.short_order(self) -> Int {
+  id = @ann.order(100, 0, 10).int_at("id")
+  go_to_hour(10)
+  _ = @read(@ann, 100, 0, 6)
+  _ = @read(@ann, 0, 6, 10)
+  id
+}

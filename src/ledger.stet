@@ -75,16 +75,24 @@ data RunRow is Row {
   ends_at: Moment,
 }
 
-// The gate's orders that have a run during `span`, from the oldest to the newest.
+// The gate's orders that have a run during `span`, from the oldest to the newest. A makeup that was
+// accepted is one more run of the order that it makes up.
 fn orders_during(edit tx: Tx, gate_id: Int, span: Span) -> Map<Int, Order> {
   rows = tx.all<RunRow>("""
-    select id as order_id, flow, starts_at, ends_at, ordered - (
+    select run.order_id, run.flow, run.starts_at, run.ends_at, ordered - (
       select coalesce(sum(credit.delivered + credit.turned_away), 0)::bigint
-      from {access.all_credits()} where credit.order_id = water_order.id) as due
-    from {access.all_orders()}
-    where gate_id = {gate_id} and status <> 'cancelled'
-      and ends_at > {span.starts_at()} and starts_at < {span.ends_at()}
-    order by starts_at
+      from {access.all_credits()} where credit.order_id = run.order_id) as due
+    from (
+      select id as order_id, gate_id, flow, starts_at, ends_at from {access.all_orders()}
+      where status <> 'cancelled'
+      union all
+      select order_id, gate_id, flow, starts_at, ends_at from {access.all_makeups()}
+      where status in ('accepted', 'finished')
+    ) run
+      join {access.all_orders()} on water_order.id = run.order_id
+    where run.gate_id = {gate_id}
+      and run.ends_at > {span.starts_at()} and run.starts_at < {span.ends_at()}
+    order by water_order.starts_at
     """)
 
   var orders = Map<Int, Order>()

@@ -11,6 +11,7 @@ import server/http
 import ./access { Role }
 import ./accounts
 import ./database
+import ./makeups
 import ./readings
 import ./orders
 import ./canals
@@ -22,6 +23,7 @@ fn add_routes(edit router: http.Router<Text>) {
   orders.add_routes(edit router)
   readings.add_routes(edit router)
   router.background(settlement.review_when_due)
+  makeups.add_routes(edit router)
   router.health("/healthz", () => true)
 }
 

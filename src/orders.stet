@@ -43,6 +43,10 @@ pub fn Order.tally(self) -> Tally {
   Tally { ordered: @ordered, delivered: @delivered, turned_away: @turned_away }
 }
 
+pub fn Order.owed(self) -> Litres {
+  if @status == :settled { @tally().owed() } else { 0 }
+}
+
 data OrderView is Json {
   id: Int,
   gate_id: Int,
@@ -58,7 +62,6 @@ data OrderView is Json {
 }
 
 fn Order.view(self) -> OrderView {
-  is_settled = @status == :settled
   OrderView {
     id: @id,
     gate_id: @gate_id,
@@ -69,8 +72,8 @@ fn Order.view(self) -> OrderView {
     ordered: @ordered,
     delivered: @delivered,
     turned_away: @turned_away,
-    owed: if is_settled { @tally().owed() } else { 0 },
-    fault: if is_settled { @tally().fault() } else { none },
+    owed: @owed(),
+    fault: if @status == :settled { @tally().fault() } else { none },
   }
 }
 
@@ -92,7 +95,7 @@ type Hours = Int where 1 <= it <= water.max_hours
 
 data NewOrder is Json { gate_id: Int, flow: PositiveFlow, starts_at: WholeSecond, hours: Hours }
 
-// An order can't begin in the past, so it never changes how a stored reading was credited.
+// A run can't begin in the past, so it never changes how a stored reading was credited.
 pub fn check_start(starts_at: Moment, now: Moment) {
   error.check(starts_at > now, "the start has to be in the future", code: "in_the_past")
   error.check(starts_at <= now + 24h * 366, "the start is over a year away", code: "too_far_ahead")

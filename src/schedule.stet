@@ -26,15 +26,21 @@ data BookingRow is Row {
   ends_at: Moment,
 }
 
-// Every farmer's runs that share a section with `route`, and overlap `span`.
-fn bookings_along(edit tx: Tx, route: Route, span: Span) -> List<Booking> {
+// Every farmer's orders and open makeups that share a section with `route`, in the time given.
+pub fn bookings_along(edit tx: Tx, route: Route, from: Moment, until: Moment?) -> List<Booking> {
   section_ids = route.sections.map(section => section.id)
   rows = tx.all<BookingRow>("""
     select gate_id, section.above || section.id as section_ids, flow, starts_at, ends_at
-    from {access.all_orders()}
+    from (
+      select gate_id, flow, starts_at, ends_at from {access.all_orders()}
+      where status <> 'cancelled'
+      union all
+      select gate_id, flow, starts_at, ends_at from {access.all_makeups()}
+      where status in ('offered', 'accepted')
+    ) run
       join {access.all_gates()} on gate.id = gate_id
       join {access.sections()} on section.id = gate.section_id
-    where status <> 'cancelled' and ends_at > {span.starts_at()} and starts_at < {span.ends_at()}
+    where ends_at > {from} and starts_at < coalesce({until}::timestamptz, 'infinity')
       and (section.above || section.id) && {section_ids}::bigint[]
     """)
   rows.map(row => Booking {
@@ -46,5 +52,6 @@ fn bookings_along(edit tx: Tx, route: Route, span: Span) -> List<Booking> {
 
 pub fn has_room(edit tx: Tx, gate_id: Int, run: Run) -> Bool {
   route = route_to(edit tx, gate_id)
-  capacity.has_room(route, bookings_along(edit tx, route, run.span), run)
+  bookings = bookings_along(edit tx, route, run.span.starts_at(), run.span.ends_at())
+  capacity.has_room(route, bookings, run)
 }

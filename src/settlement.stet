@@ -1,4 +1,4 @@
-// Decides each order's shortfall once its readings are in.
+// Decides each order's shortfall once its readings are in, and offers makeup runs for what's owed.
 import server/db { Tx }
 import server/jobs_sql
 import server/row
@@ -6,6 +6,7 @@ import ./access
 import ./orders { Order }
 import ./rules/shortfall
 import ./rules/water { Span }
+import ./offers { Makeup }
 
 pub fn review_when_due() {
   jobs_sql.times(access.orders_for_job(), "review_at", key: "id").when_due(review_due)
@@ -26,7 +27,42 @@ pub fn review(edit tx: Tx, order_id: Int, now: Moment) {
     if review_at is none { status = :settled }
   }
 
+  if status == :settled { review_at = make_up(edit tx, order, now) }
   tx.save(access.all_orders(), order, Order { ..order, status, review_at })
+}
+
+// Returns when to look at the order again, if ever.
+fn make_up(edit tx: Tx, order: Order, now: Moment) -> Moment? {
+  if offers.latest(edit tx, order.id) is some(last) {
+    if last.status.is_open { return follow(edit tx, order, last, now) }
+
+    // The same time would only be offered again, so it's for the farmer to ask for another.
+    if last.status.was_passed_up { return none }
+  }
+
+  offer_if_owed(edit tx, order, now)
+}
+
+fn follow(edit tx: Tx, order: Order, makeup: Makeup, now: Moment) -> Moment? {
+  if makeup.status == :offered {
+    if now < makeup.starts_at { return makeup.starts_at }
+    offers.set_status(edit tx, makeup, :lapsed)
+    return none
+  }
+
+  span = makeup.run().span
+  seconds = seconds_read(edit tx, order.gate_id, span)
+  if shortfall.wait_for_readings(span, seconds, order.tally(), now) is some(later) { return later }
+  offers.set_status(edit tx, makeup, :finished)
+  offer_if_owed(edit tx, order, now)
+}
+
+fn offer_if_owed(edit tx: Tx, order: Order, now: Moment) -> Moment? {
+  if order.tally().owed() == 0 { return none }
+  match offers.offer(edit tx, order, order.flow, offers.usual_start(now)) {
+    some(makeup) => makeup.starts_at
+    none => now + 1h  // A section is too small, until a manager raises its capacity again.
+  }
 }
 
 // How much of `span` the gate's readings cover.

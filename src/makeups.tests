@@ -1,0 +1,114 @@
+import json
+import keys
+import tasks
+import server/scenarios { Reply }
+import ./district { Farmer, add_district, at_hour, go_to_hour, litres }
+import ./main { with_server }
+
+with scenarios
+with Keys, keys.KeyChecks = district.server_keys()
+
+fn ask_for(farmer: Farmer, order_id: Int, from: Int, flow: Int = 100) -> Reply {
+  body = json.object().int("order_id", order_id).int("flow", flow).put("not_before", at_hour(from))
+  farmer.client.post("/makeups", body.finish())
+}
+
+test "the district's shortfall is offered, and its delivery is credited to the order" {
+  with_server(() => {
+    world = add_district()
+    id = world.short_order()
+    expect world.makeups(id) == ["offered 23-27"]
+    expect world.ann.answer(id, "accept").int_at("litres") == litres(100, 4)
+
+    go_to_hour(27)
+    expect world.read(world.ann, 100, 23, 27).int_at("credits.0.order_id") == id
+    expect world.makeups(id) == ["finished 23-27"]
+    expect world.ann.client.get("/orders/{id}").int_at("owed") == 0
+  })
+}
+
+test "water that was turned away earns no makeup, in the order's hours or in a makeup's" {
+  with_server(() => {
+    world = add_district()
+    id = world.ann.order(100, 0, 10).int_at("id")
+    go_to_hour(10)
+    _ = world.read(world.ann, 0, 0, 10, turned_away: 60)
+    expect world.ann.answer(id, "accept").int_at("litres") == litres(40, 10)
+
+    go_to_hour(27)
+    _ = world.read(world.ann, 0, 23, 27, turned_away: 100)
+    expect world.makeups(id) == ["finished 23-27"]
+    expect ask_for(world.ann, id, 50).text_at("code") == "nothing_owed"
+  })
+}
+
+test "a makeup that falls short is followed by another" {
+  with_server(() => {
+    world = add_district()
+    id = world.short_order()
+    _ = world.ann.answer(id, "accept")
+    go_to_hour(27)
+    _ = world.read(world.ann, 100, 23, 26)
+    expect world.makeups(id) == ["accepted 23-27"]
+    go_to_hour(51)
+    expect world.makeups(id) == ["finished 23-27", "offered 64-65"]
+  })
+}
+
+test "a makeup waits for room upstream, and then holds it" {
+  with_server(() => {
+    world = add_district()
+    _ = world.bo.order(51, 26, 40)
+    id = world.short_order()
+    expect world.makeups(id) == ["offered 40-44"]
+    expect world.bo.order(51, 43, 50).text_at("code") == "no_room"
+    expect world.ann.order(1, 43, 50).text_at("code") == "no_room"
+
+    _ = world.ann.answer(id, "decline")
+    expect world.bo.order(51, 43, 50).status() == 201
+  })
+}
+
+test "shortfalls that are recorded at once aren't offered the same room" {
+  with_server(() => {
+    world = add_district()
+    farmers = [world.ann, world.bo]
+    ids = [0, 1].map(i => farmers[i].order(100, i * 4, i * 4 + 4).int_at("id"))
+    go_to_hour(10)
+    _ = tasks.map_index(2, i => world.read(farmers[i], 0, i * 4, i * 4 + 4).status())
+    expect ids.flat_map(id => world.makeups(id)).sorted() == ["offered 23-27", "offered 27-31"]
+  })
+}
+
+test "an offer that's declined or ignored is still owed, and the farmer asks for the next" {
+  with_server(() => {
+    world = add_district()
+    id = world.short_order()
+    expect ask_for(world.ann, id, 30).text_at("code") == "makeup_open"
+    expect world.ann.answer(id, "decline").text_at("status") == "declined"
+    expect world.ann.answer(id, "accept").text_at("code") == "not_open"
+
+    expect ask_for(world.ann, id, 5).text_at("code") == "in_the_past"
+    expect ask_for(world.ann, id, 30, flow: 101).text_at("code") == "no_room"
+    expect ask_for(world.ann, id, 30, flow: 50).status() == 201
+    go_to_hour(40)
+    expect world.makeups(id) == ["declined 23-27", "lapsed 30-38"]
+    expect world.read(world.ann, 50, 30, 38).int_at("unordered") == litres(50, 8)
+    expect world.ann.client.get("/orders/{id}").int_at("owed") == litres(100, 4)
+  })
+}
+
+test "only its farmer answers a makeup, and only before it begins" {
+  with_server(() => {
+    world = add_district()
+    id = world.short_order()
+    expect world.bo.client.get("/makeups").int_at("items.size") == 0
+    expect world.bo.client.post("/makeups/1/accept", "").status() == 404
+    expect ask_for(world.bo, id, 30).status() == 404
+    expect world.rider.post("/makeups/1/accept", "").status() == 403
+
+    _ = world.ann.answer(id, "accept")
+    go_to_hour(23)
+    expect world.ann.answer(id, "decline").text_at("code") == "already_begun"
+  })
+}

@@ -1,0 +1,65 @@
+// The stored makeup runs. This is the only module that adds one, or changes its times.
+import json { Json }
+import sql { Row }
+import server/db { Tx }
+import ./access
+import ./orders { Order }
+import ./rules/makeup_run
+import ./rules/water { Litres, PositiveFlow, Run, Span }
+import ./schedule
+
+// An offer holds its room in the canals, so accepting it can't fail for lack of any.
+pub table Status | is_open: Bool | was_passed_up: Bool {
+  offered        | true          | false
+  accepted       | true          | false
+  finished       | false         | false
+  declined       | false         | true
+  lapsed         | false         | true
+  withdrawn      | false         | false
+}
+
+pub Status is Json
+pub Status is Row
+
+pub data Makeup is Json, Row {
+  id: Int,
+  order_id: Int,
+  gate_id: Int,
+  flow: PositiveFlow,
+  starts_at: Moment,
+  ends_at: Moment,
+  litres: Litres,
+  status: Status,
+}
+
+pub fn Makeup.run(self) -> Run {
+  Run { span: Span.between(@starts_at, @ends_at), flow: @flow }
+}
+
+// An order has one open makeup at a time, so if it has one, that's the latest.
+pub fn latest(edit tx: Tx, order_id: Int) -> Makeup? {
+  tx.one<Makeup>(
+    "select * from {access.all_makeups()} where order_id = {order_id} order by id desc limit 1"
+  )
+}
+
+// This leaves the farmer time to answer, and the riders time to plan.
+pub fn usual_start(now: Moment) -> Moment { (now + 12h).round_up(1h) }
+
+// Returns none if nothing is owed, or if a section is too small for `flow`.
+pub fn offer(edit tx: Tx, order: Order, flow: PositiveFlow, not_before: Moment) -> Makeup? {
+  route = schedule.route_to(edit tx, order.gate_id)
+  bookings = schedule.bookings_along(edit tx, route, not_before, until: none)
+  run = try makeup_run.plan(order.tally(), flow, not_before.seconds(), route, bookings)
+  tx.execute_one<Makeup>("""
+    insert into {access.all_makeups()} (order_id, gate_id, flow, starts_at, ends_at)
+    values ({order.id}, {order.gate_id}, {run.flow}, {run.span.starts_at()}, {run.span.ends_at()})
+    returning *
+    """)
+}
+
+pub fn set_status(edit tx: Tx, makeup: Makeup, status: Status) -> ignorable Makeup {
+  changed = Makeup { ..makeup, status }
+  tx.save(access.all_makeups(), makeup, changed)
+  changed
+}
