@@ -112,3 +112,37 @@ test "only its farmer answers a makeup, and only before it begins" {
     expect world.ann.answer(id, "decline").text_at("code") == "already_begun"
   })
 }
+
+// Reading 2 is the one that `short_order` gives the dry hours.
+test "a correction shortens or withdraws a makeup that's no longer earned" {
+  with_server(() => {
+    world = add_district()
+    id = world.short_order()
+    _ = world.ann.answer(id, "accept")
+
+    _ = world.void(2)
+    _ = world.read(world.ann, 0, 6, 9, turned_away: 100)
+    expect world.makeups(id) == ["accepted 23-24"]
+    mistake = world.read(world.ann, 100, 9, 10).int_at("id")
+    expect world.makeups(id) == ["withdrawn 23-24"]
+
+    _ = world.void(mistake)
+    expect world.makeups(id) == ["withdrawn 23-24", "offered 23-24"]
+  })
+}
+
+test "a correction stops a makeup that's running, and what it wasn't owed is unordered" {
+  with_server(() => {
+    world = add_district()
+    id = world.short_order()
+    _ = world.ann.answer(id, "accept")
+    go_to_hour(25)
+    during = world.read(world.ann, 100, 23, 25).int_at("id")
+    expect world.makeups(id) == ["accepted 23-27"]
+
+    _ = world.void(2)
+    _ = world.read(world.ann, 0, 6, 10, turned_away: 75)
+    expect world.makeups(id) == ["finished 23-25"]
+    expect world.rider.get("/readings/{during}").int_at("unordered") == litres(100, 1)
+  })
+}

@@ -2,6 +2,7 @@
 import json { Json }
 import sql { Row }
 import server/db { Tx }
+import server/row
 import ./access
 import ./orders { Order }
 import ./rules/makeup_run
@@ -62,4 +63,16 @@ pub fn set_status(edit tx: Tx, makeup: Makeup, status: Status) -> ignorable Make
   changed = Makeup { ..makeup, status }
   tx.save(access.all_makeups(), makeup, changed)
   changed
+}
+
+// Cuts the run off at this second, or withdraws it if that leaves nothing.
+pub fn end_at(edit tx: Tx, makeup: Makeup, second: Int) -> ignorable Makeup {
+  require second <= makeup.ends_at.seconds()
+
+  if second == makeup.ends_at.seconds() { return copy makeup }
+  if second <= makeup.starts_at.seconds() { return set_status(edit tx, makeup, :withdrawn) }
+  row.required(tx.execute_one<Makeup>("""
+    update {access.all_makeups()} set ends_at = {Moment.from_seconds(second)}
+    where id = {makeup.id} returning *
+    """))
 }

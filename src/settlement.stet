@@ -7,6 +7,7 @@ import ./orders { Order }
 import ./rules/shortfall
 import ./rules/water { Span }
 import ./offers { Makeup }
+import ./rules/makeup_run
 
 pub fn review_when_due() {
   jobs_sql.times(access.orders_for_job(), "review_at", key: "id").when_due(review_due)
@@ -43,16 +44,21 @@ fn make_up(edit tx: Tx, order: Order, now: Moment) -> Moment? {
   offer_if_owed(edit tx, order, now)
 }
 
-fn follow(edit tx: Tx, order: Order, makeup: Makeup, now: Moment) -> Moment? {
-  if makeup.status == :offered {
-    if now < makeup.starts_at { return makeup.starts_at }
-    offers.set_status(edit tx, makeup, :lapsed)
+fn follow(edit tx: Tx, order: Order, open: Makeup, now: Moment) -> Moment? {
+  if open.status == :offered and now >= open.starts_at {
+    offers.set_status(edit tx, open, :lapsed)
     return none
   }
 
-  span = makeup.run().span
-  seconds = seconds_read(edit tx, order.gate_id, span)
-  if shortfall.wait_for_readings(span, seconds, order.tally(), now) is some(later) { return later }
+  // A late reading may show that the water was delivered after all, or was turned away.
+  seconds = seconds_read(edit tx, order.gate_id, open.run().span)
+  end = makeup_run.earned_end(open.run(), seconds, order.tally(), now.seconds())
+  makeup = offers.end_at(edit tx, open, end)
+  if makeup.status == :withdrawn { return none }
+  if makeup.status == :offered { return makeup.starts_at }
+
+  later = shortfall.wait_for_readings(makeup.run().span, seconds, order.tally(), now)
+  if later is not none { return later }
   offers.set_status(edit tx, makeup, :finished)
   offer_if_owed(edit tx, order, now)
 }
