@@ -40,7 +40,7 @@ fn add_canal(manager: Manager, edit tx: Tx, new: NewCanal) -> Created<Canal> {
   Created(canal else fail error.conflict("another canal has that name", code: "name_taken"))
 }
 
-data Section is Json, Row {
+pub data Section is Json, Row {
   id: Id<Sections>,
   canal_id: Int,
   name: Text,

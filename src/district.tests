@@ -134,3 +134,7 @@ pub fn District.short_order(self) -> Int {
   _ = @read(@ann, 0, 6, 10)
   id
 }
+
+pub fn set_capacity(section_id: Int, capacity: Int) -> Reply {
+  manager().put("/sections/{section_id}/capacity", json.object().int("capacity", capacity).finish())
+}

@@ -11,6 +11,7 @@ import server/http
 import ./access { Role }
 import ./accounts
 import ./database
+import ./capacities
 import ./makeups
 import ./readings
 import ./orders
@@ -24,6 +25,7 @@ fn add_routes(edit router: http.Router<Text>) {
   readings.add_routes(edit router)
   router.background(settlement.review_when_due)
   makeups.add_routes(edit router)
+  capacities.add_routes(edit router)
   router.health("/healthz", () => true)
 }
 

@@ -8,6 +8,7 @@ import ./orders { Order }
 import ./rules/makeup_run
 import ./rules/water { Litres, PositiveFlow, Run, Span }
 import ./schedule
+import ./rules/capacity { Section }
 
 // An offer holds its room in the canals, so accepting it can't fail for lack of any.
 pub table Status | is_open: Bool | was_passed_up: Bool {
@@ -50,7 +51,7 @@ pub fn usual_start(now: Moment) -> Moment { (now + 12h).round_up(1h) }
 // Returns none if nothing is owed, or if a section is too small for `flow`.
 pub fn offer(edit tx: Tx, order: Order, flow: PositiveFlow, not_before: Moment) -> Makeup? {
   route = schedule.route_to(edit tx, order.gate_id)
-  bookings = schedule.bookings_along(edit tx, route, not_before, until: none)
+  bookings = schedule.bookings_along(edit tx, route.sections, not_before, until: none)
   run = try makeup_run.plan(order.tally(), flow, not_before.seconds(), route, bookings)
   tx.execute_one<Makeup>("""
     insert into {access.all_makeups()} (order_id, gate_id, flow, starts_at, ends_at)
@@ -75,4 +76,21 @@ pub fn end_at(edit tx: Tx, makeup: Makeup, second: Int) -> ignorable Makeup {
     update {access.all_makeups()} set ends_at = {Moment.from_seconds(second)}
     where id = {makeup.id} returning *
     """))
+}
+
+// Stops the makeups that a section no longer has room for, and returns the ids of their orders.
+pub fn stop_over_capacity(edit tx: Tx, section: Section, now: Moment) -> List<Int> {
+  bookings = schedule.bookings_along(edit tx, [section], now, until: none)
+  kept = Set.of(capacity.still_standing(section, bookings).filter_map(each => each.makeup_id))
+
+  var order_ids = List<Int>()
+  for booking in bookings {
+    if booking.makeup_id is some(id) and not kept.has(id) {
+      makeup = row.required(tx.find<Makeup>(access.all_makeups(), id))
+      end_at(edit tx, makeup, now.seconds())
+      order_ids.push(makeup.order_id)
+    }
+  }
+
+  order_ids
 }

@@ -24,34 +24,43 @@ data BookingRow is Row {
   flow: PositiveFlow,
   starts_at: Moment,
   ends_at: Moment,
+  makeup_id: Int?,
 }
 
-// Every farmer's orders and open makeups that share a section with `route`, in the time given.
-pub fn bookings_along(edit tx: Tx, route: Route, from: Moment, until: Moment?) -> List<Booking> {
-  section_ids = route.sections.map(section => section.id)
+// Every farmer's orders and open makeups that use any of `sections` in the time given. Makeups are
+// in the order that they were offered.
+pub fn bookings_along(
+  edit tx: Tx,
+  sections: [Section],
+  from: Moment,
+  until: Moment?,
+) -> List<Booking> {
+  section_ids = sections.map(section => section.id)
   rows = tx.all<BookingRow>("""
-    select gate_id, section.above || section.id as section_ids, flow, starts_at, ends_at
+    select run.*, section.above || section.id as section_ids
     from (
-      select gate_id, flow, starts_at, ends_at from {access.all_orders()}
+      select gate_id, flow, starts_at, ends_at, null::bigint as makeup_id from {access.all_orders()}
       where status <> 'cancelled'
       union all
-      select gate_id, flow, starts_at, ends_at from {access.all_makeups()}
+      select gate_id, flow, starts_at, ends_at, id from {access.all_makeups()}
       where status in ('offered', 'accepted')
     ) run
       join {access.all_gates()} on gate.id = gate_id
       join {access.sections()} on section.id = gate.section_id
     where ends_at > {from} and starts_at < coalesce({until}::timestamptz, 'infinity')
       and (section.above || section.id) && {section_ids}::bigint[]
+    order by makeup_id
     """)
   rows.map(row => Booking {
     gate_id: row.gate_id,
     section_ids: row.section_ids,
     run: Run { span: Span.between(row.starts_at, row.ends_at), flow: row.flow },
+    makeup_id: row.makeup_id,
   })
 }
 
 pub fn has_room(edit tx: Tx, gate_id: Int, run: Run) -> Bool {
   route = route_to(edit tx, gate_id)
-  bookings = bookings_along(edit tx, route, run.span.starts_at(), run.span.ends_at())
+  bookings = bookings_along(edit tx, route.sections, run.span.starts_at(), run.span.ends_at())
   capacity.has_room(route, bookings, run)
 }

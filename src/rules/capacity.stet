@@ -6,8 +6,8 @@ pub data Section { id: Int, capacity: Flow }
 // A gate, and every section that its water passes through.
 pub data Route { gate_id: Int, sections: List<Section> }
 
-// A run that's already planned, anywhere in the district.
-pub data Booking { gate_id: Int, section_ids: List<Int>, run: Run }
+// A run that's already planned, anywhere in the district. It's an order's if it has no `makeup_id`.
+pub data Booking { gate_id: Int, section_ids: List<Int>, run: Run, makeup_id: Int? = none }
 
 // The flow that's booked through a section during one second.
 pub spec fn load(bookings: [Booking], section_id: Int, second: Int) -> Int {
@@ -63,6 +63,35 @@ pub fn first_opening(route: Route, bookings: [Booking], wanted: Run) -> Span? {
 
   if route.sections.any(section => section.capacity < wanted.flow) { return none }
   first_gap(busy_times(route, bookings, wanted.flow), wanted.span)
+}
+
+// The bookings that stand once a section has a new capacity. Makeups that come earlier in the list
+// are kept in preference to later ones.
+pub fn still_standing(section: Section, bookings: [Booking]) -> List<Booking> {
+  claim every booking in bookings {
+    if booking.makeup_id is none { result.has(booking) }
+  }
+
+  claim is_safe_for_makeups(section, result)
+
+  var kept = bookings.filter(booking => booking.makeup_id is none)
+  for booking in bookings {
+    invariant is_safe_for_makeups(section, kept)
+
+    route = Route { gate_id: booking.gate_id, sections: [section] }
+    if booking.makeup_id is not none and has_room(route, kept, booking.run) { kept.push(booking) }
+  }
+
+  kept
+}
+
+// The section is never over its capacity while a makeup is running.
+spec fn is_safe_for_makeups(section: Section, bookings: [Booking]) -> Bool {
+  every booking in bookings {
+    booking.makeup_id is none or every second in booking.run.span.from..booking.run.span.to {
+      load(bookings, section.id, second) <= section.capacity
+    }
+  }
 }
 
 spec fn is_in(spans: [Span], second: Int) -> Bool {

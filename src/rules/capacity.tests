@@ -37,3 +37,15 @@ test "another branch's water doesn't count" {
   elsewhere = Booking { gate_id: 3, section_ids: [7], run: run(0, 10, 500) }
   expect has_room(route(), [elsewhere], run(0, 10, 100))
 }
+
+test "a smaller section keeps every order, and the earliest makeups that still fit" {
+  bookings = [
+    Booking { gate_id: 3, section_ids: [1], run: run(0, 10, 30), makeup_id: 1 },
+    Booking { gate_id: 4, section_ids: [1], run: run(9, 20, 30), makeup_id: 2 },
+    Booking { gate_id: 5, section_ids: [1], run: run(9, 20, 10), makeup_id: 3 },
+    upstream(5, 15, 60),
+    upstream(20, 30, 150),
+  ]
+  kept = still_standing(Section { id: 1, capacity: 100 }, bookings)
+  expect kept.map(booking => booking.gate_id) == [2, 2, 3, 5]
+}
