@@ -26,7 +26,7 @@ expect Int(Role.manager) == 2
 // Anyone who has signed in.
 pub check User { pub id: Int, pub role: Role }
 
-fn User.of(caller: SignedIn<Text>) -> User {
+pub fn User.of(caller: SignedIn<Text>) -> User {
   id = caller.id.to_int() else panic("sign_in only gives out accounts' ids")
   User { id, role: Role.all[caller.role] }
 }

@@ -138,5 +138,12 @@ pub Migrations is db.Schema {
         create index on makeup (ends_at)
         """,
     ),
+    db.step(
+      "index_owed_orders",
+      """
+        create index on water_order (gate_id)
+          where status = 'settled' and delivered + turned_away < ordered
+        """,
+    ),
   ]
 }

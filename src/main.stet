@@ -11,6 +11,7 @@ import server/http
 import ./access { Role }
 import ./accounts
 import ./database
+import ./owed
 import ./capacities
 import ./makeups
 import ./readings
@@ -26,6 +27,7 @@ fn add_routes(edit router: http.Router<Text>) {
   router.background(settlement.review_when_due)
   makeups.add_routes(edit router)
   capacities.add_routes(edit router)
+  owed.add_routes(edit router)
   router.health("/healthz", () => true)
 }
 
