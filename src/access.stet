@@ -196,6 +196,24 @@ pub fn makeups(user: User) -> sql.Rows<Makeups> {
   Makeups.rows().where("makeup.gate_id in (select gate.id from {gates(user)})").read_only()
 }
 
+pub type Months {}
+Months is tables.Shared { name = "closed_month" }
+
+pub fn closed_months() -> sql.Rows<Months> { Months.rows().read_only() }
+pub fn managed_months(_: Manager) -> sql.Writable<Months, sql.Everyone> { Months.rows() }
+
+pub type Bills {}
+Bills is tables.Shared { name = "bill" }
+
+pub fn bills(customer: Customer) -> sql.Rows<Bills> {
+  user = customer.user
+  Bills.rows()
+    .where(if user.role == :manager { "true" } else { "farmer_id = {user.id}" })
+    .read_only()
+}
+
+pub fn managed_bills(_: Manager) -> sql.Writable<Bills, sql.Everyone> { Bills.rows() }
+
 // ## Everyone's rows
 // These have no caller, so package.stet says which modules may use them.
 

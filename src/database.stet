@@ -145,5 +145,40 @@ pub Migrations is db.Schema {
           where status = 'settled' and delivered + turned_away < ordered
         """,
     ),
+    db.step(
+      "create_bills",
+      """
+        create table closed_month (
+          month text primary key,
+          ends_at timestamptz not null unique,
+          ordered_price numeric(8, 2) not null,
+          unordered_price numeric(8, 2) not null,
+          closed_by bigint not null references account);
+        create table bill (
+          id bigserial primary key,
+          month text not null references closed_month,
+          farmer_id bigint not null references account,
+          delivered bigint not null,
+          delivered_charge numeric(19, 2) not null,
+          unordered bigint not null,
+          unordered_charge numeric(19, 2) not null,
+          total numeric(19, 2) not null check (total = delivered_charge + unordered_charge),
+          constraint billed_once unique (month, farmer_id));
+        create index on bill (farmer_id, id);
+        create index on reading (ends_at)
+        """,
+    ),
+    db_rules.on_insert(
+      "no_reading_in_closed_month",
+      "reading",
+      "not exists (select from closed_month where ends_at >= new.ends_at)",
+    ),
+    db_rules.on_update(
+      "billed_reading_is_final",
+      "reading",
+      "not exists (select from closed_month where ends_at >= old.ends_at)",
+    ),
+    db_rules.on_update("bill_is_final", "bill", "false"),
+    db_rules.on_delete("bill_is_kept", "bill", "false"),
   ]
 }

@@ -11,6 +11,7 @@ import server/http
 import ./access { Role }
 import ./accounts
 import ./database
+import ./bills
 import ./owed
 import ./capacities
 import ./makeups
@@ -28,6 +29,7 @@ fn add_routes(edit router: http.Router<Text>) {
   makeups.add_routes(edit router)
   capacities.add_routes(edit router)
   owed.add_routes(edit router)
+  bills.add_routes(edit router)
   router.health("/healthz", () => true)
 }
 

@@ -11,6 +11,7 @@ import ./access { Rider, User }
 import ./canals { Gate, Paging }
 import ./ledger
 import ./rules/water { Flow, Litres, Span, WholeSecond }
+import ./bills
 
 pub fn add_routes(edit router: http.Router<Text>) {
   router.query("GET /readings", list_readings)
@@ -78,10 +79,17 @@ fn NewReading.span(self, now: Moment) -> Span {
   Span.between(@starts_at, @ends_at)
 }
 
+fn check_unbilled(edit tx: Tx, ends_at: Moment) {
+  if bills.is_closed(edit tx, ends_at) {
+    fail error.conflict("the month in which it ends is closed", code: "month_closed")
+  }
+}
+
 fn record(rider: Rider, edit tx: Tx, new: NewReading) -> Created<Credited> {
   _ = error.found(tx.find<Gate>(access.gates(rider.user), new.gate_id))
   now = Clock.now()
   span = new.span(now)
+  check_unbilled(edit tx, new.ends_at)
 
   readings = access.recorded_readings(rider)
   overlapped = tx.one<Int>("""
@@ -109,6 +117,7 @@ fn void(rider: Rider, edit tx: Tx, id: Int) -> Credited {
   readings = access.recorded_readings(rider)
   reading = error.found(tx.find<Reading>(readings, id))
   if reading.voided_by is none {
+    check_unbilled(edit tx, reading.ends_at)
     tx.save(readings, reading, Reading { ..reading, voided_by: rider.user.id, unordered: 0 })
     span = Span.between(reading.starts_at, reading.ends_at)
     ledger.rematch(edit tx, reading.gate_id, span, Clock.now())
