@@ -1,0 +1,213 @@
+// Plays random days in a small district, and after each step checks the stored rows against a plain
+// model and NOTES.md's rules. Nothing here calls the server's own rules.
+import json
+import keys
+import random { Rng }
+import server/scenarios
+import server/test_db
+import ./district { District, Farmer, add_district, add_farmer, go_to_hour, manager, set_capacity }
+import ./main { with_server }
+
+with scenarios
+with Keys, keys.KeyChecks = district.server_keys()
+
+fn numbers(rows: [List<Text?>]) -> List<List<Int>> {
+  rows.map(row => row.map(cell => (cell else "").to_int() else panic("each column is a number")))
+}
+
+// ## The model, which matches every reading from scratch
+
+data Stretch { id: Int, gate_id: Int, from: Int, to: Int, flow: Int, refused: Int }
+
+fn stretches(rows: [List<Text?>]) -> List<Stretch> {
+  numbers(rows)
+    .map(n => Stretch { id: n[0], gate_id: n[1], from: n[2], to: n[3], flow: n[4], refused: n[5] })
+}
+
+fn shared_seconds(a: Stretch, b: Stretch) -> Int {
+  if a.gate_id == b.gate_id { max(0, min(a.to, b.to) - max(a.from, b.from)) } else { 0 }
+}
+
+data Account { id: Int, left: Int, delivered: Int = 0, refused: Int = 0 }
+
+// Returns the water that's left over.
+fn Account.pour(edit self, water: Int) -> Int {
+  taken = min(water, @left)
+  @delivered += taken
+  @left -= taken
+  water - taken
+}
+
+fn expect_credits_match_model() {
+  var accounts = numbers(test_db.rows("select id, ordered from water_order order by starts_at, id"))
+    .map(n => Account { id: n[0], left: n[1] })
+  runs = stretches(test_db.rows("""
+    select id, gate_id, extract(epoch from starts_at)::int8, extract(epoch from ends_at)::int8, flow, 0
+    from (select id, gate_id, starts_at, ends_at, flow from water_order where status <> 'cancelled'
+      union all select order_id, gate_id, starts_at, ends_at, flow from makeup
+      where status in ('accepted', 'finished')) run
+    """))
+  readings = stretches(test_db.rows("""
+    select id, gate_id, extract(epoch from starts_at)::int8, extract(epoch from ends_at)::int8,
+      flow, turned_away_flow
+    from reading where voided_by is null order by starts_at, id
+    """))
+
+  var unordered = List<List<Int>>()
+  for reading in readings {
+    var spare = reading.flow * (reading.to - reading.from)
+    for edit account in accounts {
+      own = runs.filter(run => run.id == account.id)
+      in_hours = own.sum(run => shared_seconds(run, reading) * reading.flow)
+      spare -= in_hours - account.pour(in_hours)
+      for run in own {
+        flow = (run.flow - reading.flow).clamp(0, reading.refused)
+        refused = min(flow * shared_seconds(run, reading), account.left)
+        account.refused += refused
+        account.left -= refused
+      }
+    }
+
+    for edit account in accounts {
+      if runs.any(run => run.id == account.id and shared_seconds(run, reading) > 0) {
+        spare = account.pour(spare)
+      }
+    }
+
+    unordered.push([reading.id, spare])
+  }
+
+  expect unordered == numbers(
+    test_db.rows("select id, unordered from reading where voided_by is null order by starts_at, id")
+  )
+
+  totals: List<List<Int>> = accounts.map(each => [each.id, each.delivered, each.refused])
+  expect totals == numbers(
+    test_db.rows("select id, delivered, turned_away from water_order order by starts_at, id")
+  )
+}
+
+// ## The rules, as queries that find whatever breaks them
+
+fn expect_rules_hold() {
+  // A load only rises when a run starts, so it's enough to look at those times, and at now.
+  expect test_db.rows("""
+    with run as (
+      select run.*, unnest(section.above || section.id) as section_id
+      from (select gate_id, starts_at, ends_at, flow, false as is_makeup from water_order
+          where status <> 'cancelled'
+        union all select gate_id, starts_at, ends_at, flow, true from makeup
+          where status in ('offered', 'accepted')) run
+        join gate on gate.id = gate_id join section on section.id = gate.section_id),
+    instant as (select distinct greatest(starts_at, now()) as t from run)
+    select t, section.id
+    from instant join run on starts_at <= t and t < ends_at join section on section.id = section_id
+    group by t, section.id
+    having (bool_or(is_makeup) and sum(flow) > capacity or count(*) > count(distinct gate_id))
+    """)
+    == []
+
+  // No makeup that's yet to run is for more than the district owes.
+  expect test_db.rows("""
+    select makeup.id from makeup join water_order on water_order.id = order_id
+    where makeup.status in ('offered', 'accepted') and makeup.starts_at > now()
+      and (water_order.status <> 'settled' or litres - makeup.flow >= ordered - delivered - turned_away)
+    """)
+    == []
+
+  // No order is forgotten: it's waiting for a time that's still to come, or for its farmer to ask.
+  expect test_db.rows("""
+    select id from water_order
+    where (status = 'booked' or status = 'settled' and delivered + turned_away < ordered)
+      and not coalesce(review_at > now() - interval '5 seconds', false)
+      and coalesce((select status from makeup where order_id = water_order.id order by id desc limit 1), '')
+        not in ('declined', 'lapsed')
+    """)
+    == []
+}
+
+// ## The days
+
+fn act(world: District, farmer: Farmer, hour: Int, edit rng: Rng) {
+  flow = [0, 30, 50, 50, 100, 120][rng.below(6)]
+  reply = match rng.below(12) {
+    0..=2 => {
+      from = hour + 1 + rng.below(16)
+      farmer.order(max(flow, 40), from, from + 1 + rng.below(8))
+    }
+    3..=6 => {
+      to = hour - rng.below(10)
+      world.read(
+        farmer,
+        flow,
+        to - 1 - rng.below(8),
+        to,
+        turned_away: [0, 0, 20, 100][rng.below(4)],
+      )
+    }
+    7 => world.void(1 + rng.below(4 + hour / 5))
+    8 => set_capacity([world.head, world.tail][rng.below(2)], [0, 60, 100, 150, 150][rng.below(5)])
+    9 => manager().post("/orders/{1 + rng.below(24)}/cancel", "")
+    10 => manager().post("/makeups/{1 + rng.below(16)}/decline", "")
+    else => manager().post("/makeups", json.object().int("order_id", 1 + rng.below(12)).finish())
+  }
+
+  expect reply.status() is 200 | 201 | 404 | 409
+}
+
+fn accept_most_offers(edit rng: Rng) {
+  for row in numbers(test_db.rows("select id from makeup where status = 'offered' order by id")) {
+    if rng.below(4) > 0 {
+      expect manager().post("/makeups/{row[0]}/accept", "").status() == 200
+    }
+  }
+}
+
+// Random readings seldom land on a makeup, so these aim at the ones that have just run.
+fn read_makeups(world: District, farmers: [Farmer], edit rng: Rng) {
+  for run in stretches(test_db.rows("""
+    select id, gate_id, extract(epoch from starts_at)::int8, extract(epoch from ends_at)::int8, flow, 0
+    from makeup where status = 'accepted' and starts_at < now() - interval '1 hour' order by id
+    """)) {
+    farmer =
+      farmers.first_where(each => each.gate_id == run.gate_id) else panic("it's one of these")
+    midnight = district.at_hour(0).seconds()
+    (from, to) = ((run.from - midnight) / 3600, (run.to - midnight).ceil_div(3600))
+    flow = [run.flow, run.flow / 2][rng.below(2)]
+    reply = world.read(farmer, flow, from, to, turned_away: [0, 10][rng.below(2)])
+    expect reply.status() == 201 or reply.text_at("code") is "overlaps" | "in_the_future"
+  }
+}
+
+fn play(seed: Int) {
+  world = add_district()
+  farmers = [world.ann, world.bo, add_farmer("cy", world.tail)]
+  var rng = random.new(u64(seed))
+  for round in 0..24 {
+    hour = round * 7
+    go_to_hour(hour)
+    read_makeups(world, farmers, edit rng)
+    for _ in 0..5 {
+      act(world, farmers[rng.below(3)], hour, edit rng)
+      expect_rules_hold()
+    }
+
+    accept_most_offers(edit rng)
+    expect_credits_match_model()
+  }
+
+  go_to_hour(31 * 24)
+  prices = `{"ordered_price":1,"unordered_price":2}`
+  expect manager().post("/months/2027-03/close", prices).status() == 201
+  expect test_db.rows("select farmer_id, delivered + unordered from bill order by 1")
+    == test_db.rows("""
+      select farmer_id, sum(flow * extract(epoch from ends_at - starts_at))::int8
+      from reading join gate on gate.id = gate_id where voided_by is null group by 1 order by 1
+      """)
+}
+
+test "the rules hold through a random week" {
+  set_time_limit(5m)
+  seed = each(0..8)
+  with_server(() => play(seed))
+}
