@@ -76,6 +76,8 @@ pub fn Farmer.order(self, flow: Int, from: Int, to: Int) -> Reply {
   @client.post("/orders", body.put("starts_at", at_hour(from)).finish())
 }
 
+pub fn hour_now() -> Int { (checkpoint().at - at_hour(0).ms()).floor_div(3_600_000) }
+
 pub fn let_jobs_run() { wait(3s) }
 
 pub fn go_to_hour(hour: Int) {

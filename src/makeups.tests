@@ -146,3 +146,18 @@ test "a correction stops a makeup that's running, and what it wasn't owed is uno
     expect world.rider.get("/readings/{during}").int_at("unordered") == litres(100, 1)
   })
 }
+
+test "a rider lists a gate's orders, readings and accepted makeups" {
+  with_server(() => {
+    world = add_district()
+    id = world.short_order()
+    expect world.rider.get("/makeups?status=accepted").int_at("items.size") == 0
+    expect world.ann.answer(id, "accept").status() == 200
+    expect world.ann.answer(id, "accept").status() == 200
+
+    for (list, size) in [("/orders?", 1), ("/readings?", 2), ("/makeups?status=accepted&", 1)] {
+      expect world.rider.get("{list}gate_id={world.ann.gate_id}").int_at("items.size") == size
+      expect world.rider.get("{list}gate_id={world.bo.gate_id}").int_at("items.size") == 0
+    }
+  })
+}

@@ -97,3 +97,18 @@ test "a reading is of time that has passed, and a farmer can only look at their 
     expect world.bo.client.get("/readings/{id}").status() == 404
   })
 }
+
+test "whatever fails, a reading that's sent again is credited once and earns one makeup" {
+  set_time_limit(5m)
+  with_server(() => {
+    first = add_district()
+    order = first.ann.order(100, 0, 10).int_at("id")
+    go_to_hour(10)
+
+    world = District { ..first, rider: first.rider.with_header("idempotency-key", "k") }
+    _ = simulate(() => world.read(world.ann, 60, 0, 10))
+    expect world.read(world.ann, 60, 0, 10).status() == 201
+    expect world.rider.get("/orders/{order}").int_at("delivered") == litres(60, 10)
+    expect test_db.rows("select litres from makeup") == [["{litres(40, 10)}"]]
+  })
+}

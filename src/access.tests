@@ -1,0 +1,61 @@
+import json
+import keys
+import time
+import server/access_test
+import server/scenarios { TestClient }
+import ./district { Farmer, add_canal, add_farmer, add_person, add_section, at_hour, manager }
+import ./main { with_server }
+
+with scenarios
+with Keys, keys.KeyChecks = district.server_keys()
+
+fn record(rider: TestClient, farmer: Farmer, from: Moment, hours: Int) {
+  body = json.object().int("gate_id", farmer.gate_id).int("flow", 1).put("starts_at", from)
+  expect rider.post("/readings", body.put("ends_at", from + 1h * hours).finish()).status() == 201
+}
+
+fn set_up_farmer(name: Str) -> access_test.Customer {
+  turn = manager().get("/canals").int_at("items.size")
+  farmer = add_farmer(name, add_section(add_canal("canal {turn}"), 1000))
+  rider = add_person("rider", "rider").client
+
+  // Each farmer in turn has a bill for a later month of last year.
+  month = time.YearMonth.parse("2026-0{turn + 5}") else panic("there are only a few turns")
+  record(rider, farmer, month.first_day().start_of_day(), 1 + turn)
+  _ = manager().post("/months/{month}/close", `{"ordered_price":1,"unordered_price":1}`)
+  _ = farmer.client.get("/bills?month={month}")
+
+  // Three orders fall short and are offered makeups, of which two are declined and one is moved.
+  now = district.hour_now()
+  ids = [1, 2, 3, 300, 301, 302, 303].map(
+    from => farmer.order(10, now + from, now + from + 1).int_at("id")
+  )
+  district.go_to_hour(now + 4)
+  record(rider, farmer, at_hour(now), 4)
+  for id in ids[..2] { _ = farmer.answer(id, "decline") }
+  moved = json.object().int("order_id", ids[0]).put("not_before", at_hour(now + 100))
+  _ = farmer.client.post("/makeups", moved.finish())
+  _ = farmer.client.post("/orders/{ids[3]}/cancel", "")
+  _ = farmer.order(10, now + 400, now + 401)
+  for list in ["/orders", "/makeups"] { _ = farmer.client.get(list) }
+
+  access_test.Customer {
+    people: [farmer.client],
+    staff: [manager(), rider],
+    staff_only: [
+      "/accounts/*", "POST /canals", "POST /sections", "POST /gates", "/sections/:id/capacity",
+      "POST /readings/*", "/owed", "/canals/:id/owed", "/months/:month/close",
+    ],
+    refused: [(rider, "POST PUT /* except /readings/*")],
+  }
+}
+
+// This finds each route by itself, including any that's added later.
+test "each route keeps farmers apart, and riders only write readings" {
+  set_time_limit(5m)
+  access_test.run(with_server, set_up_farmer, [
+    :shared_reply("GET /canals"),
+    :shared_reply("GET /sections"),
+    :shared_reply("GET /months"),
+  ])
+}
