@@ -115,6 +115,7 @@ pub fn hour_of(text: Str) -> Int {
 
 // Each of an order's makeups, as its status and hours.
 pub fn District.makeups(self, order_id: Int) -> List<Text> {
+  let_jobs_run()
   page = @rider.get("/makeups?order_id={order_id}")
   List.filled_by(page.int_at("items.size"), i => {
     (from, to) = (page.text_at("items.{i}.starts_at"), page.text_at("items.{i}.ends_at"))
@@ -124,6 +125,7 @@ pub fn District.makeups(self, order_id: Int) -> List<Text> {
 
 // Answers the order's latest makeup.
 pub fn Farmer.answer(self, order_id: Int, verb: Str) -> Reply {
+  let_jobs_run()
   page = @client.get("/makeups?order_id={order_id}")
   @client.post("/makeups/{page.int_at("items.{page.int_at("items.size") - 1}.id")}/{verb}", "")
 }
@@ -134,6 +136,7 @@ pub fn District.short_order(self) -> Int {
   go_to_hour(10)
   _ = @read(@ann, 100, 0, 6)
   _ = @read(@ann, 0, 6, 10)
+  let_jobs_run()
   id
 }
 

@@ -104,6 +104,7 @@ test "only its farmer answers a makeup, and only before it begins" {
     id = world.short_order()
     expect world.bo.client.get("/makeups").int_at("items.size") == 0
     expect world.bo.client.post("/makeups/1/accept", "").status() == 404
+    expect world.bo.client.post("/makeups/1/decline", "").status() == 404
     expect ask_for(world.bo, id, 30).status() == 404
     expect world.rider.post("/makeups/1/accept", "").status() == 403
 

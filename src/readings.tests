@@ -106,9 +106,14 @@ test "whatever fails, a reading that's sent again is credited once and earns one
     go_to_hour(10)
 
     world = District { ..first, rider: first.rider.with_header("idempotency-key", "k") }
-    _ = simulate(() => world.read(world.ann, 60, 0, 10))
+    simulate(() => {
+      _ = world.read(world.ann, 60, 0, 10)
+      scenarios.wait(1s)  // The offer is made in this time.
+    })
+
     expect world.read(world.ann, 60, 0, 10).status() == 201
     expect world.rider.get("/orders/{order}").int_at("delivered") == litres(60, 10)
+    district.let_jobs_run()
     expect test_db.rows("select litres from makeup") == [["{litres(40, 10)}"]]
   })
 }

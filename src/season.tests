@@ -190,6 +190,8 @@ fn play(seed: Int) {
     for _ in 0..5 {
       act(world, farmers[rng.below(3)], hour, edit rng)
       expect_rules_hold()
+      scenarios.wait(1s)  // The job makes its offers in this time.
+      expect_rules_hold()
     }
 
     accept_most_offers(edit rng)

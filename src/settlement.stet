@@ -13,62 +13,83 @@ pub fn review_when_due() {
   jobs_sql.times(access.orders_for_job(), "review_at", key: "id").when_due(review_due)
 }
 
+// Only this job makes offers unasked, one in each transaction. Finding room means reading all of a
+// canal's bookings, and a single request can leave hundreds of orders short.
 fn review_due(_owner: Text, edit tx: Tx, id: Str) {
-  review(edit tx, id.to_int() else panic("an order's id is a number"), Clock.now())
-}
+  now = Clock.now()
+  order_id = id.to_int() else panic("an order's id is a number")
+  if review(edit tx, order_id, now) is not :offer { return }
 
-// Brings an order up to date with its readings and the clock, and notes when time alone could next
-// change it. It's safe to call this at any time.
-pub fn review(edit tx: Tx, order_id: Int, now: Moment) {
   order = row.required(tx.find<Order>(access.all_orders(), order_id))
-  var status = order.status, review_at: Moment? = none
-  if status == :booked {
-    seconds = seconds_read(edit tx, order.gate_id, order.span())
-    review_at = shortfall.wait_for_readings(order.span(), seconds, order.tally(), now)
-    if review_at is none { status = :settled }
+  review_at = match offers.offer(edit tx, order, order.flow, offers.usual_start(now)) {
+    some(makeup) => makeup.starts_at
+    none => now + 1h  // A section is too small, until a manager raises its capacity again.
   }
 
-  if status == :settled { review_at = make_up(edit tx, order, now) }
+  tx.save(access.all_orders(), order, Order { ..order, review_at })
+}
+
+// What an order needs next from the job.
+pub type Need = nothing | review_at(Moment) | offer
+
+// Brings an order up to date with its readings and the clock, and tells the job when to look at it
+// again. It's safe to call this at any time.
+pub fn review(edit tx: Tx, order_id: Int, now: Moment) -> ignorable Need {
+  order = row.required(tx.find<Order>(access.all_orders(), order_id))
+  (status, need) = match order.status {
+    :cancelled => (order.status, Need.nothing)
+    :settled => (order.status, make_up(edit tx, order, now))
+    :booked => match wait_for_readings(edit tx, order, order.span(), now) {
+      some(later) => (order.status, Need.review_at(later))
+      none => (orders.Status.settled, offer_if_owed(order))
+    }
+  }
+
+  review_at: Moment? = match need {
+    :nothing => none
+    :review_at(later) => later
+    :offer => now
+  }
+
   tx.save(access.all_orders(), order, Order { ..order, status, review_at })
+  need
 }
 
-// Returns when to look at the order again, if ever.
-fn make_up(edit tx: Tx, order: Order, now: Moment) -> Moment? {
-  if offers.latest(edit tx, order.id) is some(last) {
-    if last.status.is_open { return follow(edit tx, order, last, now) }
-
-    // The same time would only be offered again, so it's for the farmer to ask for another.
-    if last.status.was_passed_up { return none }
-  }
-
-  offer_if_owed(edit tx, order, now)
+fn offer_if_owed(order: Order) -> Need {
+  if order.tally().owed() > 0 { :offer } else { :nothing }
 }
 
-fn follow(edit tx: Tx, order: Order, open: Makeup, now: Moment) -> Moment? {
+fn make_up(edit tx: Tx, order: Order, now: Moment) -> Need {
+  last = offers.latest(edit tx, order.id) else return offer_if_owed(order)
+  if last.status.is_open { return follow(edit tx, order, last, now) }
+
+  // The same time would only be offered again, so it's for the farmer to ask for another.
+  if last.status.was_passed_up { :nothing } else { offer_if_owed(order) }
+}
+
+fn follow(edit tx: Tx, order: Order, open: Makeup, now: Moment) -> Need {
   if open.status == :offered and now >= open.starts_at {
     offers.set_status(edit tx, open, :lapsed)
-    return none
+    return :nothing
   }
 
   // A late reading may show that the water was delivered after all, or was turned away.
   seconds = seconds_read(edit tx, order.gate_id, open.run().span)
   end = makeup_run.earned_end(open.run(), seconds, order.tally(), now.seconds())
   makeup = offers.end_at(edit tx, open, end)
-  if makeup.status == :withdrawn { return none }
-  if makeup.status == :offered { return makeup.starts_at }
+  if makeup.status == :withdrawn { return :nothing }
+  if makeup.status == :offered { return :review_at(makeup.starts_at) }
 
-  later = shortfall.wait_for_readings(makeup.run().span, seconds, order.tally(), now)
-  if later is not none { return later }
+  if wait_for_readings(edit tx, order, makeup.run().span, now) is some(later) {
+    return :review_at(later)
+  }
+
   offers.set_status(edit tx, makeup, :finished)
-  offer_if_owed(edit tx, order, now)
+  offer_if_owed(order)
 }
 
-fn offer_if_owed(edit tx: Tx, order: Order, now: Moment) -> Moment? {
-  if order.tally().owed() == 0 { return none }
-  match offers.offer(edit tx, order, order.flow, offers.usual_start(now)) {
-    some(makeup) => makeup.starts_at
-    none => now + 1h  // A section is too small, until a manager raises its capacity again.
-  }
+fn wait_for_readings(edit tx: Tx, order: Order, run: Span, now: Moment) -> Moment? {
+  shortfall.wait_for_readings(run, seconds_read(edit tx, order.gate_id, run), order.tally(), now)
 }
 
 // How much of `span` the gate's readings cover.
