@@ -23,13 +23,18 @@ import ./settlement
 fn add_routes(edit router: http.Router<Text>) {
   accounts.add_routes(edit router)
   canals.add_routes(edit router)
-  orders.add_routes(edit router)
-  readings.add_routes(edit router)
-  router.background(settlement.review_when_due)
-  makeups.add_routes(edit router)
-  capacities.add_routes(edit router)
   owed.add_routes(edit router)
-  bills.add_routes(edit router)
+
+  // These work through all of a canal's bookings, a gate's readings or a month's bills.
+  router.with(http.Options { cpu: 10s }, group => {
+    orders.add_routes(edit group)
+    readings.add_routes(edit group)
+    makeups.add_routes(edit group)
+    capacities.add_routes(edit group)
+    bills.add_routes(edit group)
+  })
+
+  router.background(settlement.review_when_due)
   router.health("/healthz", () => true)
 }
 
