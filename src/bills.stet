@@ -11,7 +11,7 @@ import server/row
 import server/row_ids
 import server/verbs { Verbs }
 import ./access { Customer, Manager }
-import ./canals { Paging }
+import ./inputs { Paging }
 import ./rules/pricing { Money, Price }
 import ./rules/shortfall
 import ./rules/water { Litres }

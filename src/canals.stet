@@ -5,12 +5,11 @@ import json { Json }
 import sql { Row }
 import server/db { Page, Tx }
 import server/http { Created, SignedIn }
-import server/owned
 import server/row
 import server/row_ids { Id }
 import server/verbs { Verbs }
 import ./access { Canals, Gates, Manager, Role, Sections, User }
-import ./accounts { Name }
+import ./inputs { Name, Paging }
 import ./rules/water { Flow }
 
 pub fn add_routes(edit router: http.Router<Text>) {
@@ -21,9 +20,6 @@ pub fn add_routes(edit router: http.Router<Text>) {
   router.read("GET /gates", list_gates)
   router.change("POST /gates", add_gate)
 }
-
-// Reads a list's `after` and `limit` from the query string.
-pub type Paging = owned.Wanted<200>
 
 pub data Canal is Json, Row { id: Id<Canals>, name: Text }
 data NewCanal is Json { name: Name }

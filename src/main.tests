@@ -18,3 +18,11 @@ test "only managers hand out tokens, and a new token ends the last one" {
     expect ann.client.post(path, "").status() == 401
   })
 }
+
+test "only managers list the accounts, and no token is shown" {
+  with_server(() => {
+    rex = add_person("rex", "rider")
+    expect manager().get("/accounts").json_at("items.1") == `{"id":2,"name":"rex","role":"rider"}`
+    expect rex.client.get("/accounts").status() == 403
+  })
+}

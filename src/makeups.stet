@@ -5,7 +5,7 @@ import server/db { Page, Tx }
 import server/http { Created }
 import server/verbs { Verbs }
 import ./access { Customer, User }
-import ./canals { Paging }
+import ./inputs { Paging }
 import ./offers { Makeup, Status }
 import ./orders { Order }
 import ./rules/water { PositiveFlow, WholeSecond }

@@ -7,7 +7,8 @@ import server/http { Created }
 import server/row
 import server/verbs { Verbs }
 import ./access { Customer, User }
-import ./canals { Gate, Paging }
+import ./canals { Gate }
+import ./inputs { Paging }
 import ./rules/water { Litres, PositiveFlow, Run, Span, WholeSecond }
 import ./schedule
 import ./rules/shortfall { Fault, Tally }

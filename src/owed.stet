@@ -6,7 +6,8 @@ import server/db { Page, Tx }
 import server/http
 import server/verbs { Verbs }
 import ./access { Manager }
-import ./canals { Canal, Paging }
+import ./canals { Canal }
+import ./inputs { Paging }
 import ./rules/water { Litres }
 
 pub fn add_routes(edit router: http.Router<Text>) {

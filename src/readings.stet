@@ -8,7 +8,8 @@ import server/http { Created }
 import server/row
 import server/verbs { Verbs }
 import ./access { Rider, User }
-import ./canals { Gate, Paging }
+import ./canals { Gate }
+import ./inputs { Paging }
 import ./ledger
 import ./rules/water { Flow, Litres, Span, WholeSecond }
 import ./bills
