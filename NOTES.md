@@ -5,6 +5,8 @@ SPEC.md is a brief, so each of these was decided here. The owner may want anothe
 
 - **How does the service know that a farmer turned water away?** The rider says so, in the reading.
   Any other shortfall is the district's, even for hours that nobody read.
+- **Does refusing extra flow count as turning water away?** No, only flow that was ordered does. So
+  the district can't clear a debt by offering a flood.
 - **Is declining an offer the same as turning water away?** No: the water stays owed, with no
   expiry. Turning away a makeup run at the gate does forfeit it.
 - **May ordinary orders overbook a canal?** No. An order that doesn't fit is refused, and it doesn't
@@ -22,3 +24,40 @@ SPEC.md is a brief, so each of these was decided here. The owner may want anothe
    order is credited with more than it asked for.
 5. Nobody is billed twice for the same water, and a bill never changes.
 6. A farmer can't see or change another farmer's water or bills, and can't write a reading.
+
+## Other rules
+**Orders**
+- An order starts in the future, within 366 days, and lasts 1 to 744 hours. It can be cancelled
+  until it starts.
+- A gate takes one order or makeup at a time. A flow or a capacity is at most 10,000,000 L/s.
+- One account may send 5,000 requests an hour to order, cancel, answer or ask for makeups, and read
+  bills.
+
+**Readings**
+- A reading has ended, within the last 366 days, and is at most 31 days long. Any rider may read any
+  gate, or void any reading. A voided one stays on file, and counts for nothing.
+- An order first gets the water that ran in its own hours, up to its volume. The rest of the reading
+  fills the orders that it overlaps, oldest first. A reading that overlaps none is all unordered.
+- Water that was turned away is no longer due, so later water doesn't refill it.
+- A gate's readings are matched in order of time, so a late or voided one can change later credits.
+  If it shows that a makeup wasn't earned, the water of that makeup becomes unordered.
+
+**Shortfalls and makeups**
+- An order is settled once its hours are over and it's filled or wholly read, or else 24 hours
+  later. A makeup is finished in the same way. Later readings still change what's owed.
+- An offer is at the order's flow, in the first opening from 12 hours ahead, rounded up to the hour.
+  If a section is too small for that flow, it's tried again each hour.
+- An order has one open makeup at a time, of at most 31 days. If that falls short, another follows.
+- An offer holds its room. It can be accepted or declined until it starts, and otherwise lapses.
+  After a decline or a lapse, the farmer or a manager has to ask for the next.
+- A makeup is shortened, stopped or withdrawn when a reading lowers what's owed.
+- A change of capacity is never refused. Orders stand. Makeups that no longer fit are stopped or
+  withdrawn, with older ones kept first, and are offered again.
+- The water owed on a lateral counts under that canal, and not under the one that feeds it.
+
+**Bills**
+- A reading is billed whole, in the month in which it ends. Midnight on the 1st ends the month before.
+- A month can be closed from 24 hours after its end, once each earlier month with readings is.
+  That closes the earlier ones without any, too.
+- Each farmer with a reading in the month gets a bill. Each of its two charges is rounded, half a
+  cent up. A price is at most 100,000.00.
