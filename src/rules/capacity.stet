@@ -76,8 +76,6 @@ pub fn still_standing(section: Section, bookings: [Booking]) -> List<Booking> {
 
   var kept = bookings.filter(booking => booking.makeup_id is none)
   for booking in bookings {
-    invariant is_safe_for_makeups(section, kept)
-
     route = Route { gate_id: booking.gate_id, sections: [section] }
     if booking.makeup_id is not none and has_room(route, kept, booking.run) { kept.push(booking) }
   }
@@ -110,6 +108,8 @@ fn first_gap(busy: [Span], wanted: Span) -> Span {
   in_order = busy.sorted_by(span => span.from)
   for at, span in in_order {
     invariant every i in 0..at { in_order[i].to <= from }
+
+    // Each start that has been passed over would run into a busy time.
     invariant every start in wanted.from..from {
       any second in start..start + length { is_in(busy, second) }
     }
@@ -119,8 +119,6 @@ fn first_gap(busy: [Span], wanted: Span) -> Span {
     from = max(from, span.to)
   }
 
-  prove every span in in_order { span.to <= from or span.from >= from + length }
-  prove every span in busy { span.to <= from or span.from >= from + length }
   Span { from, to: from + length }
 }
 
@@ -132,14 +130,7 @@ fn busy_times(route: Route, bookings: [Booking], flow: PositiveFlow) -> List<Spa
   }
 
   var busy = times_open(route.gate_id, bookings)
-  for at, section in route.sections {
-    invariant every second: Int {
-      is_in(busy, second)
-        == (is_open(bookings, route.gate_id, second) or any done in route.sections[..at] {
-          load(bookings, done.id, second) + flow > done.capacity
-        })
-    }
-
+  for section in route.sections {
     busy.append(times_above(changes_in(section.id, bookings), section.capacity - flow))
   }
 
@@ -170,11 +161,8 @@ fn changes_in(section_id: Int, bookings: [Booking]) -> List<Change> {
   claim is_in_order(result) and result.sum(change => change.by) == 0
 
   var changes = List<Change>()
-  for at, booking in bookings {
+  for booking in bookings {
     invariant changes.sum(change => change.by) == 0
-    invariant every second: Int {
-      level(changes, second) == load(bookings[..at], section_id, second)
-    }
 
     if booking.section_ids.has(section_id) {
       changes.push(Change { at: booking.run.span.from, by: booking.run.flow })

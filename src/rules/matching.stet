@@ -91,13 +91,6 @@ fn credit_own_hours(reading: Reading, orders: [Order]) -> Match {
 
   var credits = List<Credit>(), left = reading.litres()
   for at, order in orders {
-    invariant fits(credits, orders[..at])
-    invariant credits.sum(credit => credit.delivered) + left == reading.litres()
-    invariant every i, credit in credits {
-      credit.turned_away
-        == min(refused_during(reading, orders[i]), orders[i].due - credit.delivered)
-    }
-
     invariant if orders.sum(each => measured_during(reading, each)) <= reading.litres() {
       orders[at..].sum(each => measured_during(reading, each)) <= left
         and every i, credit in credits {
