@@ -68,10 +68,10 @@ A refusal has an `error`, and most have a `code`, such as `no_room`, or the `fie
 - A reading's credits and its unordered water add up to exactly what was measured. No order gets
   more than it's due, and none that the reading overlaps is left short while water is unordered.
 - Ordered water that a farmer turned away is taken off what they're due, and they're blamed for no
-  other. A makeup is planned for the rest alone, rounded up to a whole second of flow, and a planned
-  one is given an end that goes no further than that.
+  other. A makeup is planned for the rest alone, rounded up to a whole second of flow. If a reading
+  lowers that, the end that's worked out for a makeup lets no more run from then on.
 - A new order or makeup keeps each section above its gate within capacity at every second of its
-  run. Room is found whenever there is some, at the earliest start.
+  run. An order that fits is found to fit, and a makeup gets the earliest start that does.
 - After a change of capacity, the makeups that are kept fit in that section.
 - A charge is the volume times the price, to the nearest cent.
 

@@ -39,6 +39,15 @@ pub fn plan(
       and flow * (run.span.to - run.span.from) >= min(earned, flow * 31 * 24 * 3600)
   }
 
+  // They don't wait longer for it than they have to.
+  claim if result is some(run) {
+    every start in not_before..run.span.from {
+      any second in start..start + (run.span.to - run.span.from) {
+        not capacity.is_free(route, bookings, flow, second)
+      }
+    }
+  }
+
   if tally.owed() == 0 { return none }
   seconds = min(tally.owed().ceil_div(flow), max_seconds)
   wanted = Run { span: Span { from: not_before, to: not_before + seconds }, flow }
