@@ -64,6 +64,21 @@ pub fn match_reading(reading: Reading, orders: [Order]) -> Match {
     }
   }
 
+  // Spare water doesn't refill what the farmer refused.
+  claim every i, credit in result.credits {
+    credit.turned_away >= min(
+      refused_during(reading, orders[i]),
+      orders[i].due - measured_during(reading, orders[i]),
+    )
+  }
+
+  // An order only gets water from outside its own hours once every older one has all that it's due.
+  claim every i, credit in result.credits {
+    if credit.delivered > measured_during(reading, orders[i]) {
+      every older in 0..i { is_filled(result.credits[older], orders[older]) }
+    }
+  }
+
   var matched = credit_own_hours(reading, orders)
   fill_from_spare(edit matched, orders)
   matched
@@ -75,10 +90,18 @@ spec fn fits(credits: [Credit], orders: [Order]) -> Bool {
   }
 }
 
+spec fn is_filled(credit: Credit, order: Order) -> Bool {
+  credit.delivered + credit.turned_away == order.due
+}
+
 spec fn Match.total(self) -> Int { @credits.sum(credit => credit.delivered) + @unordered }
 
 fn credit_own_hours(reading: Reading, orders: [Order]) -> Match {
   claim fits(result.credits, orders) and result.total() == reading.litres()
+  claim every i, credit in result.credits {
+    credit.delivered <= measured_during(reading, orders[i])
+  }
+
   claim every i, credit in result.credits {
     credit.turned_away == min(refused_during(reading, orders[i]), orders[i].due - credit.delivered)
   }
@@ -117,6 +140,12 @@ fn fill_from_spare(edit matched: Match, orders: [Order]) {
 
   claim if matched.unordered > 0 {
     every i, credit in matched.credits { credit.delivered + credit.turned_away == orders[i].due }
+  }
+
+  claim every i, credit in matched.credits {
+    if credit.delivered > (old matched).credits[i].delivered {
+      every older in 0..i { is_filled(matched.credits[older], orders[older]) }
+    }
   }
 
   for i, order in orders {

@@ -28,6 +28,9 @@ test outcome {
   reading(1, 9, 10), [order(1, 0, 6, 10)]                       => "60/0 +20"
   reading(0, 5, 10), []                                         => "+50"
 
+  // When there isn't enough to spare for both, the older order is filled first.
+  reading(3, 9, 10), [order(1, 0, 4, 10), order(2, 8, 12, 10)]  => "40/0 20/0 +0"
+
   // A farmer may turn away all of the flow or part of it, but only what they ordered.
   reading(0, 9, 0, 10), [order(1, 0, 6, 10), order(2, 6, 12, 10)] => "0/60 0/30 +0"
   reading(0, 6, 5, 3), [order(1, 0, 6, 10)]                     => "30/18 +0"
