@@ -74,13 +74,51 @@ pub fn still_standing(section: Section, bookings: [Booking]) -> List<Booking> {
 
   claim is_safe_for_makeups(section, result)
 
+  // Nothing is invented, or kept twice.
+  claim every booking: Booking {
+    result.count(each => each == booking) <= bookings.count(each => each == booking)
+  }
+
+  // A makeup is only dropped if orders and older makeups that stand have taken its room. So a newer
+  // one never pushes it out.
+  claim every at, booking in bookings {
+    result.has(booking) or any count in 0..=result.size {
+      crowds_out(section, result[..count], bookings[..at], booking)
+    }
+  }
+
   var kept = bookings.filter(booking => booking.makeup_id is none)
-  for booking in bookings {
+  for at, booking in bookings {
+    invariant every one: Booking {
+      kept.count(each => each == one)
+        <= if one.makeup_id is none {
+          bookings.count(each => each == one)
+        } else {
+          bookings[..at].count(each => each == one)
+        }
+    }
+
+    invariant every each in kept { each.makeup_id is none or bookings[..at].has(each) }
+    invariant every i in 0..at {
+      kept.has(bookings[i]) or any count in 0..=kept.size {
+        crowds_out(section, kept[..count], bookings[..i], bookings[i])
+      }
+    }
+
     route = Route { gate_id: booking.gate_id, sections: [section] }
     if booking.makeup_id is not none and has_room(route, kept, booking.run) { kept.push(booking) }
   }
 
   kept
+}
+
+// Whether `others` are all orders or `older` makeups, and at some time leave this one no room.
+spec fn crowds_out(section: Section, others: [Booking], older: [Booking], makeup: Booking) -> Bool {
+  (every other in others { other.makeup_id is none or older.has(other) })
+    and any second in makeup.run.span.from..makeup.run.span.to {
+      is_open(others, makeup.gate_id, second)
+        or load(others, section.id, second) + makeup.run.flow > section.capacity
+    }
 }
 
 // The section is never over its capacity while a makeup is running.
