@@ -180,5 +180,52 @@ pub Migrations is db.Schema {
     ),
     db_rules.on_update("bill_is_final", "bill", "false"),
     db_rules.on_delete("bill_is_kept", "bill", "false"),
+
+    // Water is only credited to an order that was meant to be flowing at that gate, and only
+    // counts as turned away if the rider said that some was.
+    db_rules.always(
+      "credit_fits_its_reading",
+      "water_order",
+      """
+        not exists (
+          select from credit join reading on reading.id = credit.reading_id
+          where credit.order_id = water_order.id and not (
+            reading.gate_id = water_order.gate_id
+            and reading.voided_by is null and water_order.status <> 'cancelled'
+            and credit.turned_away
+              <= reading.turned_away_flow * extract(epoch from reading.ends_at - reading.starts_at)
+            and (water_order.starts_at < reading.ends_at and reading.starts_at < water_order.ends_at
+              or exists (
+                select from makeup
+                where makeup.order_id = water_order.id and makeup.status in ('accepted', 'finished')
+                  and makeup.starts_at < reading.ends_at and reading.starts_at < makeup.ends_at))))
+        """,
+    ),
+    db_rules.on_update(
+      "measurement_is_final",
+      "reading",
+      """
+        (new.gate_id, new.starts_at, new.ends_at, new.flow, new.turned_away_flow, new.recorded_by)
+          = (old.gate_id, old.starts_at, old.ends_at, old.flow, old.turned_away_flow, old.recorded_by)
+          and (old.voided_by is null or new.voided_by = old.voided_by)
+        """,
+    ),
+    db_rules.on_delete("reading_is_kept", "reading", "false"),
+    db_rules.on_update(
+      "order_is_final",
+      "water_order",
+      """
+        (new.gate_id, new.flow, new.starts_at, new.ends_at)
+          = (old.gate_id, old.flow, old.starts_at, old.ends_at)
+          and (new.status = old.status
+            or old.status = 'booked' and new.status in ('settled', 'cancelled'))
+        """,
+    ),
+    db_rules.on_delete("order_is_kept", "water_order", "false"),
+    db_rules.on_update(
+      "gate_is_fixed",
+      "gate",
+      "(new.section_id, new.farmer_id) = (old.section_id, old.farmer_id)",
+    ),
   ]
 }
