@@ -227,5 +227,36 @@ pub Migrations is db.Schema {
       "gate",
       "(new.section_id, new.farmer_id) = (old.section_id, old.farmer_id)",
     ),
+
+    // What a bill was worked out from is as final as the bill.
+    db_rules.on_update("closed_month_is_final", "closed_month", "false"),
+    db_rules.on_delete("closed_month_is_kept", "closed_month", "false"),
+    db_rules.on_insert(
+      "no_credit_in_closed_month",
+      "credit",
+      """
+        not exists (
+          select from reading join closed_month on closed_month.ends_at >= reading.ends_at
+          where reading.id = new.reading_id)
+        """,
+    ),
+    db_rules.on_update(
+      "billed_credit_is_final",
+      "credit",
+      """
+        not exists (
+          select from reading join closed_month on closed_month.ends_at >= reading.ends_at
+          where reading.id in (old.reading_id, new.reading_id))
+        """,
+    ),
+    db_rules.on_delete(
+      "billed_credit_is_kept",
+      "credit",
+      """
+        not exists (
+          select from reading join closed_month on closed_month.ends_at >= reading.ends_at
+          where reading.id = old.reading_id)
+        """,
+    ),
   ]
 }

@@ -94,6 +94,47 @@ test "what was ordered and what was measured stay on file as they were" {
   })
 }
 
+test "a closed month keeps its prices, its end, its readings and their credits" {
+  with_server(() => {
+    world = add_district()
+    _ = [0, 1].map(from => world.ann.order(50, from, from + 1))
+    go_to_hour(31 * 24)
+    _ = world.read(world.ann, 10, 0, 2)
+    _ = world.read(world.ann, 10, 5, 6)  // This one has no credits.
+    _ = manager().post("/months/2027-03/close", `{"ordered_price":1,"unordered_price":1}`)
+
+    expect refusal("delete from reading where id = 2").contains("reading_is_kept")
+    expect_each_refused("closed_month_is_final", [
+      "update closed_month set ordered_price = 0",
+      "update closed_month set ends_at = ends_at - interval '1 day'",
+    ])
+
+    // Each of these moves the water of Ann's first order to her second, and all totals still agree.
+    to_second: Sql = "update credit set delivered = 72000 where order_id = 2"
+    expect refusal_of_all(["update credit set delivered = 0", to_second, add_up_orders()])
+      .contains("billed_credit_is_final")
+    expect refusal_of_all([
+      "delete from credit",
+      "insert into credit values (1, 2, 72000, 0)",
+      add_up_orders(),
+    ]).contains("no_credit_in_closed_month")
+  })
+}
+
+test "a billed refusal can't be erased, and a month with no bills can't be opened again" {
+  with_server(() => {
+    world = add_district()
+    _ = manager().post("/months/2027-01/close", `{"ordered_price":1,"unordered_price":1}`)
+    expect refusal("delete from closed_month").contains("closed_month_is_kept")
+
+    _ = world.ann.order(50, 0, 1)
+    go_to_hour(31 * 24)
+    _ = world.read(world.ann, 0, 0, 1, turned_away: 50)
+    _ = manager().post("/months/2027-03/close", `{"ordered_price":1,"unordered_price":1}`)
+    expect refusal_of_all(["delete from credit", add_up_orders()]).contains("billed_credit_is_kept")
+  })
+}
+
 const saved: Str = "it was saved"
 
 fn refusal(statement: Sql) -> Text { refusal_of_all([statement]) }
