@@ -91,6 +91,13 @@ data Charges is Json, Row {
 }
 
 fn Charges.of(usage: Usage, closed: ClosedMonth) -> Charges {
+  claim result.delivered == usage.delivered and result.unordered == usage.unordered
+
+  // The total is within a cent of what each kind of water costs at its own price.
+  spec exact =
+    usage.delivered * closed.ordered_price.units + usage.unordered * closed.unordered_price.units
+  claim -1_000_000 < result.total.units * 1_000_000 - exact <= 1_000_000
+
   Usage { farmer_id, delivered, unordered } = usage
   delivered_charge = pricing.charge(delivered, closed.ordered_price)
   unordered_charge = pricing.charge(unordered, closed.unordered_price)

@@ -78,6 +78,18 @@ test "a month is closed once, by a manager, and not before the riders' day is up
   })
 }
 
+test "the database agrees about when each month ends, and about half a cent" {
+  with_server(() => {
+    world = add_district()
+    _ = world.read(world.ann, 125, -2000, -1999)  // This is 0.45 ML, in December.
+    for month in ["0000-01", "2024-02"] { expect close_month(month).status() == 201 }
+
+    prices = `{"ordered_price":0,"unordered_price":0.10}`
+    expect manager().post("/months/2026-12/close", prices).status() == 201
+    expect world.ann.client.get("/bills").json_at("items.0.total") == "0.05"
+  })
+}
+
 test "a closed month's readings are final, but what it left owed can still be made up" {
   with_server(() => {
     world = add_district()

@@ -258,5 +258,58 @@ pub Migrations is db.Schema {
           where reading.id = old.reading_id)
         """,
     ),
+    db.step(
+      "check_month_end",
+      """
+        alter table closed_month add constraint ends_with_its_month check (
+          month ~ '^[0-9][0-9][0-9][0-9]-(0[1-9]|1[0-2])$'
+          and ends_at at time zone 'UTC' = timestamp '2000-01-01'
+            + make_interval(years => left(month, 4)::int - 2000, months => right(month, 2)::int))
+        """,
+    ),
+
+    // This works each bill out again, and from the credits, which `bills.close` doesn't read.
+    db_rules.on_insert(
+      "bill_matches_readings",
+      "bill",
+      """
+        (new.delivered, new.unordered) = (
+          select
+            sum((select coalesce(sum(credit.delivered), 0) from credit where credit.reading_id = reading.id)),
+            sum(reading.unordered)
+          from closed_month, gate join reading on reading.gate_id = gate.id
+          where closed_month.month = new.month and gate.farmer_id = new.farmer_id
+            and reading.voided_by is null and reading.ends_at <= closed_month.ends_at
+            and reading.ends_at
+              > (closed_month.ends_at at time zone 'UTC' - interval '1 month') at time zone 'UTC')
+        """,
+    ),
+    db_rules.on_insert(
+      "bill_matches_prices",
+      "bill",
+      """
+        (new.delivered_charge, new.unordered_charge) = (
+          select round(new.delivered * ordered_price * 0.000001, 2),
+            round(new.unordered * unordered_price * 0.000001, 2)
+          from closed_month where month = new.month)
+        """,
+    ),
+
+    // Each reading that the month makes final is one of its own, and its farmer has a bill.
+    db_rules.on_insert(
+      "month_bills_every_reading",
+      "closed_month",
+      """
+        not exists (
+          select from reading join gate on gate.id = reading.gate_id
+            left join bill on bill.month = new.month and bill.farmer_id = gate.farmer_id
+          where reading.voided_by is null and reading.ends_at <= new.ends_at
+            and reading.ends_at > (
+              select coalesce(max(earlier.ends_at), '-infinity') from closed_month earlier
+              where earlier.ends_at < new.ends_at)
+            and (bill.id is null
+              or reading.ends_at <= (new.ends_at at time zone 'UTC' - interval '1 month') at time zone 'UTC'))
+        """,
+    ),
   ]
 }

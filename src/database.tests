@@ -6,6 +6,7 @@ import server/scenarios
 import server/test_db
 import ./district { add_district, go_to_hour, manager }
 import ./main { with_server }
+import ./rules/pricing { Money }
 
 with scenarios
 with Keys, keys.KeyChecks = district.server_keys()
@@ -104,10 +105,9 @@ test "a closed month keeps its prices, its end, its readings and their credits" 
     _ = manager().post("/months/2027-03/close", `{"ordered_price":1,"unordered_price":1}`)
 
     expect refusal("delete from reading where id = 2").contains("reading_is_kept")
-    expect_each_refused("closed_month_is_final", [
-      "update closed_month set ordered_price = 0",
-      "update closed_month set ends_at = ends_at - interval '1 day'",
-    ])
+    expect refusal("update closed_month set ordered_price = 0").contains("closed_month_is_final")
+    expect refusal("update closed_month set ends_at = ends_at - interval '1 day'")
+      .contains("ends_with_its_month")
 
     // Each of these moves the water of Ann's first order to her second, and all totals still agree.
     to_second: Sql = "update credit set delivered = 72000 where order_id = 2"
@@ -126,6 +126,8 @@ test "a billed refusal can't be erased, and a month with no bills can't be opene
     world = add_district()
     _ = manager().post("/months/2027-01/close", `{"ordered_price":1,"unordered_price":1}`)
     expect refusal("delete from closed_month").contains("closed_month_is_kept")
+    expect refusal("update closed_month set month = '2026-12', ends_at = '2027-01-01Z'")
+      .contains("closed_month_is_final")
 
     _ = world.ann.order(50, 0, 1)
     go_to_hour(31 * 24)
@@ -133,6 +135,67 @@ test "a billed refusal can't be erased, and a month with no bills can't be opene
     _ = manager().post("/months/2027-03/close", `{"ordered_price":1,"unordered_price":1}`)
     expect refusal_of_all(["delete from credit", add_up_orders()]).contains("billed_credit_is_kept")
   })
+}
+
+test "a month can only be closed into the bills that its readings come to" {
+  with_server(() => {
+    world = add_district()
+    _ = world.ann.order(100, 0, 10)
+    go_to_hour(61 * 24)
+    _ = world.read(world.ann, 125, 0, 10)     // This is 3.6 ML that she ordered, and 0.9 ML more.
+    _ = world.read(world.ann, 125, 720, 730)  // This is April's.
+    _ = world.void(world.read(world.bo, 10, 0, 1).int_at("id"))
+
+    (ann, bo) = (world.ann.id, world.bo.id)
+    march = closing("2027-03", ends_on: "2027-04-01")
+    right = bill("2027-03", ann, 3_600_000, 3.60, 900_000, 1.80)
+    for wrong in [
+      bill("2027-03", ann, 900_000, 0.90, 3_600_000, 7.20),
+      bill("2027-03", ann, 3_600_001, 3.60, 900_000, 1.80),
+      bill("2027-03", ann, 3_600_000, 3.60, 5_400_000, 10.80),
+      bill("2027-03", bo, 0, 0.00, 0, 0.00),
+    ] {
+      expect refusal_of_all([march, wrong]).contains("bill_matches_readings")
+    }
+
+    for wrong in [
+      bill("2027-03", ann, 3_600_000, 7.20, 900_000, 1.80),
+      bill("2027-03", ann, 3_600_000, 3.60, 900_000, 1.79),
+    ] {
+      expect refusal_of_all([march, wrong]).contains("bill_matches_prices")
+    }
+
+    expect refusal(march).contains("month_bills_every_reading")
+    expect refusal(closing("2027-03", ends_on: "2027-04-02")).contains("ends_with_its_month")
+
+    april = closing("2027-04", ends_on: "2027-05-01")
+    aprils = bill("2027-04", ann, 0, 0.00, 4_500_000, 9.00)
+    expect refusal_of_all([april, aprils]).contains("month_bills_every_reading")
+    expect refusal_of_all([march, right]) == saved and refusal_of_all([april, aprils]) == saved
+  })
+}
+
+// A megalitre costs 1.00 if it was ordered, and otherwise 2.00.
+fn closing(month: Str, ends_on: Str) -> Sql {
+  """
+    insert into closed_month (month, ends_at, ordered_price, unordered_price, closed_by)
+    values ({month}, {ends_on}::timestamp at time zone 'UTC', 1, 2, 1)
+    """
+}
+
+fn bill(
+  month: Str,
+  farmer_id: Int,
+  delivered: Int,
+  delivered_charge: Money,
+  unordered: Int,
+  unordered_charge: Money,
+) -> Sql {
+  """
+    insert into bill (month, farmer_id, delivered, delivered_charge, unordered, unordered_charge, total)
+    values ({month}, {farmer_id}, {delivered}, {delivered_charge}, {unordered}, {unordered_charge},
+      {delivered_charge + unordered_charge})
+    """
 }
 
 const saved: Str = "it was saved"
