@@ -311,5 +311,51 @@ pub Migrations is db.Schema {
               or reading.ends_at <= (new.ends_at at time zone 'UTC' - interval '1 month') at time zone 'UTC'))
         """,
     ),
+
+    // A makeup begins as an offer, and from then on it only moves forward or gets shorter. So the
+    // rules below needn't look at it again when it changes.
+    db_rules.on_update(
+      "makeup_only_shrinks",
+      "makeup",
+      """
+        (new.order_id, new.gate_id, new.flow, new.starts_at)
+          = (old.order_id, old.gate_id, old.flow, old.starts_at)
+          and new.ends_at <= old.ends_at
+          and (new.status = old.status
+            or old.status = 'offered' and new.status in ('accepted', 'declined', 'lapsed', 'withdrawn')
+            or old.status = 'accepted' and new.status in ('finished', 'declined', 'withdrawn'))
+        """,
+    ),
+    db_rules.on_insert(
+      "makeup_is_earned",
+      "makeup",
+      """
+        new.status = 'offered' and exists (
+          select from water_order
+          where water_order.id = new.order_id and water_order.gate_id = new.gate_id
+            and water_order.status = 'settled'
+            and new.litres - new.flow < ordered - delivered - turned_away)
+        """,
+    ),
+
+    // What has run can't be taken back, so this is about the rest. The server cuts a run off by its
+    // own clock, which may be up to five minutes ahead of the database's.
+    db_rules.on_update(
+      "makeup_stays_earned",
+      "water_order",
+      """
+        new.delivered + new.turned_away <= old.delivered + old.turned_away or not exists (
+          select from makeup join water_order on water_order.id = makeup.order_id
+          where makeup.order_id = new.id and makeup.status in ('offered', 'accepted')
+            and makeup.ends_at > now() + interval '5 minutes'
+            and makeup.litres - makeup.flow * (1 + (
+              select coalesce(sum(extract(epoch from
+                least(reading.ends_at, makeup.ends_at) - greatest(reading.starts_at, makeup.starts_at))), 0)
+              from reading
+              where reading.gate_id = makeup.gate_id and reading.voided_by is null
+                and reading.ends_at > makeup.starts_at and reading.starts_at < makeup.ends_at))
+              >= water_order.ordered - water_order.delivered - water_order.turned_away)
+        """,
+    ),
   ]
 }

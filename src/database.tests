@@ -4,7 +4,7 @@ import sql
 import server/db { Db }
 import server/scenarios
 import server/test_db
-import ./district { add_district, go_to_hour, manager }
+import ./district { add_district, at_hour, go_to_hour, manager }
 import ./main { with_server }
 import ./rules/pricing { Money }
 
@@ -173,6 +173,92 @@ test "a month can only be closed into the bills that its readings come to" {
     expect refusal_of_all([april, aprils]).contains("month_bills_every_reading")
     expect refusal_of_all([march, right]) == saved and refusal_of_all([april, aprils]) == saved
   })
+}
+
+test "a makeup can only be offered for what the district owes, at the order's gate" {
+  with_server(() => {
+    world = add_district()
+    (short, refused) =
+      (world.ann.order(50, 0, 4).int_at("id"), world.bo.order(50, 0, 4).int_at("id"))
+    to_come = world.ann.order(50, 100, 104).int_at("id")
+    go_to_hour(4)
+    _ = world.read(world.ann, 0, 0, 4, turned_away: 25)
+    _ = world.read(world.bo, 0, 0, 4, turned_away: 50)
+    _ = world.ann.answer(short, "decline")
+
+    (ann, bo) = (world.ann.gate_id, world.bo.gate_id)
+    expect_each_refused("makeup_is_earned", [
+      makeup(refused, bo, 9999, 20, 4h),
+      makeup(refused, bo, 1, 20, 1s),
+      makeup(to_come, ann, 50, 20, 1h),
+      makeup(short, ann, 50, 20, 2h + 1s),
+      makeup(short, bo, 50, 20, 2h),
+      makeup(short, ann, 50, 20, 2h, status: "finished"),
+    ])
+    expect refusal(makeup(short, ann, 50, 20, 2h)) == saved
+  })
+}
+
+test "a makeup can't grow, move or be opened again" {
+  with_server(() => {
+    world = add_district()
+    _ = world.bo.order(10, 0, 1)
+    id = world.short_order()
+    expect_each_refused("makeup_only_shrinks", [
+      "update makeup set flow = flow + 1",
+      "update makeup set starts_at = starts_at - interval '1 second'",
+      "update makeup set ends_at = ends_at + interval '1 second'",
+      "update makeup set gate_id = {world.bo.gate_id}",
+      "update makeup set order_id = 1",
+      "update makeup set status = 'finished'",
+    ])
+
+    _ = world.ann.answer(id, "decline")
+    expect refusal("update makeup set status = 'accepted'").contains("makeup_only_shrinks")
+  })
+}
+
+test "water can't be marked as turned away while its makeup is left to run" {
+  with_server(() => {
+    world = add_district()
+    id = world.ann.order(100, 0, 4).int_at("id")
+    go_to_hour(4)
+    _ = world.read(world.ann, 0, 0, 4, turned_away: 25)
+    _ = world.ann.answer(id, "accept")
+
+    // The makeup is from hour 17 to 20. This takes a second of its flow off what's owed.
+    var refuse_more: List<Sql> = [
+      "update reading set voided_by = 1 where id = 1",
+      """
+        insert into reading (id, gate_id, starts_at, ends_at, flow, turned_away_flow, measured, recorded_by)
+        select 99, gate_id, starts_at, ends_at, 0, 100, 0, 1 from reading where id = 1
+        """,
+      "update credit set reading_id = 99, turned_away = turned_away + 100 where reading_id = 1",
+      add_up_orders(),
+    ]
+    expect refusal_of_all(refuse_more).contains("makeup_stays_earned")
+
+    go_to_hour(18)
+    _ = world.read(world.ann, 100, 17, 18)
+    expect refusal_of_all(refuse_more).contains("makeup_stays_earned")
+
+    refuse_more.push("update makeup set ends_at = ends_at - interval '1 second'")
+    expect refusal_of_all(refuse_more) == saved
+  })
+}
+
+fn makeup(
+  order_id: Int,
+  gate_id: Int,
+  flow: Int,
+  from: Int,
+  length: Duration,
+  status: Str = "offered",
+) -> Sql {
+  """
+    insert into makeup (order_id, gate_id, flow, starts_at, ends_at, status)
+    values ({order_id}, {gate_id}, {flow}, {at_hour(from)}, {at_hour(from) + length}, {status})
+    """
 }
 
 // A megalitre costs 1.00 if it was ordered, and otherwise 2.00.
