@@ -357,5 +357,64 @@ pub Migrations is db.Schema {
               >= water_order.ordered - water_order.delivered - water_order.turned_away)
         """,
     ),
+
+    // A section's load can only pass its capacity in these three ways.
+    db_rules.on_insert("makeup_has_room", "makeup", makeups_fit_during_new_run),
+    db_rules.on_insert("order_leaves_makeups_room", "water_order", makeups_fit_during_new_run),
+    db_rules.on_update(
+      "capacity_leaves_makeups_room",
+      "section",
+      """
+        new.capacity >= old.capacity or not exists (
+          select from (
+            select sum(step.sign * run.flow) over (order by step.at) as flow,
+              sum(step.sign * run.makeups) over (order by step.at) as makeups
+            from (
+              select gate_id, flow, starts_at, ends_at, 0 as makeups from water_order
+              where status <> 'cancelled'
+              union all
+              select gate_id, flow, starts_at, ends_at, 1 from makeup
+              where status in ('offered', 'accepted')
+            ) run
+              join gate on gate.id = run.gate_id join section on section.id = gate.section_id,
+              lateral (values (run.starts_at, 1), (run.ends_at, -1)) step (at, sign)
+            where run.ends_at > now() + interval '5 minutes'
+              and new.id = any(section.above || section.id)
+          ) level
+          where level.makeups > 0 and level.flow > new.capacity)
+        """,
+    ),
+    db_rules.on_update("section_is_fixed", "section", "new.above = old.above"),
   ]
 }
+
+// While the new order or makeup runs, no section above its gate is over capacity with a makeup in
+// it. Each run steps a section's load up and then down, so a running total gives every level. Two
+// steps that have run use this, so it can't be edited either.
+const makeups_fit_during_new_run: Literal = """
+  not exists (
+    select from makeup
+    where status in ('offered', 'accepted') and ends_at > new.starts_at and starts_at < new.ends_at
+  ) or not exists (
+    select from (
+      select passed.id as section_id,
+        sum(step.sign * run.flow) over (partition by passed.id order by step.at) as flow,
+        sum(step.sign * run.makeups) over (partition by passed.id order by step.at) as makeups
+      from (
+        select gate_id, flow, starts_at, ends_at, 0 as makeups from water_order
+        where status <> 'cancelled'
+        union all
+        select gate_id, flow, starts_at, ends_at, 1 from makeup
+        where status in ('offered', 'accepted')
+      ) run
+        join gate on gate.id = run.gate_id join section on section.id = gate.section_id,
+        unnest(section.above || section.id) passed (id),
+        lateral (values (run.starts_at, 1), (run.ends_at, -1)) step (at, sign)
+      where run.ends_at > new.starts_at and run.starts_at < new.ends_at
+        and passed.id in (
+          select unnest(own.above || own.id)
+          from gate own_gate join section own on own.id = own_gate.section_id
+          where own_gate.id = new.gate_id)
+    ) level join section on section.id = level.section_id
+    where level.makeups > 0 and level.flow > section.capacity)
+  """

@@ -247,6 +247,45 @@ test "water can't be marked as turned away while its makeup is left to run" {
   })
 }
 
+test "no new makeup, new order or lower capacity can overload a section while a makeup runs" {
+  with_server(() => {
+    world = add_district()
+    _ = world.bo.order(60, 30, 40)
+    _ = world.bo.order(50, 40, 50)
+    _ = world.bo.client.post("/orders/{world.bo.order(100, 50, 60).int_at("id")}/cancel", "")
+    id = world.short_order()
+    _ = world.ann.answer(id, "decline")
+
+    // Ann's section carries 100 L/s, and she shares the head's 150 with Bo.
+    (ann, bo) = (world.ann.gate_id, world.bo.gate_id)
+    expect_each_refused("makeup_has_room", [
+      makeup(id, ann, 9999, 20, 1s),
+      makeup(id, ann, 101, 20, 1h),
+      makeup(id, ann, 91, 29, 1h + 1s),
+      makeup(id, ann, 91, 39, 2h),
+    ])
+    expect refusal_of_all([makeup(id, ann, 100, 49, 4h), order(bo, 51, 52, 53)]).contains("_room")
+    expect refusal(makeup(id, ann, 100, 49, 4h)) == saved
+
+    expect refusal(order(bo, 51, 52, 54)).contains("order_leaves_makeups_room")
+    expect refusal(order(bo, 100, 53, 54)) == saved
+
+    expect_each_refused("capacity_leaves_makeups_room", [
+      "update section set capacity = 149 where id = {world.head}",
+      "update section set capacity = 99 where id = {world.tail}",
+    ])
+    expect refusal("update section set capacity = 0 where canal_id = {world.lateral}") == saved
+    expect refusal("update section set above = array[]::bigint[]").contains("section_is_fixed")
+  })
+}
+
+fn order(gate_id: Int, flow: Int, from: Int, to: Int) -> Sql {
+  """
+    insert into water_order (gate_id, flow, starts_at, ends_at, ordered)
+    values ({gate_id}, {flow}, {at_hour(from)}, {at_hour(to)}, {district.litres(flow, to - from)})
+    """
+}
+
 fn makeup(
   order_id: Int,
   gate_id: Int,

@@ -140,6 +140,11 @@ def check_makeups():
     owed = timed("what's owed along the canal", "GET", "/canals/1/owed")
     assert (owed["owed"], owed["without_makeup"]) == (SHORT_GATES * 3600000, 0)
 
+    # The database checks this one against every run that it overlaps, since some are makeups.
+    gate = call("POST", "/gates", {"section_id": DEPTH, "farmer_id": 2, "name": "new"})[1]
+    order = {"gate_id": gate["id"], "flow": 1, "starts_at": NOW + 2 * HOUR, "hours": 744}
+    timed("the longest order, beside the makeups", "POST", "/orders", order)
+
     timed("a cut that moves every makeup", "PUT", "/sections/1/capacity", {"capacity": 3000})
     wait_for("the new offers", 240, lambda: sql(offered) == str(SHORT_GATES))
     assert sql("""
