@@ -38,7 +38,13 @@ fn Account.pour(edit self, water: Int) -> Int {
   water - taken
 }
 
-fn expect_credits_match_model() {
+// A reading's water, by whether it was ordered.
+data Split { reading: Stretch, delivered: Int, unordered: Int }
+
+// `credits` has a row for each reading and order that it gave anything, as in the table.
+data Ledger { accounts: List<Account>, splits: List<Split>, credits: List<List<Int>> }
+
+fn model_ledger() -> Ledger {
   var accounts = numbers(test_db.rows("select id, ordered from water_order order by starts_at, id"))
     .map(n => Account { id: n[0], left: n[1] })
   runs = stretches(test_db.rows("""
@@ -53,8 +59,9 @@ fn expect_credits_match_model() {
     from reading where voided_by is null order by starts_at, id
     """))
 
-  var unordered = List<List<Int>>()
+  var splits = List<Split>(), credits = List<List<Int>>()
   for reading in readings {
+    before = copy accounts
     var spare = reading.flow * (reading.to - reading.from)
     for edit account in accounts {
       own = runs.filter(run => run.id == account.id)
@@ -74,17 +81,85 @@ fn expect_credits_match_model() {
       }
     }
 
-    unordered.push([reading.id, spare])
+    var delivered = 0
+    for i, account in accounts {
+      (poured, refused) =
+        (account.delivered - before[i].delivered, account.refused - before[i].refused)
+      if poured + refused > 0 { credits.push([reading.id, account.id, poured, refused]) }
+      delivered += poured
+    }
+
+    splits.push(Split { reading, delivered, unordered: spare })
   }
 
+  Ledger { accounts, splits, credits }
+}
+
+fn expect_credits_match_model() {
+  Ledger { accounts, splits, credits } = model_ledger()
+  unordered: List<List<Int>> = splits.map(split => [split.reading.id, split.unordered])
   expect unordered == numbers(
     test_db.rows("select id, unordered from reading where voided_by is null order by starts_at, id")
+  )
+  expect credits.sorted() == numbers(
+    test_db.rows("select reading_id, order_id, delivered, turned_away from credit order by 1, 2")
   )
 
   totals: List<List<Int>> = accounts.map(each => [each.id, each.delivered, each.refused])
   expect totals == numbers(
     test_db.rows("select id, delivered, turned_away from water_order order by starts_at, id")
   )
+}
+
+// `from` and `to` are hours, and the prices are in cents for a megalitre.
+data Month { name: Text, from: Int, to: Int, ordered_price: Int, unordered_price: Int }
+
+const march = Month {
+  name: "2027-03",
+  from: -24,
+  to: 720,
+  ordered_price: 4250,
+  unordered_price: 9999,
+}
+
+const april = Month {
+  name: "2027-04",
+  from: 720,
+  to: 1440,
+  ordered_price: 1275,
+  unordered_price: 301,
+}
+
+fn money(cents: Int) -> Text { "{cents / 100}.{(cents % 100).zero_pad(2)}" }
+
+fn Month.close(self) {
+  prices =
+    "\{\"ordered_price\":{money(@ordered_price)},\"unordered_price\":{money(@unordered_price)}}"
+  expect manager().post("/months/{@name}/close", prices).status() == 201
+}
+
+fn expect_bills_match_model(month: Month, farmers: [Farmer]) {
+  (from, to) = (district.at_hour(month.from).seconds(), district.at_hour(month.to).seconds())
+  in_month = model_ledger().splits.filter(split => from < split.reading.to <= to)
+  for farmer in farmers {
+    own = in_month.filter(split => split.reading.gate_id == farmer.gate_id)
+    bills = farmer.client.get("/bills?month={month.name}")
+    expect bills.int_at("items.size") == min(own.size, 1)
+    if own.is_empty() { continue }
+
+    (delivered, unordered) = (own.sum(split => split.delivered), own.sum(split => split.unordered))
+    expect bills.int_at("items.0.delivered") == delivered
+    expect bills.int_at("items.0.unordered") == unordered
+
+    delivered_cents = (delivered * month.ordered_price + 500_000) / 1_000_000
+    unordered_cents = (unordered * month.unordered_price + 500_000) / 1_000_000
+    expect bills.json_at("items.0.delivered_charge") == money(delivered_cents)
+    expect bills.json_at("items.0.unordered_charge") == money(unordered_cents)
+    expect bills.json_at("items.0.total") == money(delivered_cents + unordered_cents)
+  }
+
+  // A month that lacked either kind of water would show little.
+  expect in_month.any(split => split.delivered > 0) and in_month.any(split => split.unordered > 0)
 }
 
 // ## The rules, as queries that find whatever breaks them
@@ -128,6 +203,9 @@ fn expect_rules_hold() {
 
 // ## The days
 
+// The week runs from March into April, and goes on after March is closed.
+const first_hour = march.to - 77
+
 fn act(world: District, farmer: Farmer, hour: Int, edit rng: Rng) {
   flow = [0, 30, 50, 50, 100, 120][rng.below(6)]
   reply = match rng.below(12) {
@@ -145,11 +223,11 @@ fn act(world: District, farmer: Farmer, hour: Int, edit rng: Rng) {
         turned_away: [0, 0, 20, 100][rng.below(4)],
       )
     }
-    7 => world.void(1 + rng.below(4 + hour / 5))
+    7 => world.void(1 + rng.below(4 + (hour - first_hour) / 4))
     8 => set_capacity([world.head, world.tail][rng.below(2)], [0, 60, 100, 150, 150][rng.below(5)])
-    9 => manager().post("/orders/{1 + rng.below(24)}/cancel", "")
-    10 => manager().post("/makeups/{1 + rng.below(16)}/decline", "")
-    else => manager().post("/makeups", json.object().int("order_id", 1 + rng.below(12)).finish())
+    9 => manager().post("/orders/{1 + rng.below(36)}/cancel", "")
+    10 => manager().post("/makeups/{1 + rng.below(24)}/decline", "")
+    else => manager().post("/makeups", json.object().int("order_id", 1 + rng.below(24)).finish())
   }
 
   expect reply.status() is 200 | 201 | 404 | 409
@@ -179,14 +257,45 @@ fn read_makeups(world: District, farmers: [Farmer], edit rng: Rng) {
   }
 }
 
+// They often miss the orders too. These begin or end up to two hours out, at about the right flow.
+fn read_orders(world: District, farmers: [Farmer], edit rng: Rng) {
+  for run in stretches(test_db.rows("""
+    select id, gate_id, extract(epoch from starts_at)::int8, extract(epoch from ends_at)::int8, flow, 0
+    from water_order
+    where status = 'booked' and ends_at between now() - interval '9 hours' and now() - interval '2 hours'
+    order by id
+    """)) {
+    if rng.below(4) == 0 { continue }
+
+    farmer =
+      farmers.first_where(each => each.gate_id == run.gate_id) else panic("it's one of these")
+    midnight = district.at_hour(0).seconds()
+    (from, to) = ((run.from - midnight) / 3600, (run.to - midnight) / 3600)
+    flow = [run.flow, run.flow / 2, run.flow + 15][rng.below(3)]
+    turned_away = [0, 0, 10][rng.below(3)]
+    reply = world.read(farmer, flow, from - rng.below(3), to + rng.below(3), turned_away)
+    expect reply.status() == 201 or reply.text_at("code") == "overlaps"
+  }
+}
+
 fn play(seed: Int) {
   world = add_district()
   farmers = [world.ann, world.bo, add_farmer("cy", world.tail)]
+
+  // An early cut in capacity can refuse every later order, so each month begins with some booked.
+  for farmer in farmers {
+    for from in [first_hour + 8, first_hour + 12, march.to - 2, march.to + 2] {
+      expect farmer.order(40, from, from + 4).status() == 201
+    }
+  }
+
   var rng = random.new(u64(seed))
   for round in 0..24 {
-    hour = round * 7
+    hour = first_hour + round * 7
     go_to_hour(hour)
+    if round == 20 { march.close() }
     read_makeups(world, farmers, edit rng)
+    read_orders(world, farmers, edit rng)
     for _ in 0..5 {
       act(world, farmers[rng.below(3)], hour, edit rng)
       expect_rules_hold()
@@ -198,10 +307,12 @@ fn play(seed: Int) {
     expect_credits_match_model()
   }
 
-  go_to_hour(31 * 24)
-  prices = `{"ordered_price":1,"unordered_price":2}`
-  expect manager().post("/months/2027-03/close", prices).status() == 201
-  expect test_db.rows("select farmer_id, delivered + unordered from bill order by 1")
+  go_to_hour(april.to + 24)
+  april.close()
+  for month in [march, april] { expect_bills_match_model(month, farmers) }
+  expect test_db.rows(
+    "select farmer_id, sum(delivered + unordered)::int8 from bill group by 1 order by 1"
+  )
     == test_db.rows("""
       select farmer_id, sum(flow * extract(epoch from ends_at - starts_at))::int8
       from reading join gate on gate.id = gate_id where voided_by is null group by 1 order by 1
