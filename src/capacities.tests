@@ -1,3 +1,4 @@
+import json
 import keys
 import tasks
 import server/scenarios
@@ -20,6 +21,27 @@ test "a makeup that no longer fits is moved, and orders stand" {
     _ = set_capacity(world.head, 139)
     expect world.makeups(id) == ["withdrawn 23-27", "offered 30-34"]
     expect world.rider.get("/orders/{other}").text_at("status") == "booked"
+  })
+}
+
+test "when only one of two makeups still fits, it's the one that was offered first" {
+  with_server(() => {
+    world = add_district()
+    (anns, bos) = (world.ann.order(50, 0, 4).int_at("id"), world.bo.order(50, 0, 8).int_at("id"))
+    go_to_hour(10)
+    _ = world.read(world.ann, 0, 0, 4)
+    _ = world.ann.answer(anns, "decline")
+    _ = world.read(world.bo, 0, 0, 8)
+    expect world.makeups(bos) == ["offered 23-31"]
+
+    // Hers is for the older order, and it starts first and is accepted, but it's the newer offer.
+    sooner = json.object().int("order_id", anns).put("not_before", district.at_hour(20))
+    _ = world.ann.client.post("/makeups", sooner.finish())
+    _ = world.ann.answer(anns, "accept")
+
+    _ = set_capacity(world.head, 99)
+    expect world.makeups(bos) == ["offered 23-31"]
+    expect world.makeups(anns) == ["declined 23-27", "withdrawn 20-24", "offered 31-35"]
   })
 }
 
