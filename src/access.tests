@@ -4,7 +4,7 @@ import time
 import server/access_test
 import server/scenarios { TestClient }
 import ./district { Farmer, add_canal, add_farmer, add_person, add_section, at_hour, manager }
-import ./main { with_server }
+import ./main { with_server_after }
 
 with scenarios
 with Keys, keys.KeyChecks = district.server_keys()
@@ -22,8 +22,6 @@ fn set_up_farmer(name: Str) -> access_test.Customer {
   // Each farmer in turn has a bill for a later month of last year.
   month = time.YearMonth.parse("2026-0{turn + 5}") else panic("there are only a few turns")
   record(rider, farmer, month.first_day().start_of_day(), 1 + turn)
-  _ = manager().post("/months/{month}/close", `{"ordered_price":1,"unordered_price":1}`)
-  _ = farmer.client.get("/bills?month={month}")
 
   // Three orders fall short and are offered makeups, of which two are declined and one is moved.
   now = district.hour_now()
@@ -39,6 +37,11 @@ fn set_up_farmer(name: Str) -> access_test.Customer {
   _ = farmer.order(10, now + 400, now + 401)
   for list in ["/orders", "/makeups"] { _ = farmer.client.get(list) }
 
+  // A month only closes once, and the rider is tried on it first. So it comes after the rider's
+  // work.
+  _ = manager().post("/months/{month}/close", `{"ordered_price":1,"unordered_price":1}`)
+  _ = farmer.client.get("/bills?month={month}")
+
   access_test.Customer {
     people: [farmer.client],
     staff: [manager(), rider],
@@ -50,10 +53,27 @@ fn set_up_farmer(name: Str) -> access_test.Customer {
   }
 }
 
+// The test follows an id from one server to the next by its value alone. If every table counted
+// from 1, it would take order 4 for makeup 4, replay the wrong one, and give up on that route.
+fn with_distinct_ids(scene: fn()) {
+  with_server_after(
+    [
+      "alter sequence canal_id_seq restart 1001",
+      "alter sequence section_id_seq restart 2001",
+      "alter sequence gate_id_seq restart 3001",
+      "alter sequence water_order_id_seq restart 4001",
+      "alter sequence reading_id_seq restart 5001",
+      "alter sequence makeup_id_seq restart 6001",
+      "alter sequence bill_id_seq restart 7001",
+    ],
+    scene,
+  )
+}
+
 // This finds each route by itself, including any that's added later.
 test "each route keeps farmers apart, and riders only write readings" {
   set_time_limit(5m)
-  access_test.run(with_server, set_up_farmer, [
+  access_test.run(with_distinct_ids, set_up_farmer, [
     :shared_reply("GET /canals"),
     :shared_reply("GET /sections"),
     :shared_reply("GET /months"),

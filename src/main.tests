@@ -1,3 +1,4 @@
+import sql
 import server/db { Schema }
 import server/scenarios { anonymous }
 import server/test_db
@@ -6,7 +7,11 @@ import ./district { add_person, manager }
 with scenarios
 with Keys, KeyChecks = district.server_keys()
 
-pub fn with_server(scene: fn()) { test_db.run(main, database.Migrations.steps, scene) }
+pub fn with_server(scene: fn()) { with_server_after([], scene) }
+
+pub fn with_server_after(statements: [Sql], scene: fn()) {
+  test_db.run(main, database.Migrations.steps, inserts: statements, scene)
+}
 
 test "only managers hand out tokens, and a new token ends the last one" {
   with_server(() => {
