@@ -14,6 +14,8 @@ SPEC.md is a brief, so each of these was decided here. The owner may want anothe
 - **What is billed?** Water that was measured, at two prices that the manager gives when closing the
   month: one for ordered water, makeups included, and one for unordered. Water turned away is free.
 - **Can a closed month be corrected?** No. A reading that ends in one is refused.
+- **May a farmer learn how busy the district is?** Yes. `no_room` and an offer's time show when the
+  canals are booked, and gaps in ids count other farmers' rows. Neither says whose they are.
 - **Which units and time zone?** Litres, litres a second, and months in UTC.
 
 ## Rules that must always hold

@@ -2,7 +2,8 @@ import json
 import keys
 import time
 import server/access_test
-import server/scenarios { TestClient }
+import server/scenarios { TestClient, anonymous }
+import server/two_worlds
 import ./district { Farmer, add_canal, add_farmer, add_person, add_section, at_hour, manager }
 import ./main { with_server_after }
 
@@ -78,4 +79,56 @@ test "each route keeps farmers apart, and riders only write readings" {
     :shared_reply("GET /sections"),
     :shared_reply("GET /months"),
   ])
+}
+
+// two_worlds can't make up these requests by itself. It compares their replies.
+fn probe_order(id: Int, outsiders: [TestClient]) {
+  for client in outsiders {
+    _ = client.post("/orders/{id}/cancel", "")
+    _ = client.post("/makeups", json.object().int("order_id", id).finish())
+  }
+}
+
+// The one reading leads to a different credit, fault, makeup and bill for Ann.
+test "a farmer can't tell how much water another took, turned away, is owed or was billed for" {
+  set_time_limit(5m)
+  two_worlds.run(with_distinct_ids, worlds => {
+    world = district.add_district()
+    (ann, bo) = (world.ann, world.bo)
+    anns = ann.order(50, 0, 10).int_at("id")
+    _ = bo.order(50, 0, 10)
+    district.go_to_hour(10)
+    _ = world.read(bo, 20, 0, 10)
+    _ = worlds.secretly_either(
+      owner: ann.client,
+      outsiders: [bo.client, anonymous()],
+      () => world.read(ann, 10, 0, 10, turned_away: 15),
+      () => world.read(ann, 45, 0, 10),
+    )
+
+    probe_order(anns, [bo.client, anonymous()])
+    district.go_to_hour(31 * 24)
+    _ = manager().post("/months/2027-03/close", `{"ordered_price":10,"unordered_price":20}`)
+    worlds.also_get([
+      "/bills?farmer_id={ann.id}",
+      "/readings?gate_id={ann.gate_id}",
+      "/orders?gate_id={ann.gate_id}",
+      "/makeups?gate_id={ann.gate_id}",
+    ])
+  })
+}
+
+// Gaps in the ids of a farmer's new orders do show how many others were placed, as NOTES.md says.
+test "a farmer can't tell another's order from one that doesn't exist" {
+  set_time_limit(5m)
+  two_worlds.run(with_distinct_ids, worlds => {
+    world = district.add_district()
+    _ = world.bo.order(50, 0, 10)
+    placed = worlds.secretly(
+      owner: world.ann.client,
+      outsiders: [world.bo.client, anonymous()],
+      () => world.ann.order(50, 0, 10),
+    )
+    probe_order(placed.int_at("id"), [world.bo.client, anonymous()])
+  })
 }
