@@ -43,7 +43,12 @@ pub fn wait_for_readings(run: Span, seconds_read: Int, tally: Tally, now: Moment
       and (tally.owed() == 0 or seconds_read >= run.to - run.from or now >= run.ends_at() + 24h)
   }
 
-  // Nor does a missing reading hold it up for long.
+  // Once it's over, it's judged as soon as it's filled or wholly read.
+  claim if now >= run.ends_at() and (tally.owed() == 0 or seconds_read >= run.to - run.from) {
+    result is none
+  }
+
+  // A missing reading doesn't hold it up for long.
   claim if result is some(later) { now < later <= run.ends_at() + 24h }
 
   if now < run.ends_at() { return run.ends_at() }
