@@ -3,6 +3,7 @@
 import json
 import keys
 import random { Rng }
+import tasks
 import server/scenarios
 import server/test_db
 import ./district { District, Farmer, add_district, add_farmer, go_to_hour, manager, set_capacity }
@@ -323,4 +324,33 @@ test "the rules hold through a random week" {
   set_time_limit(5m)
   seed = each(0..8)
   with_server(() => play(seed))
+}
+
+test "the rules hold when farmers, riders and managers all act at once" {
+  set_time_limit(5m)
+  seed = each(0..3)
+  with_server(() => {
+    world = add_district()
+    farmers = [world.ann, world.bo, add_farmer("cy", world.tail)]
+    for farmer in farmers {
+      _ = [0, 4, 8].map(i => farmer.order(40, first_hour + i, first_hour + i + 4).status())
+    }
+
+    var rng = random.new(u64(seed))
+    for round in 1..9 {
+      hour = first_hour + round * 7
+      go_to_hour(hour)
+      read_orders(world, farmers, edit rng)
+      accept_most_offers(edit rng)
+      seeds = List.filled_by(8, _ => rng.below(1_000_000))
+      _ = tasks.map_index(seeds.size, i => {
+        var own = random.new(u64(seeds[i]))
+        act(world, farmers[i % 3], hour, edit own)
+      })
+
+      scenarios.wait(2s)
+      expect_rules_hold()
+      expect_credits_match_model()
+    }
+  })
 }
