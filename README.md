@@ -15,7 +15,8 @@ Postgres 14 or later has to be installed. This serves port 8080, on a developmen
     stet run
 
 `stet release` builds it into out/, to run on the Postgres that `DATABASE_URL` names. `HOST` and
-`PORT` say where it listens, and `HOSTS` lists the names that it answers to.
+`PORT` say where it listens, and `HOSTS` lists the names that it answers to. Keep its clock within
+five minutes of the database's, or a request that stops a running makeup can fail with 500.
 
 `ADMIN_TOKEN` signs in the first manager. In another shell that has it, and with GNU `date`:
 
@@ -64,22 +65,41 @@ A makeup is `offered`, `accepted` and then `finished`, or else `declined`, `laps
 A refusal has an `error`, and most have a `code`, such as `no_room`, or the `field` at fault.
 
 ## What's proved, and what isn't
-**Proved,** of the functions in src/rules/, for whatever rows they're given:
+**Proved,** of the pure functions, for whatever rows they're given. No proof sees the SQL that loads
+those rows or saves the answers.
 - A reading's credits and its unordered water add up to exactly what was measured. No order gets
   more than it's due, and none that the reading overlaps is left short while water is unordered.
+  An order only gets water from outside its own hours once those listed before it are full.
 - Ordered water that a farmer turned away is taken off what they're due, and they're blamed for no
   other. A makeup is planned for the rest alone, rounded up to a whole second of flow. If a reading
   lowers that, the end that's worked out for a makeup lets no more run from then on.
+- A run can be judged exactly when it's over and is filled, wholly read or 24 hours old.
 - A new order or makeup keeps each section above its gate within capacity at every second of its
   run. An order that fits is found to fit, and a makeup gets the earliest start that does.
-- After a change of capacity, the makeups that are kept fit in that section.
-- A charge is the volume times the price, to the nearest cent.
+- After a change of capacity, every order stands, and the makeups that are kept fit in that section.
+  One is only dropped if it has no room beside the orders and the kept makeups listed before it.
+- A charge is the volume times the price, to the nearest cent. A bill has the volumes that it was
+  given, and its total is within a cent of what they cost at their own prices.
 
-**Checked by the database at each commit:** each reading and each order agrees with its credits, no
-order is overfilled, a gate's readings don't overlap, a closed month's readings can't be added to or
-updated, and a farmer has one bill a month, which can't be changed or deleted.
+**Checked by the database at each commit,** whoever sent it. This isn't proved: a request that broke
+one of these would get a 500 and save nothing. src/database.tests tries each by plain SQL. The
+numbers are those of NOTES.md's rules.
 
-**Only tested:** loading the right rows for the proved functions and saving their answers, the life
-of an order or an offer, the volumes in bills and reports, who may do what, and requests that race
-or are retried. src/season.tests plays random weeks against a plain model, and
-test/large_district.py runs the built server with 2,000 gates and 10,000 orders.
+| Rule | What's checked | Where that stops |
+|-|-|-|
+| 1, 4 | Each reading and each order agrees with its credits, and no order is overfilled. A credit is for an order at the reading's gate, with a run that it overlaps, and has no more turned away than the reading does. A gate's readings don't overlap. Orders and readings are never deleted or moved, and a settled order stays settled | How a reading is split between those orders and unordered water isn't checked |
+| 2 | A new makeup is at a settled order's gate, and is for no more than it's owed, rounded up to a second. It never grows, moves or opens again. When less is owed, it has to be cut to match | It goes by the credits, so it wouldn't notice a refusal that was never credited. A makeup that ends within five minutes needn't be cut |
+| 3 | No new makeup, new order or lower capacity leaves a section over capacity while an offered or accepted makeup runs through it | A lower capacity isn't checked against runs that end within five minutes. It trusts each section's list of those above it, which can't change |
+| 5 | A farmer has one bill a month, whose volumes are their credits and unordered water in it, and whose charges follow from its prices. A month can't close with a reading unbilled. After that its prices, end, readings, credits and bills are final, and a gate never changes farmer | |
+
+The checks of new makeups and bills don't look back at rows that were saved before they were added.
+
+**Only tested:** loading the right rows for the proved functions, oldest first, and saving their
+answers; that a valid request is accepted and what's owed does get an offer; the life of an order
+or an offer; the reports of what's owed; who may do what (rule 6); and requests that race or are
+retried.
+- src/season.tests plays random weeks across two months, and compares each credit and each bill with
+  a plain model. It also sends random requests at the same time.
+- src/access.tests tries every route as another farmer and as a rider. It also compares a farmer's
+  replies in two worlds that differ only in a neighbour's reading or order.
+- test/large_district.py runs the built server with 2,000 gates and 10,000 orders.
