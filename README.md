@@ -73,7 +73,8 @@ those rows or saves the answers.
 - Ordered water that a farmer turned away is taken off what they're due, and they're blamed for no
   other. A makeup is planned for the rest alone, rounded up to a whole second of flow. If a reading
   lowers that, the end that's worked out for a makeup lets no more run from then on.
-- A run can be judged exactly when it's over and is filled, wholly read or 24 hours old.
+- A run can be judged once it's over and is filled or wholly read, or else 24 hours after its end,
+  and never sooner.
 - A new order or makeup keeps each section above its gate within capacity at every second of its
   run. An order that fits is found to fit, and a makeup gets the earliest start that does.
 - After a change of capacity, every order stands, and the makeups that are kept fit in that section.
@@ -82,7 +83,7 @@ those rows or saves the answers.
   given, and its total is within a cent of what they cost at their own prices.
 
 **Checked by the database at each commit,** whoever sent it. This isn't proved: a request that broke
-one of these would get a 500 and save nothing. src/database.tests tries each by plain SQL. The
+one of these would fail, and save nothing. src/database.tests tries each by plain SQL. The
 numbers are those of NOTES.md's rules.
 
 | Rule | What's checked | Where that stops |

@@ -172,6 +172,7 @@ test "a month can only be closed into the bills that its readings come to" {
     aprils = bill("2027-04", ann, 0, 0.00, 4_500_000, 9.00)
     expect refusal_of_all([april, aprils]).contains("month_bills_every_reading")
     expect refusal_of_all([march, right]) == saved and refusal_of_all([april, aprils]) == saved
+    expect refusal(right).contains("billed_once")
   })
 }
 
