@@ -1,0 +1,88 @@
+"""What the scripts share: the built server, and a large district for it to serve.
+
+The bulk of the rows are loaded by SQL, since orders can't be placed in the past through the API.
+"""
+import contextlib
+import datetime as dt
+import json
+import os
+import subprocess
+import time
+import urllib.error
+import urllib.request
+
+TOKEN = "the-admin-token-for-this-script"
+GATES, DEPTH = 2000, 50
+HOUR = dt.timedelta(hours=1)
+NOW = dt.datetime.now(dt.timezone.utc).replace(minute=0, second=0, microsecond=0)
+
+
+def call(method, path, body=None):
+    request = urllib.request.Request(
+        os.environ["URL"] + path,
+        data=None if body is None else json.dumps(body, default=dt.datetime.isoformat).encode(),
+        headers={"authorization": f"Bearer {TOKEN}", "content-type": "application/json"},
+        method=method,
+    )
+    try:
+        with urllib.request.urlopen(request, timeout=90) as reply:
+            return reply.status, json.loads(reply.read())
+    except urllib.error.HTTPError as refusal:
+        return refusal.code, json.loads(refusal.read())
+
+
+def timed(what, method, path, body=None):
+    began = time.monotonic()
+    status, reply = call(method, path, body)
+    print(f"{time.monotonic() - began:6.2f} s  {what}", flush=True)
+    assert status in (200, 201), (what, status, reply)
+    return reply
+
+
+def sql(statement):
+    command = ["psql", os.environ["DATABASE_URL"], "-qAt", "-v", "ON_ERROR_STOP=1", "-c", statement]
+    return subprocess.run(command, check=True, stdout=subprocess.PIPE, text=True).stdout.strip()
+
+
+def wait_for(what, seconds, is_done):
+    began = time.monotonic()
+    while not is_done():
+        assert time.monotonic() - began < seconds, f"gave up waiting for {what}"
+        time.sleep(0.2)
+    print(f"{time.monotonic() - began:6.2f} s  {what}", flush=True)
+
+
+def is_up():
+    try:
+        return call("GET", "/canals")[0] == 200
+    except OSError:
+        return False
+
+
+@contextlib.contextmanager
+def running_server():
+    server = subprocess.Popen([os.environ["PROGRAM"]], env={**os.environ, "ADMIN_TOKEN": TOKEN})
+    try:
+        wait_for("the server", 60, is_up)
+        yield
+    finally:
+        server.terminate()
+        server.wait()
+
+
+def load_district():
+    """One long canal. Each gate has five orders to come."""
+    sql(f"""
+        insert into account (name, role) select 'farmer', 'farmer' from generate_series(1, {GATES});
+        insert into canal (name) values ('Main');
+        insert into section (canal_id, name, capacity, above)
+          select 1, 'reach', 100000, array(select generate_series(1, n - 1))
+          from generate_series(1, {DEPTH}) n;
+        insert into gate (section_id, farmer_id, name)
+          select {DEPTH} - (n - 1) % {DEPTH}, n + 1, 'gate' from generate_series(1, {GATES}) n;
+        insert into water_order (gate_id, flow, starts_at, ends_at, ordered, review_at)
+          select id, 100, at, at + interval '12 hours', 4320000, at + interval '12 hours'
+          from gate, generate_series(0, 4) week, lateral (
+            select '{NOW}'::timestamptz + (24 + week * 168) * interval '1 hour' + id * interval '4 min'
+          ) as start (at);
+        analyze gate, section, water_order""")
