@@ -7,9 +7,11 @@ import datetime as dt
 import json
 import os
 import subprocess
+import threading
 import time
 import urllib.error
 import urllib.request
+from concurrent.futures import ThreadPoolExecutor
 
 TOKEN = "the-admin-token-for-this-script"
 GATES, DEPTH = 2000, 50
@@ -86,3 +88,34 @@ def load_district():
             select '{NOW}'::timestamptz + (24 + week * 168) * interval '1 hour' + id * interval '4 min'
           ) as start (at);
         analyze gate, section, water_order""")
+
+
+@contextlib.contextmanager
+def others_writing():
+    """Meanwhile, a farmer and a rider keep working on another canal, and are never refused."""
+
+    def add(path, body):
+        status, reply = call("POST", path, body)
+        assert status == 201, (path, status, reply)
+        return reply["id"]
+
+    canal = add("/canals", {"name": "Other"})
+    section = add("/sections", {"canal_id": canal, "name": "reach", "capacity": 1})
+    gate = add("/gates", {"section_id": section, "farmer_id": 2, "name": "gate"})
+    is_done = threading.Event()
+
+    def keep_writing():
+        run, minute, turn = {"gate_id": gate, "flow": 1}, HOUR / 60, 0
+        while not is_done.wait(0.2):
+            add("/orders", {**run, "starts_at": NOW + (4000 + turn) * HOUR, "hours": 1})
+            start = NOW - 100 * HOUR + turn * minute
+            add("/readings", {**run, "starts_at": start, "ends_at": start + minute})
+            turn += 1
+
+    with ThreadPoolExecutor(1) as pool:
+        writer = pool.submit(keep_writing)
+        try:
+            yield
+        finally:
+            is_done.set()
+        writer.result()
