@@ -1,6 +1,6 @@
 #!/usr/bin/env python3
 """Changes the capacity of a large canal on which every gate has been offered a makeup."""
-from district import GATES, NOW, load_district, others_writing, running_server, sql, timed
+from district import GATES, NOW, load_district, running_server, sql, timed
 
 
 def load_makeups():
@@ -15,6 +15,7 @@ def load_makeups():
           insert into water_order (gate_id, flow, starts_at, ends_at, ordered, status)
           select id, 100, at, at + interval '10 hours', 3600000, 'settled'
           from gate, lateral (select '{NOW}'::timestamptz - interval '40 hours') as start (at)
+          where id <= {GATES}
           returning *)
         insert into makeup (order_id, gate_id, flow, starts_at, ends_at)
           select id, gate_id, flow, starts_at + delay, ends_at + delay
@@ -33,6 +34,5 @@ def set_capacity(what, capacity):
 with running_server():
     load_district()
     load_makeups()
-    with others_writing():
-        assert set_capacity("a cut that leaves room for every makeup", 50000) == GATES
-        assert set_capacity("a breach", 0) == 0
+    assert set_capacity("a cut that leaves room for every makeup", 50000) == GATES
+    assert set_capacity("a breach", 0) == 0

@@ -4,6 +4,7 @@ The bulk of the rows are loaded by SQL, since orders can't be placed in the past
 """
 import contextlib
 import datetime as dt
+import itertools
 import json
 import os
 import subprocess
@@ -15,8 +16,11 @@ from concurrent.futures import ThreadPoolExecutor
 
 TOKEN = "the-admin-token-for-this-script"
 GATES, DEPTH = 2000, 50
+OTHER_GATE = GATES + 1
 HOUR = dt.timedelta(hours=1)
 NOW = dt.datetime.now(dt.timezone.utc).replace(minute=0, second=0, microsecond=0)
+
+turns = itertools.count()
 
 
 def call(method, path, body=None):
@@ -33,10 +37,31 @@ def call(method, path, body=None):
         return refusal.code, json.loads(refusal.read())
 
 
+def write_elsewhere(is_done):
+    """A farmer and a rider keep working on another canal, and are never refused."""
+    run, minute = {"gate_id": OTHER_GATE, "flow": 1}, HOUR / 60
+    while not is_done.wait(0.1):
+        turn = next(turns)
+        start = NOW - 100 * HOUR + turn * minute
+        for path, body in [
+            ("/orders", {**run, "starts_at": NOW + (4000 + turn) * HOUR, "hours": 1}),
+            ("/readings", {**run, "starts_at": start, "ends_at": start + minute}),
+        ]:
+            status, reply = call("POST", path, body)
+            assert status == 201, (path, status, reply)
+
+
 def timed(what, method, path, body=None):
-    began = time.monotonic()
-    status, reply = call(method, path, body)
-    print(f"{time.monotonic() - began:6.2f} s  {what}", flush=True)
+    """However long a request takes, it has to succeed while others are writing."""
+    began, is_done = time.monotonic(), threading.Event()
+    with ThreadPoolExecutor(1) as pool:
+        others = pool.submit(write_elsewhere, is_done)
+        try:
+            status, reply = call(method, path, body)
+        finally:
+            is_done.set()
+        print(f"{time.monotonic() - began:6.2f} s  {what}", flush=True)
+        others.result()
     assert status in (200, 201), (what, status, reply)
     return reply
 
@@ -73,7 +98,7 @@ def running_server():
 
 
 def load_district():
-    """One long canal. Each gate has five orders to come."""
+    """One long canal, where each gate has five orders to come, and another with one idle gate."""
     sql(f"""
         insert into account (name, role) select 'farmer', 'farmer' from generate_series(1, {GATES});
         insert into canal (name) values ('Main');
@@ -87,35 +112,7 @@ def load_district():
           from gate, generate_series(0, 4) week, lateral (
             select '{NOW}'::timestamptz + (24 + week * 168) * interval '1 hour' + id * interval '4 min'
           ) as start (at);
+        insert into canal (name) values ('Other');
+        insert into section (canal_id, name, capacity, above) values (2, 'reach', 1, '{{}}');
+        insert into gate (section_id, farmer_id, name) values ({DEPTH + 1}, 2, 'gate');
         analyze gate, section, water_order""")
-
-
-@contextlib.contextmanager
-def others_writing():
-    """Meanwhile, a farmer and a rider keep working on another canal, and are never refused."""
-
-    def add(path, body):
-        status, reply = call("POST", path, body)
-        assert status == 201, (path, status, reply)
-        return reply["id"]
-
-    canal = add("/canals", {"name": "Other"})
-    section = add("/sections", {"canal_id": canal, "name": "reach", "capacity": 1})
-    gate = add("/gates", {"section_id": section, "farmer_id": 2, "name": "gate"})
-    is_done = threading.Event()
-
-    def keep_writing():
-        run, minute, turn = {"gate_id": gate, "flow": 1}, HOUR / 60, 0
-        while not is_done.wait(0.2):
-            add("/orders", {**run, "starts_at": NOW + (4000 + turn) * HOUR, "hours": 1})
-            start = NOW - 100 * HOUR + turn * minute
-            add("/readings", {**run, "starts_at": start, "ends_at": start + minute})
-            turn += 1
-
-    with ThreadPoolExecutor(1) as pool:
-        writer = pool.submit(keep_writing)
-        try:
-            yield
-        finally:
-            is_done.set()
-        writer.result()

@@ -11,13 +11,13 @@ MONTH = (NOW.replace(day=1, hour=0) - dt.timedelta(days=70)).replace(day=1)
 
 
 def load_readings():
-    """Each gate but the first has five unordered readings to bill."""
+    """Each gate on the long canal but the first has five unordered readings to bill."""
     sql(f"""
         insert into reading
           (gate_id, starts_at, ends_at, flow, turned_away_flow, measured, unordered, recorded_by)
           select id, at, at + interval '1 hour', 100, 0, 360000, 360000, 1
           from gate, generate_series('{MONTH}'::timestamptz, '{MONTH + 4 * HOUR}', '1 hour') at
-          where id > 1;
+          where id between 2 and {GATES};
         analyze reading""")
 
 
