@@ -28,6 +28,8 @@ SPEC.md is a brief, so each of these was decided here. The owner may want anothe
 6. A farmer can't see or change another farmer's water or bills, and can't write a reading.
 
 ## Other rules
+Changes are saved one at a time, in the order that they come, so a long one makes the rest wait.
+
 **Orders**
 - An order starts in the future, within 366 days, and lasts 1 to 744 hours. It can be cancelled
   until it starts.

@@ -82,6 +82,9 @@ those rows or saves the answers.
 - A charge is the volume times the price, to the nearest cent. A bill has the volumes that it was
   given, and its total is within a cent of what they cost at their own prices.
 
+It's also proved that no route saves anything before it has asked for its turn. That changes then
+run one at a time is only tested, by test/turns.py and the scenes that race.
+
 **Checked by the database at each commit,** whoever sent it. This isn't proved: a request that broke
 one of these would fail, and save nothing. src/database.tests tries each by plain SQL. The
 numbers are those of NOTES.md's rules.
@@ -103,4 +106,5 @@ retried.
   a plain model. It also sends random requests at the same time.
 - src/access.tests tries every route as another farmer and as a rider. It also compares a farmer's
   replies in two worlds that differ only in a neighbour's reading or order.
-- test/large_district.py runs the built server with 2,000 gates and 10,000 orders.
+- test/large_district.py and test/breach.py run the built server with 2,000 gates and 10,000 orders,
+  and send its largest requests while others are writing.

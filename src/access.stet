@@ -6,6 +6,7 @@ import json { Json }
 import keys
 import sql { Row }
 import server/auth
+import server/db { Tx }
 import server/http { SignedIn }
 import server/owned
 import server/rate
@@ -20,10 +21,7 @@ pub type Role = farmer | rider | manager
 pub Role is Json
 pub Role is Row
 
-pub type Manager = verbs.HasRole<Text, 2>
-expect Int(Role.manager) == 2
-
-// Anyone who has signed in.
+// Anyone who has signed in. They don't take a turn, so they can only read.
 pub check User { pub id: Int, pub role: Role }
 
 pub fn User.of(caller: SignedIn<Text>) -> User {
@@ -34,6 +32,7 @@ pub fn User.of(caller: SignedIn<Text>) -> User {
 pub User is verbs.Caller<Text> {
   checks = []
   never_refuses = true
+  may_write = false
   fn admit(take by: SignedIn<Text>, _given: (), edit _tx: verbs.NoDatabase) -> User { User.of(by) }
 }
 
@@ -45,12 +44,13 @@ const customer_writes = rate.Rate { name: "customer writes", n: 5_000, per: 1h }
 pub Customer is verbs.Caller<Text> {
   checks = ["not a rider"]
 
-  fn admit(take by: SignedIn<Text>, _given: (), edit _tx: verbs.NoDatabase) -> Customer {
+  fn admit(take by: SignedIn<Text>, _given: (), edit tx: Tx) -> Customer {
     user = User.of(by)
     if user.role == :rider {
       fail error.forbidden("only farmers and managers may do that")
     }
 
+    take_turn(edit tx)
     Customer { user }
   }
 
@@ -64,9 +64,42 @@ pub Rider is verbs.Caller<Text> {
   checks = ["not a farmer"]
   role = Int(Role.rider)
 
-  fn admit(take by: SignedIn<Text>, _given: (), edit _tx: verbs.NoDatabase) -> Rider {
+  fn admit(take by: SignedIn<Text>, _given: (), edit tx: Tx) -> Rider {
+    take_turn(edit tx)
     Rider { user: User.of(by) }
   }
+}
+
+pub check Manager { pub user: User }
+
+pub Manager is verbs.Caller<Text> {
+  checks = ["a manager"]
+  role = Int(Role.manager)
+
+  fn admit(take by: SignedIn<Text>, _given: (), edit tx: Tx) -> Manager {
+    take_turn(edit tx)
+    Manager { user: User.of(by) }
+  }
+}
+
+// The server itself, when it reviews an order that's due.
+pub check Job {}
+
+pub Job is owned.Worker<Text> {
+  fn admit(take _owner: Text, _work: Str, edit tx: Tx) -> Job {
+    take_turn(edit tx)
+    Job {}
+  }
+}
+
+// Changes run one at a time, in the order that they come, across all copies of the server. So what
+// a handler has checked is still true when it commits, and a long change isn't crowded out by
+// quick ones. Each waits here before it reads anything. A route that only reads doesn't wait.
+pub fn take_turn(edit tx: Tx) {
+  _ = tx.one<Text>("""
+    select pg_advisory_xact_lock(hashtext(current_schema() || '.changes'))::text
+    where current_setting('transaction_read_only') = 'off'
+    """)
 }
 
 // The first migration adds this account, which is a manager's.

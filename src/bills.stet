@@ -6,11 +6,11 @@ import json { Json }
 import sql { Row }
 import time { YearMonth }
 import server/db { Page, Tx }
-import server/http { Created, SignedIn }
+import server/http { Created }
 import server/row
 import server/row_ids
 import server/verbs { Verbs }
-import ./access { Customer, Manager }
+import ./access { Customer, Manager, User }
 import ./inputs { Paging }
 import ./rules/pricing { Money, Price }
 import ./rules/shortfall
@@ -25,7 +25,7 @@ pub fn add_routes(edit router: http.Router<Text>) {
 data ClosedMonth is Json, Row { month: YearMonth, ordered_price: Price, unordered_price: Price }
 ClosedMonth is row_ids.Searchable { skip month }
 
-fn list_months(_: SignedIn<Text>, paging: Paging) -> Page<ClosedMonth> {
+fn list_months(_: User, paging: Paging) -> Page<ClosedMonth> {
   db.page<ClosedMonth>(access.closed_months(), "month", paging.page())
 }
 
@@ -48,7 +48,7 @@ fn close(manager: Manager, edit tx: Tx, month: YearMonth, prices: Prices) -> Cre
     fail error.conflict("the water up to {at} hasn't been billed", code: "earlier_month_open")
   }
 
-  user = access.User.of(manager.caller)
+  user = manager.user
   closed = row.required(tx.execute_one<ClosedMonth>("""
     insert into {access.managed_months(manager)}
       (month, ends_at, ordered_price, unordered_price, closed_by)
@@ -70,7 +70,7 @@ fn close(manager: Manager, edit tx: Tx, month: YearMonth, prices: Prices) -> Cre
 // The end of the earliest reading that no closed month covers.
 fn first_unbilled(edit tx: Tx, manager: Manager) -> Moment? {
   tx.one<Moment>("""
-    select ends_at from {access.readings(access.User.of(manager.caller))}
+    select ends_at from {access.readings(manager.user)}
     where voided_by is null and ends_at > (
       select coalesce(max(closed_month.ends_at), '-infinity') from {access.closed_months()})
     order by ends_at limit 1

@@ -4,7 +4,7 @@ import error
 import json { Json }
 import sql { Row }
 import server/db { Page, Tx }
-import server/http { Created, SignedIn }
+import server/http { Created }
 import server/row
 import server/row_ids { Id }
 import server/verbs { Verbs }
@@ -24,7 +24,7 @@ pub fn add_routes(edit router: http.Router<Text>) {
 pub data Canal is Json, Row { id: Id<Canals>, name: Text }
 data NewCanal is Json { name: Name }
 
-fn list_canals(_: SignedIn<Text>, paging: Paging) -> Page<Canal> {
+fn list_canals(_: User, paging: Paging) -> Page<Canal> {
   db.page<Canal>(access.canals(), "id", paging.page())
 }
 
@@ -46,7 +46,7 @@ pub data Section is Json, Row {
 
 data NewSection is Json { canal_id: Int, name: Name, capacity: Flow, fed_by: Int? }
 
-fn list_sections(_: SignedIn<Text>, paging: Paging) -> Page<Section> {
+fn list_sections(_: User, paging: Paging) -> Page<Section> {
   db.page<Section>(access.sections(), "id", paging.page())
 }
 

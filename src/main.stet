@@ -20,6 +20,11 @@ import ./orders
 import ./canals
 import ./settlement
 
+// No route, and no review of an order, saves anything before it has waited for its turn.
+claim before db.Db.write() inside db.change, settlement.review_when_due {
+  access.take_turn(_) returned _
+}
+
 fn add_routes(edit router: http.Router<Text>) {
   accounts.add_routes(edit router)
   canals.add_routes(edit router)
@@ -53,9 +58,8 @@ fn main() {
   // Check the settings first, since a migration can't be undone.
   http_config.validate(host)
 
-  // Transactions behave as if they ran one at a time, across all copies of the server. So what a
-  // handler has checked is still true when it commits.
-  var opened = db.open_from_settings(db.all_serializable())
+  // Changes take turns (`access.take_turn`), and each has to see what was saved while it waited.
+  var opened = db.open_from_settings(db.all_read_committed())
   opened.migrate<database.Migrations>()
 
   // Up to four cores serve requests. They share what's created above, and the database's

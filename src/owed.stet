@@ -26,7 +26,7 @@ data AtGate is Json, Row {
 }
 
 fn owed_at_gates(manager: Manager) -> sql.Rows<AtGate> {
-  me = access.User.of(manager.caller)
+  me = manager.user
   """
     select section.canal_id, gate.section_id, gate.id as gate_id, gate.farmer_id,
       sum(ordered - delivered - turned_away)::bigint as owed,

@@ -15,7 +15,7 @@ pub fn review_when_due() {
 
 // Only this job makes offers unasked, one in each transaction. Finding room means reading all of a
 // canal's bookings, and a single request can leave hundreds of orders short.
-fn review_due(_owner: Text, edit tx: Tx, id: Str) {
+fn review_due(_: access.Job, edit tx: Tx, id: Str) {
   now = Clock.now()
   order_id = id.to_int() else panic("an order's id is a number")
   if review(edit tx, order_id, now) is not :offer { return }
