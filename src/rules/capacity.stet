@@ -11,6 +11,8 @@ pub data Booking { gate_id: Int, section_ids: List<Int>, run: Run, makeup_id: In
 
 // The flow that's booked through a section during one second.
 pub spec fn load(bookings: [Booking], section_id: Int, second: Int) -> Int {
+  claim result >= 0
+
   bookings.sum(booking => {
     if booking.section_ids.has(section_id) and booking.run.span.covers(second) {
       Int(booking.run.flow)
@@ -87,8 +89,12 @@ pub fn still_standing(section: Section, bookings: [Booking]) -> List<Booking> {
     }
   }
 
+  // The load is kept up to date, since sorting it again for each makeup takes too long.
   var kept = bookings.filter(booking => booking.makeup_id is none)
+  var changes = changes_in(section.id, kept)
   for at, booking in bookings {
+    invariant is_in_order(changes) and changes.sum(change => change.by) == 0
+    invariant every second: Int { level(changes, second) == load(kept, section.id, second) }
     invariant every one: Booking {
       kept.count(each => each == one)
         <= if one.makeup_id is none {
@@ -105,19 +111,46 @@ pub fn still_standing(section: Section, bookings: [Booking]) -> List<Booking> {
       }
     }
 
-    route = Route { gate_id: booking.gate_id, sections: [section] }
-    if booking.makeup_id is not none and has_room(route, kept, booking.run) { kept.push(booking) }
+    if booking.makeup_id is none or not can_carry(section, changes, booking.run) { continue }
+
+    kept.push(booking)
+    if booking.section_ids.has(section.id) {
+      insert_in_order(edit changes, Change { at: booking.run.span.from, by: booking.run.flow })
+      insert_in_order(edit changes, Change { at: booking.run.span.to, by: -booking.run.flow })
+    }
   }
 
   kept
+}
+
+fn can_carry(section: Section, changes: [Change], run: Run) -> Bool {
+  proved require is_in_order(changes) and changes.sum(change => change.by) == 0
+  proved require every second: Int { level(changes, second) >= 0 }
+  claim result == every second in run.span.from..run.span.to {
+    level(changes, second) + run.flow <= section.capacity
+  }
+
+  if run.flow > section.capacity {
+    prove level(changes, run.span.from) + run.flow > section.capacity
+    return false
+  }
+
+  full = times_above(changes, section.capacity - run.flow)
+  for span in full {
+    if span.from < run.span.to and run.span.from < span.to {
+      prove is_in(full, max(span.from, run.span.from))
+      return false
+    }
+  }
+
+  true
 }
 
 // Whether `others` are all orders or `older` makeups, and at some time leave this one no room.
 spec fn crowds_out(section: Section, others: [Booking], older: [Booking], makeup: Booking) -> Bool {
   (every other in others { other.makeup_id is none or older.has(other) })
     and any second in makeup.run.span.from..makeup.run.span.to {
-      is_open(others, makeup.gate_id, second)
-        or load(others, section.id, second) + makeup.run.flow > section.capacity
+      load(others, section.id, second) + makeup.run.flow > section.capacity
     }
 }
 
@@ -210,6 +243,17 @@ fn changes_in(section_id: Int, bookings: [Booking]) -> List<Change> {
 
   changes.sort_by_int(change => change.at)
   changes
+}
+
+fn insert_in_order(edit changes: List<Change>, new: Change) {
+  proved require is_in_order(changes)
+  claim is_in_order(changes)
+  claim changes.sum(change => change.by) == (old changes).sum(change => change.by) + new.by
+  claim every second: Int {
+    level(changes, second) == level(old changes, second) + if new.at <= second { new.by } else { 0 }
+  }
+
+  changes.insert(changes.partition_point(change => change.at <= new.at), new)
 }
 
 fn times_above(changes: [Change], limit: Flow) -> List<Span> {
