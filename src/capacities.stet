@@ -28,6 +28,6 @@ fn change_capacity(manager: Manager, edit tx: Tx, id: Int, new: NewCapacity) -> 
   now = Clock.now()
   section = capacity.Section { id, capacity: new.capacity }
   order_ids = offers.stop_over_capacity(edit tx, section, now)
-  for order_id in order_ids { settlement.review(edit tx, order_id, now) }
+  settlement.review_soon(edit tx, order_ids, now)
   after
 }

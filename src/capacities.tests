@@ -63,6 +63,20 @@ test "closing a section stops a running makeup, and the rest is offered when it 
   })
 }
 
+test "a makeup that's stopped in its first second is withdrawn, and one that's been read finishes" {
+  (hour, makeup) = each((23, "withdrawn 23-27"), (24, "finished 23-24"))
+  with_server(() => {
+    world = add_district()
+    id = world.short_order()
+    _ = world.ann.answer(id, "accept")
+    scenarios.move_clock(district.at_hour(hour) - Clock.now())
+    if hour > 23 { expect world.read(world.ann, 100, 23, hour).status() == 201 }
+
+    expect set_capacity(world.tail, 0).status() == 200
+    expect world.makeups(id) == [makeup]
+  })
+}
+
 test "a section that's closed just as a makeup is offered is left with none" {
   with_server(() => {
     world = add_district()

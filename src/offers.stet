@@ -82,15 +82,14 @@ pub fn end_at(edit tx: Tx, makeup: Makeup, second: Int) -> ignorable Makeup {
 pub fn stop_over_capacity(edit tx: Tx, section: Section, now: Moment) -> List<Int> {
   bookings = schedule.bookings_along(edit tx, [section], now, until: none)
   kept = Set.of(capacity.still_standing(section, bookings).filter_map(each => each.makeup_id))
+  dropped = bookings.filter_map(each => each.makeup_id).filter(id => not kept.has(id))
 
-  var order_ids = List<Int>()
-  for booking in bookings {
-    if booking.makeup_id is some(id) and not kept.has(id) {
-      makeup = row.required(tx.find<Makeup>(access.all_makeups(), id))
-      end_at(edit tx, makeup, now.seconds())
-      order_ids.push(makeup.order_id)
-    }
-  }
-
-  order_ids
+  // This is `end_at` for all of them at once, since there may be thousands.
+  second = Moment.from_seconds(now.seconds())
+  tx.execute_all<Int>("""
+    update {access.all_makeups()} set
+      status = case when starts_at < {second} then status else 'withdrawn' end,
+      ends_at = case when starts_at < {second} then {second} else ends_at end
+    where id = any({dropped}) returning order_id
+    """)
 }

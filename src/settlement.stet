@@ -29,6 +29,11 @@ fn review_due(_: access.Job, edit tx: Tx, id: Str) {
   tx.save(access.all_orders(), order, Order { ..order, review_at })
 }
 
+// Leaves these orders to the job, so that a request needn't review them one by one.
+pub fn review_soon(edit tx: Tx, order_ids: [Int], now: Moment) {
+  tx.execute("update {access.all_orders()} set review_at = {now} where id = any({order_ids})")
+}
+
 // What an order needs next from the job.
 pub type Need = nothing | review_at(Moment) | offer
 
