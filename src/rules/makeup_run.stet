@@ -31,6 +31,14 @@ pub fn plan(
     }
   }
 
+  // Nor does it share the gate with another run, whose water could then be credited to it.
+  claim if result is some(run) {
+    every booking in bookings {
+      booking.gate_id != route.gate_id
+        or every second in run.span.from..run.span.to { not booking.run.span.covers(second) }
+    }
+  }
+
   // A farmer who is owed water gets a run for all of it, whenever the canals can carry that flow.
   claim if earned > 0 and route.sections.all(section => section.capacity >= flow) {
     result is some(run)
