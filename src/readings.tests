@@ -113,6 +113,9 @@ test "whatever fails, a reading that's sent again is credited once and earns one
 
     expect world.read(world.ann, 60, 0, 10).status() == 201
     expect world.rider.get("/orders/{order}").int_at("delivered") == litres(60, 10)
+
+    // The job pauses for a few seconds if it loses its connection.
+    expect scenarios.becomes_true(30s, () => test_db.rows("select id from makeup") != [])
     district.let_jobs_run()
     expect test_db.rows("select litres from makeup") == [["{litres(40, 10)}"]]
   })
