@@ -7,15 +7,25 @@ SPEC.md is a brief, so each of these was decided here. The owner may want anothe
   Any other shortfall is the district's, even for hours that nobody read.
 - **Does refusing extra flow count as turning water away?** No, only flow that was ordered does. So
   the district can't clear a debt by offering a flood.
+- **Does refusing late water count?** Only within the order's hours. If six hours are offered an hour
+  late, taking them fills the order, but refusing them all earns a makeup for one hour.
+- **What if the rider's word comes too late?** A makeup that has run is then billed as unordered
+  water. Once the month is closed, a refusal can't be recorded, so the water stays owed.
 - **Is declining an offer the same as turning water away?** No: the water stays owed, with no
   expiry. Turning away a makeup run at the gate does forfeit it.
 - **May ordinary orders overbook a canal?** No. An order that doesn't fit is refused, and it doesn't
   push out a makeup run that was offered first.
+- **Is there a limit on what one farmer may book?** No. One can take a whole canal for a year, and
+  cancel or turn it away for free. One who keeps placing and cancelling month-long orders also
+  makes everyone else's changes wait, for seconds each in a large district.
+- **Should an offer drop its flow to fit a smaller section?** It doesn't. If a section stays below
+  an order's flow, no makeup is offered until someone asks for one at a lower flow.
 - **What is billed?** Water that was measured, at two prices that the manager gives when closing the
   month: one for ordered water, makeups included, and one for unordered. Water turned away is free.
 - **Can a closed month be corrected?** No. A reading that ends in one is refused.
 - **May a farmer learn how busy the district is?** Yes. `no_room` and an offer's time show when the
-  canals are booked, and gaps in ids count other farmers' rows. Neither says whose they are.
+  canals are booked, and gaps in ids count other farmers' rows. Neither says whose they are, but ten
+  trial orders find the exact flow that's booked, which gives away a sole neighbour's order.
 - **Which units and time zone?** Litres, litres a second, and months in UTC.
 
 ## Rules that must always hold
@@ -57,6 +67,8 @@ Changes are saved one at a time, in the order that they come, so a long one make
 - A makeup is shortened, stopped or withdrawn when a reading lowers what's owed.
 - A change of capacity is never refused. Orders stand. Makeups that no longer fit are stopped or
   withdrawn, with older ones kept first, and are offered again.
+- In the reports, `without_makeup` is what's owed on orders with no open makeup. It leaves out all of
+  an order that has one, even if that makeup covers only a part.
 - The water owed on a lateral counts under that canal, and not under the one that feeds it.
 
 **Bills**

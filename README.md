@@ -16,9 +16,10 @@ Postgres 14 or later has to be installed. This serves port 8080, on a developmen
 
 `stet release` builds it into out/, to run on the Postgres that `DATABASE_URL` names. `HOST` and
 `PORT` say where it listens, and `HOSTS` lists the names that it answers to. Keep its clock within
-five minutes of the database's, or a request that stops a running makeup can fail with 500.
+four minutes of the database's, or a request that stops a running makeup can fail with 500.
 
-`ADMIN_TOKEN` signs in the first manager. In another shell that has it, and with GNU `date`:
+`ADMIN_TOKEN` signs in the first manager, even once that account has been given a token of its own.
+In another shell that has it, and with GNU `date`:
 
     post() { curl -s "127.0.0.1:8080$1" -H "Authorization: Bearer $ADMIN_TOKEN" --json "$2"; echo; }
     post /accounts '{"name": "Ann", "role": "farmer"}'
@@ -70,13 +71,15 @@ those rows or saves the answers.
 - A reading's credits and its unordered water add up to exactly what was measured. No order gets
   more than it's due, and none that the reading overlaps is left short while water is unordered.
   An order only gets water from outside its own hours once those listed before it are full.
-- Ordered water that a farmer turned away is taken off what they're due, and they're blamed for no
-  other. A makeup is planned for the rest alone, rounded up to a whole second of flow. If a reading
-  lowers that, the end that's worked out for a makeup lets no more run from then on.
+- Water that a farmer turned away during a run, up to its flow, is taken off what they're due, and
+  they're blamed for no other. A makeup is planned for the rest alone, rounded up to a whole second
+  of flow. If a reading lowers that, the end that's worked out for a makeup lets no more run from
+  then on.
 - A run can be judged once it's over and is filled or wholly read, or else 24 hours after its end,
   and never sooner.
-- A new order or makeup keeps each section above its gate within capacity at every second of its
-  run. An order that fits is found to fit, and a makeup gets the earliest start that does.
+- A new order or makeup has its gate to itself, and keeps each section above it within capacity at
+  every second of its run. An order that fits is found to fit, and a makeup gets the earliest start
+  that does.
 - After a change of capacity, every order stands, and the makeups that are kept fit in that section.
   One is only dropped if it has no room beside the orders and the kept makeups listed before it.
 - A charge is the volume times the price, to the nearest cent. A bill has the volumes that it was
