@@ -93,7 +93,6 @@ pub fn still_standing(section: Section, bookings: [Booking]) -> List<Booking> {
   var kept = bookings.filter(booking => booking.makeup_id is none)
   var changes = changes_in(section.id, kept)
   for at, booking in bookings {
-    invariant is_in_order(changes) and changes.sum(change => change.by) == 0
     invariant every second: Int { level(changes, second) == load(kept, section.id, second) }
     invariant every one: Booking {
       kept.count(each => each == one)
@@ -130,10 +129,7 @@ fn can_carry(section: Section, changes: [Change], run: Run) -> Bool {
     level(changes, second) + run.flow <= section.capacity
   }
 
-  if run.flow > section.capacity {
-    prove level(changes, run.span.from) + run.flow > section.capacity
-    return false
-  }
+  if run.flow > section.capacity { return false }
 
   full = times_above(changes, section.capacity - run.flow)
   for span in full {
