@@ -39,6 +39,30 @@ fn Account.pour(edit self, water: Int) -> Int {
   water - taken
 }
 
+// Counts so many seconds of the reading's refusal, as if they were in this run.
+fn Account.refuse(edit self, reading: Stretch, run: Stretch, seconds: Int) {
+  refused = min((run.flow - reading.flow).clamp(0, reading.refused) * seconds, @left)
+  @refused += refused
+  @left -= refused
+}
+
+fn refuse_late_seconds(edit accounts: List<Account>, reading: Stretch, runs: [Stretch]) {
+  overlapped = runs.filter(run => shared_seconds(run, reading) > 0).sorted_by(run => run.to)
+  positions = overlapped.filter_map(run => accounts.find_where(each => each.id == run.id)).sorted()
+  for second in reading.from..reading.to {
+    if overlapped.any(run => run.from <= second < run.to) { continue }
+
+    for at in positions {
+      edit account = accounts[at]
+      ended = overlapped.last_where(run => run.id == account.id and run.to <= second)
+      if account.left > 0 and ended is some(run) {
+        account.refuse(reading, run, 1)
+        break
+      }
+    }
+  }
+}
+
 // A reading's water, by whether it was ordered.
 data Split { reading: Stretch, delivered: Int, unordered: Int }
 
@@ -68,12 +92,7 @@ fn model_ledger() -> Ledger {
       own = runs.filter(run => run.id == account.id)
       in_hours = own.sum(run => shared_seconds(run, reading) * reading.flow)
       spare -= in_hours - account.pour(in_hours)
-      for run in own {
-        flow = (run.flow - reading.flow).clamp(0, reading.refused)
-        refused = min(flow * shared_seconds(run, reading), account.left)
-        account.refused += refused
-        account.left -= refused
-      }
+      for run in own { account.refuse(reading, run, shared_seconds(run, reading)) }
     }
 
     for edit account in accounts {
@@ -81,6 +100,8 @@ fn model_ledger() -> Ledger {
         spare = account.pour(spare)
       }
     }
+
+    refuse_late_seconds(edit accounts, reading, runs)
 
     var delivered = 0
     for i, account in accounts {

@@ -1,4 +1,5 @@
 // Which orders a reading's water is credited to, and how much of each the farmer turned away.
+import ./late_refusal { due_at, flow_refused, runs_during }
 import ./water { Flow, Litres, Run, Span }
 
 // `flow` went through the gate, and the farmer was offered `turned_away_flow` more and refused it.
@@ -22,17 +23,22 @@ spec fn measured_during(reading: Reading, order: Order) -> Int {
 // The water that the farmer refused during an order's runs. Refusing more flow than they had
 // ordered doesn't count against them.
 spec fn refused_during(reading: Reading, order: Order) -> Int {
-  order.runs.sum(run => {
-    accepted = min(reading.flow, run.flow)
-    offered = min(reading.flow + reading.turned_away_flow, run.flow)
-    (offered - accepted) * reading.span.overlap(run.span)
-  })
+  order.runs.sum(run => flow_refused(reading, run.flow) * reading.span.overlap(run.span))
+}
+
+// What each order lacks once it has its water and the refusals during its runs. Only this much is
+// left for late refusals to count against.
+spec fn shortfalls(reading: Reading, orders: [Order], credits: [Credit]) -> [Int] {
+  range_list(0, min(orders.size, credits.size))
+    .map(i => max(orders[i].due - credits[i].delivered - refused_during(reading, orders[i]), 0))
 }
 
 // Each order gets the water that ran during its own hours first. What's left over, because the
 // flow was high or the gate was open early or late, fills the orders from first to last.
 // `orders` are those with a run that the reading overlaps.
 pub fn match_reading(reading: Reading, orders: [Order]) -> Match {
+  spec short = shortfalls(reading, orders, result.credits)
+
   claim result.credits.size == orders.size
   claim every i, credit in result.credits { credit.order_id == orders[i].id }
 
@@ -43,17 +49,26 @@ pub fn match_reading(reading: Reading, orders: [Order]) -> Match {
   // No order gets more than it's due, and no water is unordered while an order is still short.
   claim every i, credit in result.credits { credit.delivered + credit.turned_away <= orders[i].due }
   claim if result.unordered > 0 {
-    every i, credit in result.credits { credit.delivered + credit.turned_away == orders[i].due }
+    every litres in short { litres == 0 }
   }
 
-  // Nothing that the farmer refused is still due, and they're blamed for nothing else.
+  // Nothing that the farmer refused is still due, whether it was on time or late, and they're
+  // blamed for nothing else.
   claim every i, credit in result.credits {
-    still_due = orders[i].due - credit.delivered - credit.turned_away
-    still_due <= max(orders[i].due - credit.delivered - refused_during(reading, orders[i]), 0)
+    orders[i].due - credit.delivered - credit.turned_away
+      == due_at(reading, orders, short, i, reading.span.to)
   }
 
-  claim every i, credit in result.credits {
-    credit.turned_away <= refused_during(reading, orders[i])
+  // No refused litre counts twice, and flow above the most that was ordered doesn't count at all.
+  claim if every second: Int { runs_during(orders, second) <= 1 } {
+    every most: Int {
+      if every order in orders {
+        every run in order.runs { run.flow <= most }
+      } {
+        result.credits.sum(credit => credit.turned_away)
+          <= flow_refused(reading, most) * (reading.span.to - reading.span.from)
+      }
+    }
   }
 
   // One order doesn't take water that another needed from its own hours. The condition is true
@@ -75,7 +90,7 @@ pub fn match_reading(reading: Reading, orders: [Order]) -> Match {
   // An order only gets water from outside its own hours once every older one has all that it's due.
   claim every i, credit in result.credits {
     if credit.delivered > measured_during(reading, orders[i]) {
-      every older in 0..i { is_filled(result.credits[older], orders[older]) }
+      every older in 0..i { short[older] == 0 }
     }
   }
 

@@ -40,3 +40,17 @@ test outcome {
   // Spare water doesn't refill what was turned away.
   reading(0, 9, 5, 5), [order(1, 0, 6, 10)]                     => "30/30 +15"
 }
+
+type Seconds = Int where 1 <= it <= 50
+
+test "however late an order's whole volume is offered, none of it stays due" (
+  length: Seconds,
+  delay: Seconds,
+  ordered: PositiveFlow,
+  taken: Flow,
+) {
+  start = delay % length
+  offer = reading(start, start + length, taken, turned_away_flow: max(ordered - taken, 0))
+  credit = match_reading(offer, [order(1, 0, length, ordered)]).credits[0]
+  expect credit.delivered + credit.turned_away == ordered * length
+}
