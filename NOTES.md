@@ -7,8 +7,6 @@ SPEC.md is a brief, so each of these was decided here. The owner may want anothe
   Any other shortfall is the district's, even for hours that nobody read.
 - **Does refusing extra flow count as turning water away?** No, only flow that was ordered does. So
   the district can't clear a debt by offering a flood.
-- **Does refusing late water count?** Only within the order's hours. If six hours are offered an hour
-  late, taking them fills the order, but refusing them all earns a makeup for one hour.
 - **What if the rider's word comes too late?** A makeup that has run is then billed as unordered
   water. Once the month is closed, a refusal can't be recorded, so the water stays owed.
 - **Is declining an offer the same as turning water away?** No: the water stays owed, with no
@@ -30,7 +28,8 @@ SPEC.md is a brief, so each of these was decided here. The owner may want anothe
 
 ## Rules that must always hold
 1. Each measured litre is credited to one order or marked as unordered.
-2. Water that a farmer turned away never earns a makeup.
+2. Water that a farmer turned away never earns a makeup, even if it ran late in the same reading.
+   No refused litre counts twice, and refusing more flow than was ordered never counts.
 3. A makeup run never puts any canal section above its gate over capacity.
 4. Water that the district failed to deliver stays owed until it's delivered or turned away, and no
    order is credited with more than it asked for.
@@ -52,9 +51,17 @@ Changes are saved one at a time, in the order that they come, so a long one make
   gate, or void any reading. A voided one stays on file, and counts for nothing.
 - An order first gets the water that ran in its own hours, up to its volume. The rest of the reading
   fills the orders that it overlaps, oldest first. A reading that overlaps none is all unordered.
+- Then its late seconds are taken in order of time. A second is late if it's in no run's hours at
+  the gate, and a run that the reading overlaps has ended. A run is an order that wasn't cancelled,
+  or a makeup that was accepted, and not then declined or withdrawn.
+- A late second's refusal counts against one order: the oldest (the first to start) that's still due
+  water and has such a run. It counts as it would have in the last of them to end, up to what's due.
+  What that order can't use of the second isn't passed on.
+- A refusal counts nothing against a run that hasn't started, or that the reading doesn't overlap.
 - Water that was turned away is no longer due, so later water doesn't refill it.
 - A gate's readings are matched in order of time, so a late or voided one can change later credits.
   If it shows that a makeup wasn't earned, the water of that makeup becomes unordered.
+- A reading that was saved before late refusals counted keeps its credits until it's next matched.
 
 **Shortfalls and makeups**
 - An order is settled once its hours are over and it's filled or wholly read, or else 24 hours

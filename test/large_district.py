@@ -53,6 +53,20 @@ def check_finest_readings():
     assert call("GET", f"/orders/{order_id}")[1]["fault"] == "nobody"
 
 
+def check_largest_refusal():
+    """The longest refusal, across orders four seconds apart. The first needs 450 of those gaps."""
+    gate_id, start = GATES - 1, NOW - 746 * HOUR
+    sql(f"""
+        insert into water_order (gate_id, flow, starts_at, ends_at, ordered)
+        select {gate_id}, 100, at, at + interval '1 hour', 360000
+        from generate_series('{start}'::timestamptz, '{start + 743 * HOUR}', '3604 s') at""")
+    late = start + HOUR / 2
+    reading = {"gate_id": gate_id, "starts_at": late, "ends_at": late + 744 * HOUR, "flow": 0}
+    reading["turned_away_flow"] = 10**7
+    credits = timed("the largest refusal, across 743 orders", "POST", "/readings", reading)["credits"]
+    assert [credit["turned_away"] for credit in credits] == [360000] * 743
+
+
 def check_orders():
     order = {"gate_id": 1, "flow": 100, "starts_at": NOW + 900 * HOUR, "hours": 744}
     timed("the longest order", "POST", "/orders", order)
@@ -110,6 +124,7 @@ with running_server():
     load_readings()
     longest = check_busiest_gate()
     check_finest_readings()
+    check_largest_refusal()
     check_orders()
     check_makeups()
     check_bills()

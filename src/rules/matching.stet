@@ -34,7 +34,8 @@ spec fn shortfalls(reading: Reading, orders: [Order], credits: [Credit]) -> [Int
 }
 
 // Each order gets the water that ran during its own hours first. What's left over, because the
-// flow was high or the gate was open early or late, fills the orders from first to last.
+// flow was high or the gate was open early or late, fills the orders from first to last. Then
+// what was turned away late counts against those that are still short.
 // `orders` are those with a run that the reading overlaps.
 pub fn match_reading(reading: Reading, orders: [Order]) -> Match {
   spec short = shortfalls(reading, orders, result.credits)
@@ -96,6 +97,7 @@ pub fn match_reading(reading: Reading, orders: [Order]) -> Match {
 
   var matched = credit_own_hours(reading, orders)
   fill_from_spare(edit matched, orders)
+  count_late_refusals(edit matched.credits, reading, orders)
   matched
 }
 
@@ -171,6 +173,22 @@ fn fill_from_spare(edit matched: Match, orders: [Order]) {
   }
 }
 
+fn count_late_refusals(edit credits: List<Credit>, reading: Reading, orders: [Order]) {
+  var due: List<Litres> =
+    List.filled_by(orders.size, i => orders[i].due - credits[i].delivered - credits[i].turned_away)
+  late_refusal.take_off(edit due, reading, orders)
+  for i, edit credit in credits {
+    credit.turned_away = orders[i].due - credit.delivered - due[i]
+  }
+}
+
+// The flow that was turned away, as far as this run lacked it.
+pub fn Reading.refused_of(self, run: Run) -> Flow {
+  claim result == flow_refused(self, run.flow)
+
+  min(@turned_away_flow, max(run.flow - @flow, 0))
+}
+
 fn Reading.litres(self) -> Litres { @flow * (@span.to - @span.from) }
 
 fn measured_in(reading: Reading, order: Order) -> Litres {
@@ -182,8 +200,5 @@ fn measured_in(reading: Reading, order: Order) -> Litres {
 fn refused_in(reading: Reading, order: Order) -> Litres {
   claim result == refused_during(reading, order)
 
-  order.runs.sum(run => {
-    flow_lacking = max(run.flow - reading.flow, 0)
-    min(reading.turned_away_flow, flow_lacking) * reading.span.seconds_shared(run.span)
-  })
+  order.runs.sum(run => reading.refused_of(run) * reading.span.seconds_shared(run.span))
 }

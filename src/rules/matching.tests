@@ -41,6 +41,35 @@ test outcome {
   reading(0, 9, 5, 5), [order(1, 0, 6, 10)]                     => "30/30 +15"
 }
 
+// The order, with a makeup as well.
+fn made_up(short: Order, from: Int, to: Int, flow: PositiveFlow) -> Order {
+  Order { ..copy short, runs: short.runs + [Run { span: Span { from, to }, flow }] }
+}
+
+test "a late second counts against one order, the oldest that's due and has had a run" {
+  // The first order is due 5 of the second in which it's filled, and the other 5 aren't passed on.
+  first = Order { ..order(1, 0, 2, 10), due: 25 }
+  second = Order { ..order(2, 2, 4, 10), due: 100 }
+  expect outcome(reading(0, 7, 0, 10), [first, second]) == "0/25 0/40 +0"
+
+  // It's the oldest even if it was given all of its flow, so that the refusal counts for nothing.
+  expect outcome(reading(0, 7, 5, 5), [Order { ..order(1, 0, 2, 5), due: 100 }, second])
+    == "25/0 10/10 +0"
+
+  // An older order whose makeup is still to come has to wait for that.
+  waiting = made_up(order(1, -20, -10, 10), 6, 7, 10)
+  expect outcome(reading(2, 9, 0, 10), [waiting, second]) == "0/30 0/40 +0"
+}
+
+test "a late second counts at the flow of the last run to have ended" {
+  long_ago = order(1, -100, -10, 10)
+  expect outcome(reading(0, 9, 0, 50), [made_up(made_up(long_ago, 5, 6, 2), 0, 1, 7)])
+    == "0/{7 * 5 + 2 * 4} +0"
+
+  // A run that ended as the reading began isn't one that it overlaps.
+  expect outcome(reading(0, 4, 0, 10), [made_up(order(1, -10, 0, 10), 3, 4, 10)]) == "0/10 +0"
+}
+
 type Seconds = Int where 1 <= it <= 50
 
 test "however late an order's whole volume is offered, none of it stays due" (
