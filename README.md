@@ -71,10 +71,12 @@ those rows or saves the answers.
 - A reading's credits and its unordered water add up to exactly what was measured. No order gets
   more than it's due, and none that the reading overlaps is left short while water is unordered.
   An order only gets water from outside its own hours once those listed before it are full.
-- Water that a farmer turned away during a run, up to its flow, is taken off what they're due, and
-  they're blamed for no other. A makeup is planned for the rest alone, rounded up to a whole second
-  of flow. If a reading lowers that, the end that's worked out for a makeup lets no more run from
-  then on.
+- Water that a farmer turned away during a run, up to its flow, is taken off what they're due. So is
+  what they turned away late, exactly as NOTES.md says of each second, and they're blamed for no
+  other. Given that a gate takes one run at a time, a reading's credits never count more as turned
+  away than it recorded, or any flow above the largest of its orders' runs.
+- A makeup is planned for the rest alone, rounded up to a whole second of flow. If a reading lowers
+  that, the end that's worked out for a makeup lets no more run from then on.
 - A run can be judged once it's over and is filled or wholly read, or else 24 hours after its end,
   and never sooner.
 - A new order or makeup has its gate to itself, and keeps each section above it within capacity at

@@ -60,18 +60,6 @@ pub fn match_reading(reading: Reading, orders: [Order]) -> Match {
       == due_at(reading, orders, short, i, reading.span.to)
   }
 
-  // No refused litre counts twice, and flow above the most that was ordered doesn't count at all.
-  claim if every second: Int { runs_during(orders, second) <= 1 } {
-    every most: Int {
-      if every order in orders {
-        every run in order.runs { run.flow <= most }
-      } {
-        result.credits.sum(credit => credit.turned_away)
-          <= flow_refused(reading, most) * (reading.span.to - reading.span.from)
-      }
-    }
-  }
-
   // One order doesn't take water that another needed from its own hours. The condition is true
   // unless their runs overlap, and a gate only takes one at a time.
   claim if orders.sum(order => measured_during(reading, order)) <= reading.litres() {
@@ -88,7 +76,7 @@ pub fn match_reading(reading: Reading, orders: [Order]) -> Match {
     )
   }
 
-  // An order only gets water from outside its own hours once every older one has all that it's due.
+  // An order only gets water from outside its own hours once no older one is short.
   claim every i, credit in result.credits {
     if credit.delivered > measured_during(reading, orders[i]) {
       every older in 0..i { short[older] == 0 }
@@ -97,8 +85,30 @@ pub fn match_reading(reading: Reading, orders: [Order]) -> Match {
 
   var matched = credit_own_hours(reading, orders)
   fill_from_spare(edit matched, orders)
+  spec before = matched.credits
   count_late_refusals(edit matched.credits, reading, orders)
+  prove shortfalls(reading, orders, matched.credits) == shortfalls(reading, orders, before)
   matched
+}
+
+// No refused litre counts twice, and flow above the `most` that was ordered doesn't count at all.
+pub proof fn refusals_count_once(reading: Reading, orders: [Order], most: Int) {
+  spec credits = match_reading(reading, orders).credits
+  spec flow = flow_refused(reading, most)
+
+  require every second: Int { runs_during(orders, second) <= 1 }  // A gate takes one at a time.
+  require every order in orders {
+    every run in order.runs { run.flow <= most }
+  }
+
+  claim credits.sum(credit => credit.turned_away) <= flow * (reading.span.to - reading.span.from)
+
+  spec short = shortfalls(reading, orders, credits)
+  late_refusal.each_second_counts_once(reading, orders, short, most, reading.span.to)
+  refused_during_is_at_most(reading, orders, most)
+  prove credits.sum(credit => credit.turned_away)
+    <= orders.sum(order => refused_during(reading, order))
+      + late_refusal.taken_off(reading, orders, short, orders.size, reading.span.to)
 }
 
 spec fn fits(credits: [Credit], orders: [Order]) -> Bool {
@@ -174,8 +184,25 @@ fn fill_from_spare(edit matched: Match, orders: [Order]) {
 }
 
 fn count_late_refusals(edit credits: List<Credit>, reading: Reading, orders: [Order]) {
+  spec before = old credits
+  spec short = shortfalls(reading, orders, before)
+
+  proved require fits(credits, orders) and every i, credit in credits {
+    credit.turned_away == min(refused_during(reading, orders[i]), orders[i].due - credit.delivered)
+  }
+
+  claim fits(credits, orders)
+  claim credits.map(credit => credit.delivered) == before.map(credit => credit.delivered)
+  claim every i, credit in credits {
+    credit.delivered == before[i].delivered
+      and credit.turned_away >= before[i].turned_away
+      and orders[i].due - credit.delivered - credit.turned_away
+        == due_at(reading, orders, short, i, reading.span.to)
+  }
+
   var due: List<Litres> =
     List.filled_by(orders.size, i => orders[i].due - credits[i].delivered - credits[i].turned_away)
+  prove due[..] == short
   late_refusal.take_off(edit due, reading, orders)
   for i, edit credit in credits {
     credit.turned_away = orders[i].due - credit.delivered - due[i]
@@ -201,4 +228,33 @@ fn refused_in(reading: Reading, order: Order) -> Litres {
   claim result == refused_during(reading, order)
 
   order.runs.sum(run => reading.refused_of(run) * reading.span.seconds_shared(run.span))
+}
+
+proof fn refused_during_is_at_most(reading: Reading, orders: [Order], most: Int) {
+  spec flow = flow_refused(reading, most)
+
+  require every order in orders {
+    every run in order.runs { run.flow <= most }
+  }
+
+  claim orders.sum(order => refused_during(reading, order))
+    <= flow * late_refusal.seconds_in_runs(reading, orders, reading.span.to)
+
+  decreases orders.size
+
+  if orders.last() is some(last) {
+    spec rest = orders[..orders.size - 1]
+    refused_during_is_at_most(reading, rest, most)
+    prove late_refusal.seconds_in_runs(reading, orders, reading.span.to)
+      == late_refusal.seconds_in_runs(reading, rest, reading.span.to)
+        + last.runs.sum(run => reading.span.overlap(run.span))
+    sum_scaled(
+      last.runs,
+      flow,
+      run => reading.span.overlap(run.span),
+      run => flow * reading.span.overlap(run.span),
+    )
+    prove refused_during(reading, last)
+      <= last.runs.sum(run => flow * reading.span.overlap(run.span))
+  }
 }
