@@ -49,15 +49,8 @@ proof fn no_run_ends_in_gap(reading: Reading, orders: [Order], from: Int, to: In
       last_ended(reading, order, to) == last_ended(reading, order, from)
     } by {
       prove every run in order.runs { not (from < run.span.to <= to) } by {
-        prove orders.flat_map(each => each.runs).has(run)
         prove runs_during(orders, run.span.to - 1) > 0
       }
-
-      filter_same(
-        order.runs,
-        run => reading.span.from < run.span.to <= to,
-        run => reading.span.from < run.span.to <= from,
-      )
     }
   }
 }

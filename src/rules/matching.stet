@@ -248,12 +248,6 @@ proof fn refused_during_is_at_most(reading: Reading, orders: [Order], most: Int)
     prove late_refusal.seconds_in_runs(reading, orders, reading.span.to)
       == late_refusal.seconds_in_runs(reading, rest, reading.span.to)
         + last.runs.sum(run => reading.span.overlap(run.span))
-    sum_scaled(
-      last.runs,
-      flow,
-      run => reading.span.overlap(run.span),
-      run => flow * reading.span.overlap(run.span),
-    )
     prove refused_during(reading, last)
       <= last.runs.sum(run => flow * reading.span.overlap(run.span))
   }
