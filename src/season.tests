@@ -4,7 +4,7 @@ import json
 import keys
 import random { Rng }
 import tasks
-import server/scenarios
+import server/scenarios { Reply }
 import server/test_db
 import ./district { District, Farmer, add_district, add_farmer, go_to_hour, manager, set_capacity }
 import ./main { with_server }
@@ -23,6 +23,14 @@ data Stretch { id: Int, gate_id: Int, from: Int, to: Int, flow: Int, refused: In
 fn stretches(rows: [List<Text?>]) -> List<Stretch> {
   numbers(rows)
     .map(n => Stretch { id: n[0], gate_id: n[1], from: n[2], to: n[3], flow: n[4], refused: n[5] })
+}
+
+fn standing_readings() -> List<Stretch> {
+  stretches(test_db.rows("""
+    select id, gate_id, extract(epoch from starts_at)::int8, extract(epoch from ends_at)::int8,
+      flow, turned_away_flow
+    from reading where voided_by is null order by starts_at, id
+    """))
 }
 
 fn shared_seconds(a: Stretch, b: Stretch) -> Int {
@@ -78,14 +86,9 @@ fn model_ledger() -> Ledger {
       union all select order_id, gate_id, starts_at, ends_at, flow from makeup
       where status in ('accepted', 'finished')) run
     """))
-  readings = stretches(test_db.rows("""
-    select id, gate_id, extract(epoch from starts_at)::int8, extract(epoch from ends_at)::int8,
-      flow, turned_away_flow
-    from reading where voided_by is null order by starts_at, id
-    """))
 
   var splits = List<Split>(), credits = List<List<Int>>()
-  for reading in readings {
+  for reading in standing_readings() {
     before = copy accounts
     var spare = reading.flow * (reading.to - reading.from)
     for edit account in accounts {
@@ -131,6 +134,54 @@ fn expect_credits_match_model() {
   expect totals == numbers(
     test_db.rows("select id, delivered, turned_away from water_order order by starts_at, id")
   )
+}
+
+data Debt { canal_id: Int, gate_id: Int, owed: Int, without_makeup: Int }
+
+// One for each settled order that's owed any, by section and then by gate.
+fn model_debts() -> List<Debt> {
+  readings = standing_readings()
+  open = stretches(test_db.rows("""
+    select order_id, gate_id, extract(epoch from starts_at)::int8, extract(epoch from ends_at)::int8, flow, 0
+    from makeup where status in ('offered', 'accepted')
+    """))
+  numbers(test_db.rows("""
+    select water_order.id, canal_id, gate_id, ordered - delivered - turned_away
+    from water_order join gate on gate.id = gate_id join section on section.id = section_id
+    where status = 'settled' order by section_id, gate_id
+    """))
+    .filter(n => n[3] > 0)
+    .map(n => {
+      to_come = open.filter(run => run.id == n[0]).sum(run => {
+        run.flow * (run.to - run.from - readings.sum(reading => shared_seconds(run, reading)))
+      })
+
+      Debt { canal_id: n[1], gate_id: n[2], owed: n[3], without_makeup: max(n[3] - to_come, 0) }
+    })
+}
+
+// `at` is the path of a line of the report.
+fn expect_totals(report: Reply, at: Str, debts: [Debt]) {
+  expect report.int_at("{at}owed") == debts.sum(debt => debt.owed)
+  expect report.int_at("{at}without_makeup") == debts.sum(debt => debt.without_makeup)
+}
+
+fn expect_reports_match_model(world: District) {
+  district.let_jobs_run()
+  (debts, totals) = (model_debts(), manager().get("/owed"))
+  for i, canal_id in [world.main, world.lateral] {
+    on_canal = debts.filter(debt => debt.canal_id == canal_id)
+    along = manager().get("/canals/{canal_id}/owed")
+    expect_totals(totals, "items.{i}.", on_canal)
+    expect_totals(along, "", on_canal)
+
+    gate_ids = Set.of(on_canal.map(debt => debt.gate_id)).keys()
+    expect along.int_at("gates.size") == gate_ids.size
+    for j, gate_id in gate_ids {
+      expect along.int_at("gates.{j}.gate_id") == gate_id
+      expect_totals(along, "gates.{j}.", on_canal.filter(debt => debt.gate_id == gate_id))
+    }
+  }
 }
 
 // `from` and `to` are hours, and the prices are in cents for a megalitre.
@@ -327,6 +378,7 @@ fn play(seed: Int) {
 
     accept_most_offers(edit rng)
     expect_credits_match_model()
+    expect_reports_match_model(world)
   }
 
   go_to_hour(april.to + 24)
@@ -372,6 +424,7 @@ test "the rules hold when farmers, riders and managers all act at once" {
       scenarios.wait(2s)
       expect_rules_hold()
       expect_credits_match_model()
+      expect_reports_match_model(world)
     }
   })
 }
