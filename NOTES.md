@@ -74,8 +74,9 @@ Changes are saved one at a time, in the order that they come, so a long one make
 - A makeup is shortened, stopped or withdrawn when a reading lowers what's owed.
 - A change of capacity is never refused. Orders stand. Makeups that no longer fit are stopped or
   withdrawn, with older ones kept first, and are offered again.
-- In the reports, `without_makeup` is what's owed on orders with no open makeup. It leaves out all of
-  an order that has one, even if that makeup covers only a part.
+- In the reports, `without_makeup` is what each settled order is owed, less what its open makeup
+  (offered or accepted) has yet to bring, and never below zero. That makeup has yet to bring its flow
+  for each of its seconds that no reading at the gate covers, leaving out voided ones.
 - The water owed on a lateral counts under that canal, and not under the one that feeds it.
 
 **Bills**

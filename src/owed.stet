@@ -15,7 +15,8 @@ pub fn add_routes(edit router: http.Router<Text>) {
   router.query("GET /canals/:id/owed", show_canal)
 }
 
-// `without_makeup` is the part that's owed on orders with no makeup on offer or accepted.
+// `without_makeup` is the part of each order's debt that its open makeup isn't going to bring. A
+// second of a makeup that has been read has brought all that it will.
 data AtGate is Json, Row {
   canal_id: Int,
   section_id: Int,
@@ -30,13 +31,20 @@ fn owed_at_gates(manager: Manager) -> sql.Rows<AtGate> {
   """
     select section.canal_id, gate.section_id, gate.id as gate_id, gate.farmer_id,
       sum(ordered - delivered - turned_away)::bigint as owed,
-      sum(case when makeup.id is null then ordered - delivered - turned_away else 0 end)::bigint
+      sum(greatest(ordered - delivered - turned_away - coalesce(to_bring.litres, 0), 0))::bigint
         as without_makeup
     from {access.orders(me)}
       join {access.gates(me)} on gate.id = water_order.gate_id
       join {access.sections()} on section.id = gate.section_id
-      left join {access.makeups(me)}
-        on makeup.order_id = water_order.id and makeup.status in ('offered', 'accepted')
+      left join (
+        select makeup.order_id, makeup.litres - makeup.flow * (
+          select coalesce(sum(extract(epoch from
+            least(reading.ends_at, makeup.ends_at) - greatest(reading.starts_at, makeup.starts_at))), 0)
+          from {access.readings(me)}
+          where reading.gate_id = makeup.gate_id and reading.voided_by is null
+            and reading.ends_at > makeup.starts_at and reading.starts_at < makeup.ends_at) as litres
+        from {access.makeups(me)} where makeup.status in ('offered', 'accepted')
+      ) to_bring on to_bring.order_id = water_order.id
     where water_order.status = 'settled' and delivered + turned_away < ordered
     group by section.canal_id, gate.section_id, gate.id, gate.farmer_id
     """

@@ -38,8 +38,16 @@ def set_capacity(what, capacity):
     return int(sql("select count(*) from makeup where status = 'offered'"))
 
 
+def check_reports():
+    along = timed("what's owed along the canal", "GET", "/canals/1/owed")
+    total = timed("what's owed on every canal", "GET", "/owed")["items"][0]
+    for report in [along, total]:
+        assert (report["owed"], report["without_makeup"]) == (GATES * DRY_DAYS * 3600000, 0)
+
+
 with running_server():
     load_district()
     load_makeups()
+    check_reports()
     assert set_capacity("a cut that leaves room for every makeup", 50000) == GATES * DRY_DAYS
     assert set_capacity("a breach", 0) == 0
