@@ -1,30 +1,7 @@
 # Notes
 
 ## Open questions about the spec
-SPEC.md is a brief, so each of these was decided here. The owner may want another answer.
-
-- **How does the service know that a farmer turned water away?** The rider says so, in the reading.
-  Any other shortfall is the district's, even for hours that nobody read.
-- **Does refusing extra flow count as turning water away?** No, only flow that was ordered does. So
-  the district can't clear a debt by offering a flood.
-- **What if the rider's word comes too late?** A makeup that has run is then billed as unordered
-  water. Once the month is closed, a refusal can't be recorded, so the water stays owed.
-- **Is declining an offer the same as turning water away?** No: the water stays owed, with no
-  expiry. Turning away a makeup run at the gate does forfeit it.
-- **May ordinary orders overbook a canal?** No. An order that doesn't fit is refused, and it doesn't
-  push out a makeup run that was offered first.
-- **Is there a limit on what one farmer may book?** No. One can take a whole canal for a year, and
-  cancel or turn it away for free. One who keeps placing and cancelling month-long orders also
-  makes everyone else's changes wait, for seconds each in a large district.
-- **Should an offer drop its flow to fit a smaller section?** It doesn't. If a section stays below
-  an order's flow, no makeup is offered until someone asks for one at a lower flow.
-- **What is billed?** Water that was measured, at two prices that the manager gives when closing the
-  month: one for ordered water, makeups included, and one for unordered. Water turned away is free.
-- **Can a closed month be corrected?** No. A reading that ends in one is refused.
-- **May a farmer learn how busy the district is?** Yes. `no_room` and an offer's time show when the
-  canals are booked, and gaps in ids count other farmers' rows. Neither says whose they are, but ten
-  trial orders find the exact flow that's booked, which gives away a sole neighbour's order.
-- **Which units and time zone?** Litres, litres a second, and months in UTC.
+None.
 
 ## Rules that must always hold
 1. Each measured litre is credited to one order or marked as unordered.
@@ -38,20 +15,29 @@ SPEC.md is a brief, so each of these was decided here. The owner may want anothe
 
 ## Other rules
 Changes are saved one at a time, in the order that they come, so a long one makes the rest wait.
+Volumes are in litres, flows in litres a second, and months in UTC.
 
 **Orders**
 - An order starts in the future, within 366 days, and lasts 1 to 744 hours. It can be cancelled
   until it starts.
 - A gate takes one order or makeup at a time. A flow or a capacity is at most 10,000,000 L/s.
+- An order that doesn't fit the canals is refused. It doesn't push out a makeup that was offered first.
+- There's no quota. A farmer may book a whole canal for a year, and cancel it or turn it away for
+  free, even if that makes others' changes wait. A manager can cancel an unreasonable order.
+- A farmer may learn how much flow is booked, from `no_room` and an offer's time, even where that
+  gives away a sole neighbour's. Gaps in ids count other farmers' rows. Neither breaks rule 6.
 - One account may send 5,000 requests an hour to order, cancel, answer or ask for makeups, and read
   bills.
 
 **Readings**
 - A reading has ended, within the last 366 days, and is at most 31 days long. Any rider may read any
   gate, or void any reading. A voided one stays on file, and counts for nothing.
+- Water is only turned away if the rider says so, in the reading. Any other shortfall is the
+  district's, even for hours that nobody read.
+- Only flow that was ordered counts as turned away, so the district can't clear a debt with a flood.
 - An order first gets the water that ran in its own hours, up to its volume. The rest of the reading
   fills the orders that it overlaps, oldest first. A reading that overlaps none is all unordered.
-- Then its late seconds are taken in order of time. A second is late if it's in no run's hours at
+- Then the reading's late seconds are taken in order of time. A second is late if it's in no run's hours at
   the gate, and a run that the reading overlaps has ended. A run is an order that wasn't cancelled,
   or a makeup that was accepted, and not then declined or withdrawn.
 - A late second's refusal counts against one order: the oldest (the first to start) that's still due
@@ -67,10 +53,13 @@ Changes are saved one at a time, in the order that they come, so a long one make
 - An order is settled once its hours are over and it's filled or wholly read, or else 24 hours
   later. A makeup is finished in the same way. Later readings still change what's owed.
 - An offer is at the order's flow, in the first opening from 12 hours ahead, rounded up to the hour.
-  If a section is too small for that flow, it's tried again each hour.
+  If a section is too small for that flow, it's tried again each hour. It doesn't drop its flow
+  unless someone asks for a lower one.
 - An order has one open makeup at a time, of at most 31 days. If that falls short, another follows.
 - An offer holds its room. It can be accepted or declined until it starts, and otherwise lapses.
   After a decline or a lapse, the farmer or a manager has to ask for the next.
+- Declining an offer isn't turning water away: it stays owed, with no expiry. Turning away a makeup
+  run at the gate does forfeit it.
 - A makeup is shortened, stopped or withdrawn when a reading lowers what's owed.
 - A change of capacity is never refused. Orders stand. Makeups that no longer fit are stopped or
   withdrawn, with older ones kept first, and are offered again.
@@ -80,8 +69,12 @@ Changes are saved one at a time, in the order that they come, so a long one make
 - The water owed on a lateral counts under that canal, and not under the one that feeds it.
 
 **Bills**
+- Measured water is billed, at two prices that the manager gives when closing the month: one for
+  ordered water, makeups included, and one for unordered. Water that was turned away is free.
 - A reading is billed whole, in the month in which it ends. Midnight on the 1st ends the month before.
 - A month can be closed from 24 hours after its end, once each earlier month with readings is.
   That closes the earlier ones without any, too.
+- A closed month can't be corrected. A reading that ends in one is refused, even if it records a
+  refusal, so that water stays owed.
 - Each farmer with a reading in the month gets a bill. Each of its two charges is rounded, half a
   cent up. A price is at most 100,000.00.

@@ -63,6 +63,7 @@ whole seconds. A list takes `limit`, and `after` with the last page's `next`. A 
 An order is `booked`, and then `settled` or `cancelled`. It shows the litres `ordered`, `delivered`,
 `turned_away` and `owed`, and once it's settled, a `fault`: `nobody`, `district`, `farmer` or `both`.
 A makeup is `offered`, `accepted` and then `finished`, or else `declined`, `lapsed` or `withdrawn`.
+The reports show the litres `owed`, and as `without_makeup`, those that no open makeup will bring.
 A refusal has an `error`, and most have a `code`, such as `no_room`, or the `field` at fault.
 
 ## What's proved, and what isn't
@@ -107,8 +108,8 @@ The checks of new makeups and bills don't look back at rows that were saved befo
 answers; that a valid request is accepted and what's owed does get an offer; the life of an order
 or an offer; the reports of what's owed; who may do what (rule 6); and requests that race or are
 retried.
-- src/season.tests plays random weeks across two months, and compares each credit and each bill with
-  a plain model. It also sends random requests at the same time.
+- src/season.tests plays random weeks across two months, and compares each credit, each bill and
+  both reports with a plain model. It also sends random requests at the same time.
 - src/access.tests tries every route as another farmer and as a rider. It also compares a farmer's
   replies in two worlds that differ only in a neighbour's reading or order.
 - test/large_district.py and test/breach.py run the built server with 2,000 gates and 10,000 orders,
