@@ -21,7 +21,7 @@ Volumes are in litres, flows in litres a second, and months in UTC.
 - An order starts in the future, within 366 days, and lasts 1 to 744 hours. It can be cancelled
   until it starts.
 - A gate takes one order or makeup at a time. A flow or a capacity is at most 10,000,000 L/s.
-- An order that doesn't fit the canals is refused. It doesn't push out a makeup that was offered first.
+- An order that doesn't fit is refused. It doesn't push out a makeup that was offered first.
 - There's no quota. A farmer may book a whole canal for a year, and cancel it or turn it away for
   free, even if that makes others' changes wait. A manager can cancel an unreasonable order.
 - A farmer may learn how much flow is booked, from `no_room` and an offer's time, even where that
@@ -37,9 +37,9 @@ Volumes are in litres, flows in litres a second, and months in UTC.
 - Only flow that was ordered counts as turned away, so the district can't clear a debt with a flood.
 - An order first gets the water that ran in its own hours, up to its volume. The rest of the reading
   fills the orders that it overlaps, oldest first. A reading that overlaps none is all unordered.
-- Then the reading's late seconds are taken in order of time. A second is late if it's in no run's hours at
-  the gate, and a run that the reading overlaps has ended. A run is an order that wasn't cancelled,
-  or a makeup that was accepted, and not then declined or withdrawn.
+- Then the reading's late seconds are taken in order of time. A second is late if it's in no run's
+  hours at the gate, and a run that the reading overlaps has ended. A run is an order that wasn't
+  cancelled, or a makeup that was accepted, and not then declined or withdrawn.
 - A late second's refusal counts against one order: the oldest (the first to start) that's still due
   water and has such a run. It counts as it would have in the last of them to end, up to what's due.
   What that order can't use of the second isn't passed on.
