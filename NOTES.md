@@ -8,10 +8,15 @@ None.
 2. Water that a farmer turned away never earns a makeup, even if it ran late in the same reading.
    No refused litre counts twice, and refusing more flow than was ordered never counts.
 3. A makeup run never puts any canal section above its gate over capacity.
-4. Water that the district failed to deliver stays owed until it's delivered or turned away, and no
-   order is credited with more than it asked for.
+4. Water that the district failed to deliver stays owed until it's delivered, turned away or paid
+   off, and no order is credited with more than it asked for.
 5. Nobody is billed twice for the same water, and a bill never changes.
-6. A farmer can't see or change another farmer's water or bills, and can't write a reading.
+6. A farmer can't see or change another farmer's water or bills, can't see or make another's payoff,
+   and can't write a reading.
+7. Each litre of a settled order is exactly one of delivered, turned away, paid off or owed. So
+   refused water earns no money, and paid-off water earns no makeup.
+8. Once a month closes, the bills together have credited each payoff that it takes in with exactly
+   its amount then.
 
 ## Other rules
 Changes are saved one at a time, in the order that they come, so a long one makes the rest wait.
@@ -26,8 +31,8 @@ Volumes are in litres, flows in litres a second, and months in UTC.
   free, even if that makes others' changes wait. A manager can cancel an unreasonable order.
 - A farmer may learn how much flow is booked, from `no_room` and an offer's time, even where that
   gives away a sole neighbour's. Gaps in ids count other farmers' rows. Neither breaks rule 6.
-- One account may send 5,000 requests an hour to order, cancel, answer or ask for makeups, and read
-  bills.
+- One account may send 5,000 requests an hour to order, cancel, answer or ask for makeups, ask for
+  payoffs, and read payoffs and bills.
 
 **Readings**
 - A reading has ended, within the last 366 days, and is at most 31 days long. Any rider may read any
@@ -51,7 +56,8 @@ Volumes are in litres, flows in litres a second, and months in UTC.
 
 **Shortfalls and makeups**
 - An order is settled once its hours are over and it's filled or wholly read, or else 24 hours
-  later. A makeup is finished in the same way. Later readings still change what's owed.
+  later. A makeup is finished in the same way, and counts as filled once nothing is owed. Later
+  readings still change what's owed.
 - An offer is at the order's flow, in the first opening from 12 hours ahead, rounded up to the hour.
   If a section is too small for that flow, it's tried again each hour. It doesn't drop its flow
   unless someone asks for a lower one.
@@ -68,6 +74,23 @@ Volumes are in litres, flows in litres a second, and months in UTC.
   for each of its seconds that no reading at the gate covers, leaving out voided ones.
 - The water owed on a lateral counts under that canal, and not under the one that feeds it.
 
+**Payoffs**
+- An order goes by the terms of its gate's own canal, and not of one that feeds it. Without terms,
+  nothing is paid off. Terms can be changed, but not removed. A price of 0 writes debts off.
+- A payoff covers all that a settled order is owed, at the canal's price then, and withdraws any open
+  makeup. It can't be undone, and later terms don't alter it.
+- Asking for one is refused with `nothing_owed`, `no_terms` or `already_begun`, checked in that
+  order. The last is for an accepted makeup that has started and isn't finished.
+- A debt is small if it's less than the order's flow brings in `shortest_makeup` minutes. It's paid
+  off unasked, within seconds, however it came to be small, and even if a makeup is on offer, was
+  declined or lapsed. Only an accepted makeup holds that off, while it's open.
+- Matching ignores payoffs. An order's shortfall is `ordered` less `delivered` and `turned_away`, and
+  its `fault` goes by that.
+- The shortfall is shared among the order's payoffs, oldest first, each up to its `agreed`. So a
+  payoff can shrink, and grow back. Its `amount` is its share at its price, rounded like a charge.
+- Only what's left over is `owed`, and in the reports. It gets a makeup or a payoff by the usual
+  rules, so if the order's last makeup was declined or lapsed, someone has to ask for the next.
+
 **Bills**
 - Measured water is billed, at two prices that the manager gives when closing the month: one for
   ordered water, makeups included, and one for unordered. Water that was turned away is free.
@@ -78,3 +101,9 @@ Volumes are in litres, flows in litres a second, and months in UTC.
   refusal, so that water stays owed.
 - Each farmer with a reading in the month gets a bill. Each of its two charges is rounded, half a
   cent up. A price is at most 100,000.00.
+- Closing a month takes in every payoff whose order had ended by that month's end, even in an
+  earlier month. Each contributes its `amount` less what's been `credited`, which may be negative.
+- A bill's `payoffs` is the farmer's sum of those, and its `total` is the two charges less that. Both
+  may be negative. Bills from before there were payoffs show 0.
+- A farmer with no reading in the month gets a bill if any of their payoffs contributes something,
+  even if those cancel out.
