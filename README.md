@@ -44,6 +44,7 @@ whole seconds. A list takes `limit`, and `after` with the last page's `next`. A 
 | `POST /accounts/:id/token` | | Nothing. It returns a bearer token, and ends the last one |
 | `GET /canals`, `/sections`, `/gates`, `/months` | Farmers, riders | |
 | `POST /canals` | | `name` |
+| `PUT /canals/:id/terms` | | `shortest_makeup` (minutes, 0 to 1,440), `payoff_price` |
 | `POST /sections` | | `canal_id`, `name`, `capacity`, `fed_by?` (a section of any canal) |
 | `PUT /sections/:id/capacity` | | `capacity` |
 | `POST /gates` | | `section_id`, `farmer_id`, `name` |

@@ -10,6 +10,8 @@ import server/row_ids { Id }
 import server/verbs { Verbs }
 import ./access { Canals, Gates, Manager, Role, Sections, User }
 import ./inputs { Name, Paging }
+import ./rules/payoff { ShortestMakeup }
+import ./rules/pricing { Price }
 import ./rules/water { Flow }
 
 pub fn add_routes(edit router: http.Router<Text>) {
@@ -21,7 +23,14 @@ pub fn add_routes(edit router: http.Router<Text>) {
   router.change("POST /gates", add_gate)
 }
 
-pub data Canal is Json, Row { id: Id<Canals>, name: Text }
+// A canal has both of its terms, or neither.
+pub data Canal is Json, Row {
+  id: Id<Canals>,
+  name: Text,
+  shortest_makeup: ShortestMakeup?,
+  payoff_price: Price?,
+}
+
 data NewCanal is Json { name: Name }
 
 fn list_canals(_: User, paging: Paging) -> Page<Canal> {

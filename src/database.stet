@@ -385,6 +385,15 @@ pub Migrations is db.Schema {
         """,
     ),
     db_rules.on_update("section_is_fixed", "section", "new.above = old.above"),
+    db.step(
+      "add_canal_terms",
+      """
+        alter table canal
+          add shortest_makeup bigint check (shortest_makeup between 0 and 1440),
+          add payoff_price numeric(8, 2) check (payoff_price between 0 and 100000),
+          add constraint terms_are_whole check ((shortest_makeup is null) = (payoff_price is null))
+        """,
+    ),
   ]
 }
 

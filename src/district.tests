@@ -4,6 +4,7 @@ import json
 import keys { FakeKeys }
 import time
 import server/scenarios { Reply, TestClient, as_user, checkpoint, move_clock, wait }
+import ./rules/pricing { Money }
 
 const admin_token: Str = "the admin's token for tests"
 
@@ -142,4 +143,9 @@ pub fn District.short_order(self) -> Int {
 
 pub fn set_capacity(section_id: Int, capacity: Int) -> Reply {
   manager().put("/sections/{section_id}/capacity", json.object().int("capacity", capacity).finish())
+}
+
+pub fn set_terms(canal_id: Int, shortest_makeup: Int, payoff_price: Money) -> Reply {
+  body = json.object().int("shortest_makeup", shortest_makeup).put("payoff_price", payoff_price)
+  manager().put("/canals/{canal_id}/terms", body.finish())
 }

@@ -19,6 +19,7 @@ import ./readings
 import ./orders
 import ./canals
 import ./settlement
+import ./terms
 
 // No route, and no review of an order, saves anything before it has waited for its turn.
 claim before db.Db.write() inside db.change, settlement.review_when_due {
@@ -36,6 +37,7 @@ fn add_routes(edit router: http.Router<Text>) {
     readings.add_routes(edit group)
     makeups.add_routes(edit group)
     capacities.add_routes(edit group)
+    terms.add_routes(edit group)
     bills.add_routes(edit group)
   })
 
