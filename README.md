@@ -57,12 +57,16 @@ whole seconds. A list takes `limit`, and `after` with the last page's `next`. A 
 | `GET /makeups` | Farmers, riders | `order_id?`, `gate_id?`, `status?` |
 | `POST /makeups` | Farmers | `order_id`, `not_before?`, `flow?`. It asks for a new offer |
 | `POST /makeups/:id/accept`, `/decline` | Farmers | |
+| `POST /orders/:id/payoff` | Farmers | Nothing. It pays for all that the order is owed |
+| `GET /payoffs` | Farmers | `order_id?`, `gate_id?` |
 | `GET /owed`, `/canals/:id/owed` | | |
 | `POST /months/:month/close` | | `ordered_price`, `unordered_price`. A month is written 2027-03 |
 | `GET /bills` | Farmers | `month?`, `farmer_id?` |
 
 An order is `booked`, and then `settled` or `cancelled`. It shows the litres `ordered`, `delivered`,
-`turned_away` and `owed`, and once it's settled, a `fault`: `nobody`, `district`, `farmer` or `both`.
+`turned_away`, `paid_off` and `owed`, and once it's settled, a `fault`: `nobody`, `district`, `farmer`
+or `both`. A payoff shows its `price`, the litres that were `agreed`, its `litres` and `amount` now,
+and what bills have `credited` for it.
 A makeup is `offered`, `accepted` and then `finished`, or else `declined`, `lapsed` or `withdrawn`.
 The reports show the litres `owed`, and as `without_makeup`, those that no open makeup will bring.
 A refusal has an `error`, and most have a `code`, such as `no_room`, or the `field` at fault.

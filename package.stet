@@ -7,10 +7,11 @@ limits src/main.stet
 
   // One file says which rows a statement can reach. Plain SQL can reach any (stet doc POSTGRES).
   only src/access may use server/tables
-  only src/schedule may use src/access.all_gates
-  only src/ledger, src/schedule, src/settlement may use src/access.all_orders
+  only src/debts, src/schedule may use src/access.all_gates
+  only src/debts, src/ledger, src/schedule, src/settlement may use src/access.all_orders
   only src/ledger, src/settlement may use src/access.all_readings
   only src/ledger may use src/access.all_credits
   only src/ledger, src/offers, src/schedule may use src/access.all_makeups
+  only src/debts, src/ledger may use src/access.all_payoffs
   only src/settlement may use src/access.orders_for_job
   nobody may use db.unchecked

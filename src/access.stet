@@ -229,6 +229,17 @@ pub fn makeups(user: User) -> sql.Rows<Makeups> {
   Makeups.rows().where("makeup.gate_id in (select gate.id from {gates(user)})").read_only()
 }
 
+pub type Payoffs {}
+
+Payoffs is tables.Shared {
+  name = "payoff"
+  fixed = ["order_id", "gate_id", "price", "agreed"]
+}
+
+pub fn payoffs(customer: Customer) -> sql.Rows<Payoffs> {
+  Payoffs.rows().where("payoff.gate_id in (select gate.id from {gates(customer.user)})").read_only()
+}
+
 pub type Months {}
 Months is tables.Shared { name = "closed_month" }
 
@@ -255,4 +266,5 @@ pub fn all_orders() -> sql.Writable<Orders, sql.Everyone> { Orders.rows() }
 pub fn all_readings() -> sql.Writable<Readings, sql.Everyone> { Readings.rows() }
 pub fn all_credits() -> sql.Writable<Credits, sql.Everyone> { Credits.rows() }
 pub fn all_makeups() -> sql.Writable<Makeups, sql.Everyone> { Makeups.rows() }
+pub fn all_payoffs() -> sql.Writable<Payoffs, sql.Everyone> { Payoffs.rows() }
 pub fn orders_for_job() -> owned.Whole<Orders, tables.Nobody> { Orders.whole() }

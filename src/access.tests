@@ -17,7 +17,8 @@ fn record(rider: TestClient, farmer: Farmer, from: Moment, hours: Int) {
 
 fn set_up_farmer(name: Str) -> access_test.Customer {
   turn = manager().get("/canals").int_at("items.size")
-  farmer = add_farmer(name, add_section(add_canal("canal {turn}"), 1000))
+  canal_id = add_canal("canal {turn}")
+  farmer = add_farmer(name, add_section(canal_id, 1000))
   rider = add_person("rider", "rider").client
 
   // Each farmer in turn has a bill for a later month of last year.
@@ -25,18 +26,21 @@ fn set_up_farmer(name: Str) -> access_test.Customer {
   record(rider, farmer, month.first_day().start_of_day(), 1 + turn)
 
   // Three orders fall short and are offered makeups, of which two are declined and one is moved.
+  // The last falls short too, and is paid off.
   now = district.hour_now()
-  ids = [1, 2, 3, 300, 301, 302, 303].map(
+  ids = [1, 2, 3, 300, 301, 302, 303, 4].map(
     from => farmer.order(10, now + from, now + from + 1).int_at("id")
   )
-  district.go_to_hour(now + 4)
-  record(rider, farmer, at_hour(now), 4)
+  district.go_to_hour(now + 5)
+  record(rider, farmer, at_hour(now), 5)
   for id in ids[..2] { _ = farmer.answer(id, "decline") }
   moved = json.object().int("order_id", ids[0]).put("not_before", at_hour(now + 100))
   _ = farmer.client.post("/makeups", moved.finish())
   _ = farmer.client.post("/orders/{ids[3]}/cancel", "")
   _ = farmer.order(10, now + 400, now + 401)
-  for list in ["/orders", "/makeups"] { _ = farmer.client.get(list) }
+  _ = district.set_terms(canal_id, 0, 50.00)
+  _ = farmer.pay_off(ids[7])
+  for list in ["/orders", "/makeups", "/payoffs"] { _ = farmer.client.get(list) }
 
   // A month only closes once, and the rider is tried on it first. So it comes after the rider's
   // work.
@@ -67,6 +71,7 @@ fn with_distinct_ids(scene: fn()) {
       "alter sequence reading_id_seq restart 5001",
       "alter sequence makeup_id_seq restart 6001",
       "alter sequence bill_id_seq restart 7001",
+      "alter sequence payoff_id_seq restart 8001",
     ],
     scene,
   )
@@ -86,6 +91,7 @@ test "each route keeps farmers apart, and riders only write readings" {
 fn probe_order(id: Int, outsiders: [TestClient]) {
   for client in outsiders {
     _ = client.post("/orders/{id}/cancel", "")
+    _ = client.post("/orders/{id}/payoff", "")
     _ = client.post("/makeups", json.object().int("order_id", id).finish())
   }
 }

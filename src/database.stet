@@ -394,6 +394,31 @@ pub Migrations is db.Schema {
           add constraint terms_are_whole check ((shortest_makeup is null) = (payoff_price is null))
         """,
     ),
+    db.step(
+      "create_payoffs",
+      """
+        create table payoff (
+          id bigserial primary key,
+          order_id bigint not null references water_order,
+          gate_id bigint not null references gate,
+          price numeric(8, 2) not null,
+          agreed bigint not null check (agreed > 0),
+          litres bigint not null,
+          amount numeric(19, 2) not null,
+          credited numeric(19, 2) not null default 0,
+          constraint within_agreed check (litres between 0 and agreed),
+          constraint amount_matches_price check (amount = round(litres * price * 0.000001, 2)));
+        create index on payoff (order_id, id);
+        create index on payoff (gate_id, id);
+        alter table water_order
+          add paid_off bigint not null default 0,
+          add constraint paid_within_order
+            check (paid_off between 0 and ordered - delivered - turned_away);
+        drop index water_order_gate_id_idx;
+        create index on water_order (gate_id)
+          where status = 'settled' and delivered + turned_away + paid_off < ordered
+        """,
+    ),
   ]
 }
 

@@ -149,3 +149,37 @@ pub fn set_terms(canal_id: Int, shortest_makeup: Int, payoff_price: Money) -> Re
   body = json.object().int("shortest_makeup", shortest_makeup).put("payoff_price", payoff_price)
   manager().put("/canals/{canal_id}/terms", body.finish())
 }
+
+// On the main canal a megalitre is paid off for 50.00, and a debt of under 30 minutes is small.
+pub fn add_with_terms() -> District {
+  world = add_district()
+  expect set_terms(world.main, 30, 50.00).status() == 200
+  world
+}
+
+// Ann orders 100 L/s from 06:00 to 12:00, which is 2,160,000 L. One reading then covers all of it.
+pub fn District.morning_order(self, flow: Int, turned_away: Int = 0) -> Int {
+  id = @ann.order(100, 6, 12).int_at("id")
+  go_to_hour(12)
+  _ = @read(@ann, flow, 6, 12, turned_away)
+  id
+}
+
+pub fn Farmer.pay_off(self, order_id: Int) -> Reply {
+  @client.post("/orders/{order_id}/payoff", "")
+}
+
+// Each of an order's payoffs, as its litres, what was agreed and its amount.
+pub fn payoffs_of(order_id: Int) -> List<Text> {
+  page = manager().get("/payoffs?order_id={order_id}")
+  List.filled_by(page.int_at("items.size"), i => {
+    (share, agreed) = (page.int_at("items.{i}.litres"), page.int_at("items.{i}.agreed"))
+    "{share} of {agreed} L for {page.json_at("items.{i}.amount")}"
+  })
+}
+
+// Whose fault a settled order's shortfall was, and how many of its litres are paid off or owed.
+pub fn District.standing(self, order_id: Int) -> Text {
+  order = @rider.get("/orders/{order_id}")
+  "{order.text_at("fault")}, {order.int_at("paid_off")} paid off, {order.int_at("owed")} owed"
+}

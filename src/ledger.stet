@@ -3,6 +3,7 @@
 import sql { Row }
 import server/db { Tx }
 import ./access
+import ./debts
 import ./rules/matching { Order, Reading }
 import ./rules/water { Flow, Litres, PositiveFlow, Run, Span }
 import ./settlement
@@ -43,6 +44,9 @@ pub fn rematch(edit tx: Tx, gate_id: Int, changed: Span, now: Moment) {
   }
 
   _ = tx.insert_all(access.all_credits(), credits)
+
+  // Matching ignores payoffs, so what an order is still due is its shortfall.
+  debts.follow(edit tx, Map.of_pairs(orders.map((id, order) => (id, order.due))))
   add_up(edit tx, orders.keys())
   for id, _ in orders { settlement.review(edit tx, id, now) }
 }
@@ -113,7 +117,10 @@ fn add_up(edit tx: Tx, order_ids: [Int]) {
         from {access.all_credits()} where credit.order_id = water_order.id),
       turned_away = (
         select coalesce(sum(credit.turned_away), 0)
-        from {access.all_credits()} where credit.order_id = water_order.id)
+        from {access.all_credits()} where credit.order_id = water_order.id),
+      paid_off = (
+        select coalesce(sum(payoff.litres), 0)
+        from {access.all_payoffs()} where payoff.order_id = water_order.id)
     where id = any({order_ids})
     """)
 }

@@ -1,5 +1,5 @@
-// An irrigation district's service for water orders, gate readings, makeup runs and bills. Any
-// number of copies can share the database. NOTES.md lists the rules that must always hold.
+// An irrigation district's service for water orders, gate readings, makeup runs, payoffs and
+// bills. Any number of copies can share the database. NOTES.md lists what must always hold.
 
 import cores
 import keys
@@ -18,6 +18,7 @@ import ./makeups
 import ./readings
 import ./orders
 import ./canals
+import ./payoffs
 import ./settlement
 import ./terms
 
@@ -30,6 +31,7 @@ fn add_routes(edit router: http.Router<Text>) {
   accounts.add_routes(edit router)
   canals.add_routes(edit router)
   owed.add_routes(edit router)
+  payoffs.add_routes(edit router)
 
   // These work through all of a canal's bookings, a gate's readings or a month's bills.
   router.with(http.Options { cpu: 10s }, group => {

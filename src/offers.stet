@@ -66,6 +66,13 @@ pub fn set_status(edit tx: Tx, makeup: Makeup, status: Status) -> ignorable Make
   changed
 }
 
+pub fn withdraw_open(edit tx: Tx, order_ids: [Int]) {
+  tx.execute("""
+    update {access.all_makeups()} set status = 'withdrawn'
+    where order_id = any({order_ids}) and status in ('offered', 'accepted')
+    """)
+}
+
 // Cuts the run off at this second, or withdraws it if that leaves nothing.
 pub fn end_at(edit tx: Tx, makeup: Makeup, second: Int) -> ignorable Makeup {
   require second <= makeup.ends_at.seconds()

@@ -35,13 +35,14 @@ pub data Order is Row {
   ordered: Litres,
   delivered: Litres,
   turned_away: Litres,
+  paid_off: Litres,
   review_at: Moment?,
 }
 
 pub fn Order.span(self) -> Span { Span.between(@starts_at, @ends_at) }
 
 pub fn Order.tally(self) -> Tally {
-  Tally { ordered: @ordered, delivered: @delivered, turned_away: @turned_away }
+  Tally { ordered: @ordered, delivered: @delivered, turned_away: @turned_away, paid_off: @paid_off }
 }
 
 pub fn Order.owed(self) -> Litres {
@@ -58,6 +59,7 @@ data OrderView is Json {
   ordered: Litres,
   delivered: Litres,
   turned_away: Litres,
+  paid_off: Litres,
   owed: Litres,
   fault: Fault?,
 }
@@ -73,6 +75,7 @@ fn Order.view(self) -> OrderView {
     ordered: @ordered,
     delivered: @delivered,
     turned_away: @turned_away,
+    paid_off: @paid_off,
     owed: @owed(),
     fault: if @status == :settled { @tally().fault() } else { none },
   }

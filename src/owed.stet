@@ -30,8 +30,8 @@ fn owed_at_gates(manager: Manager) -> sql.Rows<AtGate> {
   me = manager.user
   """
     select section.canal_id, gate.section_id, gate.id as gate_id, gate.farmer_id,
-      sum(ordered - delivered - turned_away)::bigint as owed,
-      sum(greatest(ordered - delivered - turned_away - coalesce(to_bring.litres, 0), 0))::bigint
+      sum(ordered - delivered - turned_away - paid_off)::bigint as owed,
+      sum(greatest(ordered - delivered - turned_away - paid_off - coalesce(to_bring.litres, 0), 0))::bigint
         as without_makeup
     from {access.orders(me)}
       join {access.gates(me)} on gate.id = water_order.gate_id
@@ -45,7 +45,7 @@ fn owed_at_gates(manager: Manager) -> sql.Rows<AtGate> {
             and reading.ends_at > makeup.starts_at and reading.starts_at < makeup.ends_at) as litres
         from {access.makeups(me)} where makeup.status in ('offered', 'accepted')
       ) to_bring on to_bring.order_id = water_order.id
-    where water_order.status = 'settled' and delivered + turned_away < ordered
+    where water_order.status = 'settled' and delivered + turned_away + paid_off < ordered
     group by section.canal_id, gate.section_id, gate.id, gate.farmer_id
     """
 }

@@ -15,9 +15,9 @@ pub fn plan(
   route: Route,
   bookings: [Booking],
 ) -> Run? {
-  spec earned = tally.ordered - tally.delivered - tally.turned_away
+  spec earned = tally.ordered - tally.delivered - tally.turned_away - tally.paid_off
 
-  // Water that was turned away earns nothing. A run is only rounded up to a whole second.
+  // Water that was turned away or paid off earns nothing. A run is only rounded up to a second.
   claim if result is some(run) {
     earned > 0 and flow * (run.span.to - run.span.from - 1) < earned
   }
@@ -65,7 +65,7 @@ pub fn plan(
 // When a planned run has to end, now that readings may have lowered what's owed. If that's its
 // start, it mustn't run at all. The tally already counts the `seconds_read` of it that were read.
 pub fn earned_end(run: Run, seconds_read: Size, tally: Tally, now: Int) -> Int {
-  spec earned = tally.ordered - tally.delivered - tally.turned_away
+  spec earned = tally.ordered - tally.delivered - tally.turned_away - tally.paid_off
 
   // A run never grows, and what has already run is left as it was.
   claim max(run.span.from, min(now, run.span.to)) <= result <= run.span.to

@@ -3,14 +3,16 @@ import json { Json }
 import ./water { Litres, Span }
 
 // An order's totals, over its own hours and its makeup runs.
-pub data Tally { ordered: Litres, delivered: Litres, turned_away: Litres }
-  where turned_away <= ordered - delivered
+pub data Tally { ordered: Litres, delivered: Litres, turned_away: Litres, paid_off: Litres }
+  where turned_away <= ordered - delivered and paid_off <= ordered - delivered - turned_away
 
-// The district's share of the shortfall.
+// What the district failed to deliver, whether or not it has paid for that.
+fn Tally.shortfall(self) -> Litres { @ordered - @delivered - @turned_away }
+
 pub fn Tally.owed(self) -> Litres {
-  claim @delivered + @turned_away + result == @ordered
+  claim @delivered + @turned_away + @paid_off + result == @ordered
 
-  @ordered - @delivered - @turned_away
+  @shortfall() - @paid_off
 }
 
 pub type Fault = nobody | district | farmer | both
@@ -21,10 +23,10 @@ pub fn Tally.fault(self) -> Fault {
   claim (result is :farmer | :both) == (@turned_away > 0)
   claim (result is :district | :both) == (@delivered + @turned_away < @ordered)
 
-  fault_of(@owed() > 0, @turned_away > 0)
+  fault_of(@shortfall() > 0, @turned_away > 0)
 }
 
-table fault_of(is_owed: Bool, was_turned_away: Bool) -> Fault {
+table fault_of(is_short: Bool, was_turned_away: Bool) -> Fault {
   false | false => :nobody
   true  | false => :district
   false | true  => :farmer

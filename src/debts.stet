@@ -1,0 +1,79 @@
+// The stored payoffs. This is the only module that adds one, or changes what it's worth.
+import json { Json }
+import sql { Row }
+import server/db { Tx }
+import ./access
+import ./offers
+import ./orders { Order }
+import ./rules/payoff
+import ./rules/pricing { Money, Price }
+import ./rules/water { Litres }
+
+// `agreed` is what it was made for, and `litres` is its share of the order's shortfall now.
+// `credited` is what bills have credited for it so far.
+pub data Payoff is Json, Row {
+  id: Int,
+  order_id: Int,
+  gate_id: Int,
+  price: Price,
+  agreed: Litres,
+  litres: Litres,
+  amount: Money,
+  credited: Money,
+}
+
+// An order, with the terms of its gate's own canal.
+pub data Debt is Row { order: Order, payoff_price: Price }
+
+// Leaves out the orders whose canals have no terms.
+pub fn with_terms(edit tx: Tx, order_ids: [Int]) -> List<Debt> {
+  tx.all<Debt>("""
+    select water_order.*, canal.payoff_price
+    from {access.all_orders()}
+      join {access.all_gates()} on gate.id = water_order.gate_id
+      join {access.sections()} on section.id = gate.section_id
+      join {access.canals()} on canal.id = section.canal_id
+    where water_order.id = any({order_ids}) and canal.payoff_price is not null
+    order by water_order.id
+    """)
+}
+
+data NewPayoff is Row {
+  order_id: Int,
+  gate_id: Int,
+  price: Price,
+  agreed: Litres,
+  litres: Litres,
+  amount: Money,
+}
+
+fn NewPayoff.of(debt: Debt) -> NewPayoff {
+  (order, price, litres) = (debt.order, debt.payoff_price, debt.order.owed())
+  amount = pricing.charge(litres, price)
+  NewPayoff { order_id: order.id, gate_id: order.gate_id, price, agreed: litres, litres, amount }
+}
+
+// Pays for all that each order is owed, which leaves the job nothing to do for it.
+pub fn pay_off(edit tx: Tx, debts: [Debt]) {
+  order_ids = debts.map(debt => debt.order.id)
+  offers.withdraw_open(edit tx, order_ids)
+  _ = tx.insert_all(access.all_payoffs(), debts.map(debt => NewPayoff.of(debt)))
+  tx.execute("""
+    update {access.all_orders()} set paid_off = ordered - delivered - turned_away, review_at = null
+    where id = any({order_ids})
+    """)
+}
+
+// Shrinks or grows the orders' payoffs to fit their new shortfalls, which are given by order id.
+pub fn follow(edit tx: Tx, shortfalls: Map<Int, Litres>) {
+  all = tx.all<Payoff>("""
+    select * from {access.all_payoffs()} where order_id = any({shortfalls.keys()}) order by id
+    """)
+  for order_id, payoffs in all.group_by(each => each.order_id) {
+    shares = payoff.share(shortfalls[order_id], payoffs.map(each => each.agreed))
+    for i, before in payoffs {
+      amount = pricing.charge(shares[i], before.price)
+      tx.save(access.all_payoffs(), before, Payoff { ..before, litres: shares[i], amount })
+    }
+  }
+}
