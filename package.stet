@@ -11,7 +11,7 @@ limits src/main.stet
   only src/debts, src/ledger, src/schedule, src/settlement may use src/access.all_orders
   only src/ledger, src/settlement may use src/access.all_readings
   only src/ledger may use src/access.all_credits
-  only src/ledger, src/offers, src/schedule may use src/access.all_makeups
+  only src/debts, src/ledger, src/offers, src/schedule may use src/access.all_makeups
   only src/debts, src/ledger may use src/access.all_payoffs
   only src/settlement may use src/access.orders_for_job
   nobody may use db.unchecked

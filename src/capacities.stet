@@ -6,6 +6,7 @@ import server/http
 import server/verbs { Verbs }
 import ./access { Manager }
 import ./canals { Section }
+import ./debts
 import ./offers
 import ./rules/capacity
 import ./rules/water { Flow }
@@ -18,7 +19,7 @@ pub fn add_routes(edit router: http.Router<Text>) {
 data NewCapacity is Json { capacity: Flow }
 
 // This states a fact about the canal, so it's never refused. Orders stand, and are owed whatever
-// can't be delivered. Makeups give way, and are offered again.
+// can't be delivered. Makeups give way, and are offered again unless the debt is small.
 fn change_capacity(manager: Manager, edit tx: Tx, id: Int, new: NewCapacity) -> Section {
   sections = access.managed_sections(manager)
   before = error.found(tx.find<Section>(sections, id))
@@ -29,5 +30,6 @@ fn change_capacity(manager: Manager, edit tx: Tx, id: Int, new: NewCapacity) -> 
   section = capacity.Section { id, capacity: new.capacity }
   order_ids = offers.stop_over_capacity(edit tx, section, now)
   settlement.review_soon(edit tx, order_ids, now)
+  debts.pay_off_small(edit tx, order_ids)
   after
 }

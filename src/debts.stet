@@ -5,7 +5,7 @@ import server/db { Tx }
 import ./access
 import ./offers
 import ./orders { Order }
-import ./rules/payoff
+import ./rules/payoff { ShortestMakeup }
 import ./rules/pricing { Money, Price }
 import ./rules/water { Litres }
 
@@ -23,12 +23,19 @@ pub data Payoff is Json, Row {
 }
 
 // An order, with the terms of its gate's own canal.
-pub data Debt is Row { order: Order, payoff_price: Price }
+pub data Debt is Row {
+  order: Order,
+  shortest_makeup: ShortestMakeup,
+  payoff_price: Price,
+  accepted_start: Moment?,  // When its open makeup starts, if that has been accepted.
+}
 
 // Leaves out the orders whose canals have no terms.
 pub fn with_terms(edit tx: Tx, order_ids: [Int]) -> List<Debt> {
   tx.all<Debt>("""
-    select water_order.*, canal.payoff_price
+    select water_order.*, canal.shortest_makeup, canal.payoff_price, (
+      select makeup.starts_at from {access.all_makeups()}
+      where makeup.order_id = water_order.id and makeup.status = 'accepted') as accepted_start
     from {access.all_orders()}
       join {access.all_gates()} on gate.id = water_order.gate_id
       join {access.sections()} on section.id = gate.section_id
@@ -62,6 +69,17 @@ pub fn pay_off(edit tx: Tx, debts: [Debt]) {
     update {access.all_orders()} set paid_off = ordered - delivered - turned_away, review_at = null
     where id = any({order_ids})
     """)
+}
+
+// Pays off those of the orders whose debts are small, and returns how many that was.
+pub fn pay_off_small(edit tx: Tx, order_ids: [Int]) -> ignorable Int {
+  small = with_terms(edit tx, order_ids).filter(debt => {
+    debt.accepted_start is none
+      and payoff.is_small(debt.order.owed(), debt.order.flow, debt.shortest_makeup)
+  })
+
+  if not small.is_empty() { pay_off(edit tx, small) }
+  small.size
 }
 
 // Shrinks or grows the orders' payoffs to fit their new shortfalls, which are given by order id.

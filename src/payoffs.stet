@@ -7,7 +7,6 @@ import server/verbs { Verbs }
 import ./access { Customer }
 import ./debts { Payoff }
 import ./inputs { Paging }
-import ./offers
 import ./orders { Order }
 
 pub fn add_routes(edit router: http.Router<Text>) {
@@ -34,10 +33,8 @@ fn ask(customer: Customer, edit tx: Tx, id: Int) -> Created<Payoff> {
     else fail error.conflict("the gate's canal has no terms", code: "no_terms")
 
   // What a running makeup has brought isn't known until it's finished.
-  if offers.latest(edit tx, id) is some(last)
-      and last.status == :accepted
-      and last.starts_at <= Clock.now() {
-    fail error.conflict("makeup {last.id} has begun", code: "already_begun")
+  if debt.accepted_start is some(start) and start <= Clock.now() {
+    fail error.conflict("its makeup has begun", code: "already_begun")
   }
 
   debts.pay_off(edit tx, [debt])

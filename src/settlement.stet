@@ -1,8 +1,10 @@
-// Decides each order's shortfall once its readings are in, and offers makeup runs for what's owed.
+// Decides each order's shortfall once its readings are in, and offers makeup runs for what's owed,
+// unless that's small enough to pay off.
 import server/db { Tx }
 import server/jobs_sql
 import server/row
 import ./access
+import ./debts
 import ./orders { Order }
 import ./rules/shortfall
 import ./rules/water { Span }
@@ -56,7 +58,11 @@ pub fn review(edit tx: Tx, order_id: Int, now: Moment) -> ignorable Need {
     :offer => now
   }
 
-  tx.save(access.all_orders(), order, Order { ..order, status, review_at })
+  reviewed = Order { ..order, status, review_at }
+  tx.save(access.all_orders(), order, reviewed)
+
+  // This comes last, since the order may only now have settled, or its makeup have finished.
+  if reviewed.owed() > 0 and debts.pay_off_small(edit tx, [order_id]) > 0 { return :nothing }
   need
 }
 

@@ -1,8 +1,26 @@
 // Paying for a shortfall in money, in place of water.
-import ./water { Litres }
+import ./water { Litres, PositiveFlow }
 
 // A makeup of fewer minutes than this isn't worth sending a rider for.
 pub type ShortestMakeup = Int where 0 <= it <= 1440
+
+// Whether an order at this flow is owed too little to be offered a makeup.
+pub fn is_small(owed: Litres, flow: PositiveFlow, shortest: ShortestMakeup) -> Bool {
+  claim result == (0 < owed < flow * 60 * shortest)
+
+  // Any other debt gets a makeup that's long enough, and a canal that takes any pays for none.
+  claim result or owed == 0 or owed.ceil_div(flow) >= 60 * shortest
+  claim shortest > 0 or not result
+
+  owed > 0 and owed / flow < shortest * 60
+}
+
+test is_small {
+  179_999, 100, 30 => true
+  180_000, 100, 30 => false
+  1, 100, 0        => false
+  0, 100, 30       => false
+}
 
 // The litres of each of an order's payoffs, given what each was `agreed` for, from the oldest on.
 pub fn share(shortfall: Litres, agreed: [Litres]) -> List<Litres> {
