@@ -67,6 +67,7 @@ An order is `booked`, and then `settled` or `cancelled`. It shows the litres `or
 `turned_away`, `paid_off` and `owed`, and once it's settled, a `fault`: `nobody`, `district`, `farmer`
 or `both`. A payoff shows its `price`, the litres that were `agreed`, its `litres` and `amount` now,
 and what bills have `credited` for it.
+A bill's `total` is its two charges less its `payoffs`, and both may be negative.
 A makeup is `offered`, `accepted` and then `finished`, or else `declined`, `lapsed` or `withdrawn`.
 The reports show the litres `owed`, and as `without_makeup`, those that no open makeup will bring.
 A refusal has an `error`, and most have a `code`, such as `no_room`, or the `field` at fault.

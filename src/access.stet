@@ -240,6 +240,8 @@ pub fn payoffs(customer: Customer) -> sql.Rows<Payoffs> {
   Payoffs.rows().where("payoff.gate_id in (select gate.id from {gates(customer.user)})").read_only()
 }
 
+pub fn managed_payoffs(_: Manager) -> sql.Writable<Payoffs, sql.Everyone> { Payoffs.rows() }
+
 pub type Months {}
 Months is tables.Shared { name = "closed_month" }
 

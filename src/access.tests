@@ -96,12 +96,13 @@ fn probe_order(id: Int, outsiders: [TestClient]) {
   }
 }
 
-// The one reading leads to a different credit, fault, makeup and bill for Ann.
+// The one reading leads to a different credit, fault, makeup, payoff and bill for Ann.
 test "a farmer can't tell how much water another took, turned away, is owed or was billed for" {
   set_time_limit(5m)
   two_worlds.run(with_distinct_ids, worlds => {
     world = district.add_district()
     (ann, bo) = (world.ann, world.bo)
+    _ = district.set_terms(world.main, 30, 50.00)
     anns = ann.order(50, 0, 10).int_at("id")
     _ = bo.order(50, 0, 10)
     district.go_to_hour(10)
@@ -115,12 +116,14 @@ test "a farmer can't tell how much water another took, turned away, is owed or w
 
     probe_order(anns, [bo.client, anonymous()])
     district.go_to_hour(31 * 24)
+    expect ann.pay_off(anns).status() == 201
     _ = manager().post("/months/2027-03/close", `{"ordered_price":10,"unordered_price":20}`)
     worlds.also_get([
       "/bills?farmer_id={ann.id}",
       "/readings?gate_id={ann.gate_id}",
       "/orders?gate_id={ann.gate_id}",
       "/makeups?gate_id={ann.gate_id}",
+      "/payoffs?gate_id={ann.gate_id}",
     ])
   })
 }

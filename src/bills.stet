@@ -1,5 +1,6 @@
 // Managers close each month into bills. A reading is billed whole, in the month in which it ends,
-// so that closing a month never has to wait for a gate to shut.
+// so that closing a month never has to wait for a gate to shut. Payoffs are credited on the same
+// bills, and a later bill makes up the difference if one changes.
 import error
 import format
 import json { Json }
@@ -56,13 +57,23 @@ fn close(manager: Manager, edit tx: Tx, month: YearMonth, prices: Prices) -> Cre
     returning *
     """))
 
+  uncredited = access.managed_payoffs(manager).where("""
+    payoff.amount <> payoff.credited and payoff.order_id in (
+      select water_order.id from {access.orders(user)} where water_order.ends_at <= {ends_at})
+    """)
   usages = tx.all<Usage>("""
-    select gate.farmer_id, sum(measured - unordered)::bigint as delivered,
-      sum(unordered)::bigint as unordered
-    from {access.readings(user)} join {access.gates(user)} on gate.id = reading.gate_id
-    where voided_by is null and ends_at > {starts_at} and ends_at <= {ends_at}
+    select gate.farmer_id, sum(delivered)::bigint as delivered, sum(unordered)::bigint as unordered,
+      sum(payoffs) as payoffs
+    from (
+      select gate_id, measured - unordered as delivered, unordered, 0 as payoffs
+      from {access.readings(user)}
+      where voided_by is null and ends_at > {starts_at} and ends_at <= {ends_at}
+      union all
+      select gate_id, 0, 0, amount - credited from {uncredited}
+    ) line join {access.gates(user)} on gate.id = line.gate_id
     group by gate.farmer_id order by gate.farmer_id
     """)
+  tx.execute("update {uncredited} set credited = amount")
   _ = tx.insert_all(access.managed_bills(manager), usages.map(usage => Charges.of(usage, closed)))
   Created(closed)
 }
@@ -78,7 +89,8 @@ fn first_unbilled(edit tx: Tx, manager: Manager) -> Moment? {
 }
 
 // `delivered` is the water that was credited to orders, in their own hours or in makeups.
-data Usage is Row { farmer_id: Int, delivered: Litres, unordered: Litres }
+// `payoffs` is negative if they've shrunk by more than they've grown since they were last credited.
+data Usage is Row { farmer_id: Int, delivered: Litres, unordered: Litres, payoffs: Money }
 
 data Charges is Json, Row {
   month: YearMonth,
@@ -87,21 +99,23 @@ data Charges is Json, Row {
   delivered_charge: Money,
   unordered: Litres,
   unordered_charge: Money,
+  payoffs: Money,
   total: Money,
 }
 
 fn Charges.of(usage: Usage, closed: ClosedMonth) -> Charges {
   claim result.delivered == usage.delivered and result.unordered == usage.unordered
+  claim result.payoffs == usage.payoffs
 
-  // The total is within a cent of what each kind of water costs at its own price.
+  // The total is within a cent of what each kind of water costs at its own price, less the payoffs.
   spec exact =
     usage.delivered * closed.ordered_price.units + usage.unordered * closed.unordered_price.units
-  claim -1_000_000 < result.total.units * 1_000_000 - exact <= 1_000_000
+  claim -1_000_000 < (result.total.units + usage.payoffs.units) * 1_000_000 - exact <= 1_000_000
 
-  Usage { farmer_id, delivered, unordered } = usage
+  Usage { farmer_id, delivered, unordered, payoffs } = usage
   delivered_charge = pricing.charge(delivered, closed.ordered_price)
   unordered_charge = pricing.charge(unordered, closed.unordered_price)
-  total = delivered_charge + unordered_charge
+  total = delivered_charge + unordered_charge - payoffs
   Charges {
     month: closed.month,
     farmer_id,
@@ -109,6 +123,7 @@ fn Charges.of(usage: Usage, closed: ClosedMonth) -> Charges {
     delivered_charge,
     unordered,
     unordered_charge,
+    payoffs,
     total,
   }
 }

@@ -3,7 +3,7 @@ import keys
 import tasks
 import server/scenarios { Reply, TestClient }
 import server/test_db
-import ./district { add_district, go_to_hour, litres, manager }
+import ./district { Farmer, add_district, add_with_terms, go_to_hour, litres, manager, payoffs_of }
 import ./main { with_server }
 
 with scenarios
@@ -119,5 +119,115 @@ test "a reading that arrives as its month is closed is either billed or refused"
     expect replies[1].status() == 201
     is_billed = manager().get("/bills").int_at("items.size") == 1
     expect replies[0].status() == if is_billed { 201 } else { 409 }
+  })
+}
+
+// ## Payoffs
+
+// Ordered water costs 20.00 in these.
+fn close_at(hour: Int, month: Str) {
+  go_to_hour(hour)
+  prices = `{"ordered_price":20,"unordered_price":100}`
+  expect manager().post("/months/{month}/close", prices).status() == 201
+}
+
+// Each of a farmer's bills, as its month and how its total comes about.
+fn sums(farmer: Farmer) -> List<Text> {
+  page = farmer.client.get("/bills")
+  List.filled_by(page.int_at("items.size"), i => {
+    [charge, payoffs, total] = ["delivered_charge", "payoffs", "total"].map(
+      field => page.json_at("items.{i}.{field}")
+    ) else panic("there are three")
+    "{page.text_at("items.{i}.month")}: {charge} - {payoffs} = {total}"
+  })
+}
+
+fn credited(farmer: Farmer) -> List<Text> {
+  page = farmer.client.get("/payoffs")
+  List.filled_by(page.int_at("items.size"), i => page.json_at("items.{i}.credited"))
+}
+
+test "a bill credits the payoffs of the orders that had ended by the month's end" {
+  with_server(() => {
+    world = add_with_terms()
+    _ = world.ann.order(100, april - 5, april + 1)
+    _ = world.morning_order(98)
+    go_to_hour(april + 1)
+    _ = world.read(world.ann, 99, april - 5, april + 1)
+
+    close_at(april + 24, "2027-03")
+    expect sums(world.ann) == ["2027-03: 42.34 - 2.16 = 40.18"]
+    expect credited(world.ann) == ["2.16", "0.00"]
+
+    close_at(may + 24, "2027-04")
+    expect sums(world.ann)[1] == "2027-04: 42.77 - 1.08 = 41.69"
+    expect credited(world.ann) == ["2.16", "1.08"]
+  })
+}
+
+test "a payoff that shrinks after it was credited is taken back on the next bill" {
+  with_server(() => {
+    world = add_with_terms()
+    id = world.ann.order(100, april - 6, april).int_at("id")
+    go_to_hour(april + 24)
+    _ = world.ann.pay_off(id)
+    close_at(april + 24, "2027-03")
+    march = "2027-03: 0.00 - 108.00 = -108.00"
+    expect sums(world.ann) == [march] and sums(world.bo) == []
+
+    _ = world.read(world.ann, 100, april - 3, april + 1)
+    expect payoffs_of(id) == ["720000 of 2160000 L for 36.00"] and credited(world.ann) == ["108.00"]
+
+    close_at(may + 24, "2027-04")
+    close_at(june + 24, "2027-05")
+    expect sums(world.ann) == [march, "2027-04: 28.80 - -72.00 = 100.80"]
+    expect credited(world.ann) == ["36.00"]
+  })
+}
+
+test "a payoff for a closed month's order goes on the next bill, unless it's worth nothing" {
+  with_server(() => {
+    world = add_with_terms()
+    _ = district.set_terms(world.lateral, 30, 0.00)
+    ids = [world.ann, world.bo].map(farmer => farmer.order(50, 0, 10).int_at("id"))
+    close_at(april + 24, "2027-03")
+    expect world.ann.pay_off(ids[0]).status() == 201 and world.bo.pay_off(ids[1]).status() == 201
+
+    // April has no readings, so it needn't be closed by itself.
+    close_at(june + 24, "2027-05")
+    expect sums(world.ann) == ["2027-05: 0.00 - 90.00 = -90.00"] and sums(world.bo) == []
+  })
+}
+
+test "a farmer whose payoffs cancel out still gets a bill" {
+  with_server(() => {
+    world = add_with_terms()
+    ids = [0, april - 1].map(from => world.ann.order(100, from, from + 1).int_at("id"))
+    go_to_hour(april + 24)
+    _ = world.ann.pay_off(ids[1])
+    close_at(april + 24, "2027-03")
+
+    // This reading is May's, and shows that the order which was paid off was turned away.
+    go_to_hour(may + 1)
+    _ = world.read(world.ann, 0, april - 1, may + 1, turned_away: 100)
+    _ = world.ann.pay_off(ids[0])
+    close_at(may + 24, "2027-04")
+    expect sums(world.ann) == ["2027-03: 0.00 - 18.00 = -18.00", "2027-04: 0.00 - 0.00 = 0.00"]
+    expect credited(world.ann) == ["0.00", "18.00"]
+  })
+}
+
+test "a payoff that's made as its month is closed is credited once" {
+  with_server(() => {
+    world = add_with_terms()
+    id = world.ann.order(100, 6, 12).int_at("id")
+    go_to_hour(april + 24)
+    statuses = tasks.map_index(2, i => {
+      if i == 0 { world.ann.pay_off(id).status() } else { close_month("2027-03").status() }
+    })
+
+    expect statuses == [201, 201]
+    close_at(may + 24, "2027-04")
+    expect test_db.rows("select payoffs from bill") == [["108.00"]]
   })
 }

@@ -419,6 +419,38 @@ pub Migrations is db.Schema {
           where status = 'settled' and delivered + turned_away + paid_off < ordered
         """,
     ),
+    db.step(
+      "add_bill_payoffs",
+      """
+        alter table bill
+          add payoffs numeric(19, 2) not null default 0,
+          drop constraint bill_check,
+          add constraint bill_check check (total = delivered_charge + unordered_charge - payoffs)
+        """,
+    ),
+
+    // A farmer with no readings may now have a bill, but only if they have a payoff.
+    db_rules.drop("bill_matches_readings"),
+    db_rules.on_insert(
+      "bill_matches_readings_2",
+      "bill",
+      """
+        (
+          select case
+            when count(*) > 0 then (new.delivered, new.unordered) = (
+              sum((select coalesce(sum(credit.delivered), 0) from credit where credit.reading_id = reading.id)),
+              sum(reading.unordered))
+            else (new.delivered, new.unordered) = (0, 0) and exists (
+              select from gate own join payoff on payoff.gate_id = own.id
+              where own.farmer_id = new.farmer_id)
+            end
+          from closed_month, gate join reading on reading.gate_id = gate.id
+          where closed_month.month = new.month and gate.farmer_id = new.farmer_id
+            and reading.voided_by is null and reading.ends_at <= closed_month.ends_at
+            and reading.ends_at
+              > (closed_month.ends_at at time zone 'UTC' - interval '1 month') at time zone 'UTC')
+        """,
+    ),
   ]
 }
 

@@ -153,10 +153,12 @@ test "a month can only be closed into the bills that its readings come to" {
       bill("2027-03", ann, 900_000, 0.90, 3_600_000, 7.20),
       bill("2027-03", ann, 3_600_001, 3.60, 900_000, 1.80),
       bill("2027-03", ann, 3_600_000, 3.60, 5_400_000, 10.80),
-      bill("2027-03", bo, 0, 0.00, 0, 0.00),
     ] {
       expect refusal_of_all([march, wrong]).contains("bill_matches_readings")
     }
+
+    expect refusal_of_all([march, right, bill("2027-03", bo, 0, 0.00, 0, 0.00)])
+      .contains("bill_matches_readings")
 
     for wrong in [
       bill("2027-03", ann, 3_600_000, 7.20, 900_000, 1.80),

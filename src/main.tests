@@ -2,7 +2,7 @@ import sql
 import server/db { Schema }
 import server/scenarios { anonymous }
 import server/test_db
-import ./district { add_person, manager }
+import ./district { add_person, go_to_hour, manager }
 
 with scenarios
 with Keys, KeyChecks = district.server_keys()
@@ -29,5 +29,36 @@ test "only managers list the accounts, and no token is shown" {
     rex = add_person("rex", "rider")
     expect manager().get("/accounts").json_at("items.1") == `{"id":2,"name":"rex","role":"rider"}`
     expect rex.client.get("/accounts").status() == 403
+  })
+}
+
+// Ann's one order in January was read 43,200 L short, and she has been billed for it. Each `with`
+// is one statement, so that the database's rules see its rows together.
+const rows_before_payoffs: Sql = """
+  insert into account (name, role) values ('ann', 'farmer');
+  insert into canal (name) values ('Main');
+  insert into section (canal_id, name, capacity, above) values (1, 'reach', 100, '\{}');
+  insert into gate (section_id, farmer_id, name) values (1, 2, 'field');
+  with ordered as (
+    insert into water_order (gate_id, flow, starts_at, ends_at, status, ordered, delivered)
+    values (1, 100, '2027-01-05 06:00Z', '2027-01-05 12:00Z', 'settled', 2160000, 2116800)
+  ), recorded as (
+    insert into reading (gate_id, starts_at, ends_at, flow, turned_away_flow, measured, recorded_by)
+    values (1, '2027-01-05 06:00Z', '2027-01-05 12:00Z', 98, 0, 2116800, 1))
+  insert into credit values (1, 1, 2116800, 0);
+  with closed as (insert into closed_month values ('2027-01', '2027-02-01Z', 20, 20, 1))
+  insert into bill (month, farmer_id, delivered, delivered_charge, unordered, unordered_charge, total)
+  values ('2027-01', 2, 2116800, 42.34, 0, 0, 42.34)
+  """
+
+test "a bill from before there were payoffs shows none, and a debt from then can be paid off" {
+  test_db.run(main, database.Migrations.steps[..39], inserts: [rows_before_payoffs], () => {
+    expect district.set_terms(1, 30, 50.00).status() == 200
+    go_to_hour(0)
+    _ = manager().post("/months/2027-02/close", `{"ordered_price":20,"unordered_price":20}`)
+
+    bills = manager().get("/bills")
+    expect [0, 1].map(i => bills.json_at("items.{i}.payoffs")) == ["0.00", "2.16"]
+    expect [0, 1].map(i => bills.json_at("items.{i}.total")) == ["42.34", "-2.16"]
   })
 }

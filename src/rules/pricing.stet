@@ -1,4 +1,4 @@
-// What a month's water costs.
+// What water costs, on a bill or in a payoff.
 import ./water { Litres }
 
 pub type Money = Decimal(2)
@@ -10,7 +10,7 @@ pub type Price = Money where 0 <= it <= 100_000
 pub fn charge(litres: Litres, price: Price) -> Money {
   claim -500_000 < result.units * 1_000_000 - litres * price.units <= 500_000
 
-  // Nobody pays for no water, and the district never pays a farmer.
+  // Nobody pays for no water, and no water is worth less than nothing.
   claim result >= 0 and (litres > 0 or result == 0)
 
   price.mul_div(litres, 1_000_000, :half_up) else panic("no farm takes that much water in a month")
