@@ -451,6 +451,100 @@ pub Migrations is db.Schema {
               > (closed_month.ends_at at time zone 'UTC' - interval '1 month') at time zone 'UTC')
         """,
     ),
+    db_rules.on_insert(
+      "payoff_is_earned",
+      "payoff",
+      """
+        new.litres = new.agreed and new.credited = 0 and exists (
+          select from water_order join gate on gate.id = water_order.gate_id
+            join section on section.id = gate.section_id join canal on canal.id = section.canal_id
+          where water_order.id = new.order_id and water_order.gate_id = new.gate_id
+            and water_order.status = 'settled' and canal.payoff_price = new.price
+            and water_order.delivered + water_order.turned_away + water_order.paid_off
+              = water_order.ordered
+        ) and not exists (
+          select from makeup where order_id = new.order_id and status in ('offered', 'accepted'))
+        """,
+    ),
+    db_rules.on_update(
+      "payoff_is_final",
+      "payoff",
+      """
+        (new.id, new.order_id, new.gate_id, new.price, new.agreed)
+          = (old.id, old.order_id, old.gate_id, old.price, old.agreed)
+        """,
+    ),
+    db_rules.on_delete("payoff_is_kept", "payoff", "false"),
+    db_rules.always(
+      "payoffs_share_shortfall",
+      "water_order",
+      """
+        paid_off = (select coalesce(sum(litres), 0) from payoff where order_id = water_order.id)
+          and not exists (
+            select from (
+              select litres, agreed, sum(agreed) over (order by id) - agreed as older
+              from payoff where order_id = water_order.id
+            ) share
+            where share.litres <> least(share.agreed, greatest(
+              water_order.ordered - water_order.delivered - water_order.turned_away - share.older, 0)))
+        """,
+    ),
+
+    // These two are as they were, except that water which is paid off isn't owed.
+    db_rules.drop("makeup_is_earned"),
+    db_rules.on_insert(
+      "makeup_is_earned_2",
+      "makeup",
+      """
+        new.status = 'offered' and exists (
+          select from water_order
+          where water_order.id = new.order_id and water_order.gate_id = new.gate_id
+            and water_order.status = 'settled'
+            and new.litres - new.flow < ordered - delivered - turned_away - paid_off)
+        """,
+    ),
+    db_rules.drop("makeup_stays_earned"),
+    db_rules.on_update(
+      "makeup_stays_earned_2",
+      "water_order",
+      """
+        new.delivered + new.turned_away + new.paid_off <= old.delivered + old.turned_away + old.paid_off
+        or not exists (
+          select from makeup join water_order on water_order.id = makeup.order_id
+          where makeup.order_id = new.id and makeup.status in ('offered', 'accepted')
+            and makeup.ends_at > now() + interval '5 minutes'
+            and makeup.litres - makeup.flow * (1 + (
+              select coalesce(sum(extract(epoch from
+                least(reading.ends_at, makeup.ends_at) - greatest(reading.starts_at, makeup.starts_at))), 0)
+              from reading
+              where reading.gate_id = makeup.gate_id and reading.voided_by is null
+                and reading.ends_at > makeup.starts_at and reading.starts_at < makeup.ends_at))
+              >= water_order.ordered - water_order.delivered - water_order.turned_away
+                - water_order.paid_off)
+        """,
+    ),
+
+    // A month leaves each payoff that it takes in credited with its amount, and no later one with
+    // anything. What a farmer's payoffs say was credited is what their bills say.
+    db_rules.on_insert(
+      "month_credits_every_payoff",
+      "closed_month",
+      """
+        not exists (
+          select from payoff join water_order on water_order.id = payoff.order_id
+          where payoff.credited
+            <> case when water_order.ends_at <= new.ends_at then payoff.amount else 0 end)
+        """,
+    ),
+    db_rules.always(
+      "bills_match_payoffs",
+      "account",
+      """
+        (select coalesce(sum(payoffs), 0) from bill where farmer_id = account.id) = (
+          select coalesce(sum(payoff.credited), 0) from gate join payoff on payoff.gate_id = gate.id
+          where gate.farmer_id = account.id)
+        """,
+    ),
   ]
 }
 

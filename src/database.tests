@@ -4,7 +4,7 @@ import sql
 import server/db { Db }
 import server/scenarios
 import server/test_db
-import ./district { add_district, at_hour, go_to_hour, manager }
+import ./district { District, add_district, at_hour, go_to_hour, manager }
 import ./main { with_server }
 import ./rules/pricing { Money }
 
@@ -191,7 +191,7 @@ test "a makeup can only be offered for what the district owes, at the order's ga
 
     (ann, bo) = (world.ann.gate_id, world.bo.gate_id)
     expect_each_refused("makeup_is_earned", [
-      makeup(refused, bo, 9999, 20, 4h),
+      makeup(refused, bo, 100, 20, 4h),
       makeup(refused, bo, 1, 20, 1s),
       makeup(to_come, ann, 50, 20, 1h),
       makeup(short, ann, 50, 20, 2h + 1s),
@@ -280,6 +280,101 @@ test "no new makeup, new order or lower capacity can overload a section while a 
     expect refusal("update section set capacity = 0 where canal_id = {world.lateral}") == saved
     expect refusal("update section set above = array[]::bigint[]").contains("section_is_fixed")
   })
+}
+
+test "a payoff can only be made for all that's owed, at the canal's price, in place of a makeup" {
+  with_server(() => {
+    world = district.add_with_terms()
+    to_come = world.ann.order(100, 100, 101).int_at("id")
+    id = world.morning_order(50, turned_away: 20)  // It's owed 648,000 L.
+    district.let_jobs_run()
+
+    (ann, bo) = (world.ann.gate_id, world.bo.gate_id)
+    withdraw: Sql = "update makeup set status = 'withdrawn'"
+    for wrong in [
+      payoff(id, ann, 50.00, 647_999),
+      payoff(id, ann, 50.01, 648_000),
+      payoff(id, bo, 50.00, 648_000),
+      payoff(to_come, ann, 50.00, 360_000),
+    ] {
+      expect refusal_of_all([withdraw, wrong, add_up_payoffs()]).contains("payoff_is_earned")
+    }
+
+    expect refusal_of_all([withdraw, payoff(id, ann, 50.00, 648_001), add_up_payoffs()])
+      .contains("paid_within_order")
+
+    right = payoff(id, ann, 50.00, 648_000)
+    expect refusal_of_all([right, add_up_payoffs()]).contains("payoff_is_earned")
+    expect refusal_of_all([withdraw, right, add_up_payoffs()]) == saved
+    expect refusal(makeup(id, ann, 1, 20, 1s)).contains("makeup_is_earned")
+  })
+}
+
+test "a payoff stays as it was made, and always has its share of the shortfall" {
+  with_server(() => {
+    world = district.add_with_terms()
+    id = world.short_order()
+    _ = world.ann.pay_off(id)
+    _ = world.void(1)
+    _ = world.ann.pay_off(id)
+    _ = world.read(world.ann, 100, 0, 5)  // The second now has 360,000 of its 2,160,000 L.
+
+    expect_each_refused("payoff_is_final", [
+      "update payoff set price = 0, amount = 0",
+      "update payoff set agreed = litres",
+      "update payoff set gate_id = {world.bo.gate_id}",
+    ])
+    expect_each_refused("payoffs_share_shortfall", [
+      "update water_order set paid_off = 0",
+      "update payoff set litres = 900000, amount = 45",
+    ])
+    expect refusal("update payoff set amount = amount + 0.01").contains("amount_matches_price")
+    expect refusal_of_all(["delete from payoff", add_up_payoffs()]).contains("payoff_is_kept")
+  })
+}
+
+test "a month can only be closed if its bills credit each payoff that it takes in" {
+  with_server(() => {
+    world = district.add_with_terms()
+    ids = [0, 720].map(from => world.ann.order(100, from, from + 1).int_at("id"))
+    go_to_hour(32 * 24)
+    for id in ids { _ = world.ann.pay_off(id) }  // Each is for 18.00, and the second is April's.
+
+    march = closing("2027-03", ends_on: "2027-04-01")
+    credit: Sql = "update payoff set credited = amount where id = 1"
+    expect refusal(march).contains("month_credits_every_payoff")
+    expect refusal_of_all([march, "update payoff set credited = amount", payoff_bill(world, 36.00)])
+      .contains("month_credits_every_payoff")
+    expect refusal_of_all([march, credit]).contains("bills_match_payoffs")
+    expect refusal_of_all([march, credit, payoff_bill(world, 18.01)])
+      .contains("bills_match_payoffs")
+
+    expect refusal_of_all([march, credit, payoff_bill(world, 18.00)]) == saved
+    expect refusal("update payoff set credited = 0").contains("bills_match_payoffs")
+  })
+}
+
+fn payoff(order_id: Int, gate_id: Int, price: Money, litres: Int) -> Sql {
+  """
+    insert into payoff (order_id, gate_id, price, agreed, litres, amount)
+    values ({order_id}, {gate_id}, {price}, {litres}, {litres}, {price}::numeric * {litres} / 1000000)
+    """
+}
+
+fn add_up_payoffs() -> Sql {
+  """
+    update water_order
+    set paid_off = (select coalesce(sum(litres), 0) from payoff where order_id = water_order.id)
+    """
+}
+
+// Ann's bill for March, with no water on it.
+fn payoff_bill(world: District, payoffs: Money) -> Sql {
+  """
+    insert into bill
+      (month, farmer_id, delivered, delivered_charge, unordered, unordered_charge, payoffs, total)
+    values ('2027-03', {world.ann.id}, 0, 0, 0, 0, {payoffs}, {-payoffs})
+    """
 }
 
 fn order(gate_id: Int, flow: Int, from: Int, to: Int) -> Sql {
