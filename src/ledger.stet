@@ -48,7 +48,7 @@ pub fn rematch(edit tx: Tx, gate_id: Int, changed: Span, now: Moment) {
   // Matching ignores payoffs, so what an order is still due is its shortfall.
   debts.follow(edit tx, Map.of_pairs(orders.map((id, order) => (id, order.due))))
   add_up(edit tx, orders.keys())
-  for id, _ in orders { settlement.review(edit tx, id, now) }
+  settlement.review(edit tx, orders.keys(), now)
 }
 
 // Takes the reading's water off what the orders are due, and returns how much of it is unordered.

@@ -46,7 +46,7 @@ fn ask(customer: Customer, edit tx: Tx, wanted: Wanted) -> Created<Makeup> {
 
   makeup = offers.offer(edit tx, order, wanted.flow else order.flow, not_before)
     else fail error.conflict("a section above the gate can't carry that flow", code: "no_room")
-  settlement.review(edit tx, order.id, now)
+  settlement.review(edit tx, [order.id], now)
   Created(makeup)
 }
 
@@ -71,6 +71,6 @@ fn answer(customer: Customer, edit tx: Tx, id: Int, status: Status) -> Makeup {
   if makeup.starts_at <= now { fail error.conflict("it has begun", code: "already_begun") }
 
   answered = offers.set_status(edit tx, makeup, status)
-  settlement.review(edit tx, makeup.order_id, now)
+  settlement.review(edit tx, [makeup.order_id], now)
   answered
 }

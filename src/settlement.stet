@@ -20,7 +20,8 @@ pub fn review_when_due() {
 fn review_due(_: access.Job, edit tx: Tx, id: Str) {
   now = Clock.now()
   order_id = id.to_int() else panic("an order's id is a number")
-  if review(edit tx, order_id, now) is not :offer { return }
+  need = bring_up_to_date(edit tx, order_id, now)
+  if debts.pay_off_small(edit tx, [order_id]) > 0 or need is not :offer { return }
 
   order = row.required(tx.find<Order>(access.all_orders(), order_id))
   review_at = match offers.offer(edit tx, order, order.flow, offers.usual_start(now)) {
@@ -36,12 +37,19 @@ pub fn review_soon(edit tx: Tx, order_ids: [Int], now: Moment) {
   tx.execute("update {access.all_orders()} set review_at = {now} where id = any({order_ids})")
 }
 
-// What an order needs next from the job.
-pub type Need = nothing | review_at(Moment) | offer
+// Brings orders up to date with their readings and the clock, and tells the job when to look at
+// them again. It's safe to call this at any time.
+pub fn review(edit tx: Tx, order_ids: [Int], now: Moment) {
+  for id in order_ids { _ = bring_up_to_date(edit tx, id, now) }
 
-// Brings an order up to date with its readings and the clock, and tells the job when to look at it
-// again. It's safe to call this at any time.
-pub fn review(edit tx: Tx, order_id: Int, now: Moment) -> ignorable Need {
+  // This comes last, since an order may only now have settled, or its makeup have finished.
+  debts.pay_off_small(edit tx, order_ids)
+}
+
+// What an order needs next from the job, unless it's paid off.
+type Need = nothing | review_at(Moment) | offer
+
+fn bring_up_to_date(edit tx: Tx, order_id: Int, now: Moment) -> Need {
   order = row.required(tx.find<Order>(access.all_orders(), order_id))
   (status, need) = match order.status {
     :cancelled => (order.status, Need.nothing)
@@ -58,11 +66,7 @@ pub fn review(edit tx: Tx, order_id: Int, now: Moment) -> ignorable Need {
     :offer => now
   }
 
-  reviewed = Order { ..order, status, review_at }
-  tx.save(access.all_orders(), order, reviewed)
-
-  // This comes last, since the order may only now have settled, or its makeup have finished.
-  if reviewed.owed() > 0 and debts.pay_off_small(edit tx, [order_id]) > 0 { return :nothing }
+  tx.save(access.all_orders(), order, Order { ..order, status, review_at })
   need
 }
 
