@@ -472,6 +472,7 @@ pub Migrations is db.Schema {
       """
         (new.id, new.order_id, new.gate_id, new.price, new.agreed)
           = (old.id, old.order_id, old.gate_id, old.price, old.agreed)
+          and new.credited in (old.credited, new.amount)
         """,
     ),
     db_rules.on_delete("payoff_is_kept", "payoff", "false"),
@@ -525,7 +526,9 @@ pub Migrations is db.Schema {
     ),
 
     // A month leaves each payoff that it takes in credited with its amount, and no later one with
-    // anything. What a farmer's payoffs say was credited is what their bills say.
+    // anything. What a farmer's payoffs say was credited is what their bills say. That's checked
+    // for each month and bill, since a check for each payoff would add up all of its farmer's
+    // again.
     db_rules.on_insert(
       "month_credits_every_payoff",
       "closed_month",
@@ -536,13 +539,26 @@ pub Migrations is db.Schema {
             <> case when water_order.ends_at <= new.ends_at then payoff.amount else 0 end)
         """,
     ),
-    db_rules.always(
-      "bills_match_payoffs",
-      "account",
+    db_rules.on_insert(
+      "month_bills_every_payoff",
+      "closed_month",
       """
-        (select coalesce(sum(payoffs), 0) from bill where farmer_id = account.id) = (
+        not exists (
+          select from (
+            select farmer_id, payoffs as amount from bill
+            union all
+            select gate.farmer_id, -payoff.credited from payoff join gate on gate.id = payoff.gate_id
+          ) line
+          group by line.farmer_id having sum(line.amount) <> 0)
+        """,
+    ),
+    db_rules.on_insert(
+      "bill_matches_payoffs",
+      "bill",
+      """
+        (select sum(payoffs) from bill where farmer_id = new.farmer_id) = (
           select coalesce(sum(payoff.credited), 0) from gate join payoff on payoff.gate_id = gate.id
-          where gate.farmer_id = account.id)
+          where gate.farmer_id = new.farmer_id)
         """,
     ),
   ]

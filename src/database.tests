@@ -340,17 +340,20 @@ test "a month can only be closed if its bills credit each payoff that it takes i
     go_to_hour(32 * 24)
     for id in ids { _ = world.ann.pay_off(id) }  // Each is for 18.00, and the second is April's.
 
+    expect refusal(closing("2027-02", ends_on: "2027-03-01")) == saved
     march = closing("2027-03", ends_on: "2027-04-01")
     credit: Sql = "update payoff set credited = amount where id = 1"
     expect refusal(march).contains("month_credits_every_payoff")
     expect refusal_of_all([march, "update payoff set credited = amount", payoff_bill(world, 36.00)])
       .contains("month_credits_every_payoff")
-    expect refusal_of_all([march, credit]).contains("bills_match_payoffs")
+    expect refusal_of_all([march, credit]).contains("month_bills_every_payoff")
     expect refusal_of_all([march, credit, payoff_bill(world, 18.01)])
-      .contains("bills_match_payoffs")
+      .contains("month_bills_every_payoff")
 
     expect refusal_of_all([march, credit, payoff_bill(world, 18.00)]) == saved
-    expect refusal("update payoff set credited = 0").contains("bills_match_payoffs")
+    expect refusal("update payoff set credited = 0").contains("payoff_is_final")
+
+    expect refusal(payoff_bill(world, 18.00, month: "2027-02")).contains("bill_matches_payoffs")
   })
 }
 
@@ -368,12 +371,12 @@ fn add_up_payoffs() -> Sql {
     """
 }
 
-// Ann's bill for March, with no water on it.
-fn payoff_bill(world: District, payoffs: Money) -> Sql {
+// A bill of Ann's, with no water on it.
+fn payoff_bill(world: District, payoffs: Money, month: Str = "2027-03") -> Sql {
   """
     insert into bill
       (month, farmer_id, delivered, delivered_charge, unordered, unordered_charge, payoffs, total)
-    values ('2027-03', {world.ann.id}, 0, 0, 0, 0, {payoffs}, {-payoffs})
+    values ({month}, {world.ann.id}, 0, 0, 0, 0, {payoffs}, {-payoffs})
     """
 }
 

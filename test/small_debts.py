@@ -2,7 +2,7 @@
 """Gives terms to a large canal with a season of small debts, and bills their payoffs."""
 import datetime as dt
 
-from district import GATES, HOUR, NOW, load_district, running_server, sql, timed
+from district import GATES, HOUR, NOW, call, load_district, running_server, sql, timed
 
 DAYS = 10
 MONTH = (NOW.replace(day=1, hour=0) - dt.timedelta(days=70)).replace(day=1)
@@ -11,11 +11,14 @@ MONTH = (NOW.replace(day=1, hour=0) - dt.timedelta(days=70)).replace(day=1)
 def load_debts():
     """Each gate had a dry hour on each of the month's first days, and has a makeup for the last.
 
-    The database's rules are off meanwhile, since they'd take minutes to check each row in turn.
+    Half of the gates are one farmer's. The database's rules are off meanwhile, since they'd take
+    minutes to check each row in turn.
     """
     sql(f"""
         alter table water_order disable trigger user;
         alter table makeup disable trigger user;
+        alter table gate disable trigger user;
+        update gate set farmer_id = 2 where id <= {GATES // 2};
         with dry as (
           insert into water_order (gate_id, flow, starts_at, ends_at, ordered, status)
           select id, 100, at, at + interval '1 hour', 360000, 'settled'
@@ -29,7 +32,8 @@ def load_debts():
           where starts_at = '{MONTH + (DAYS - 1) * 24 * HOUR}';
         alter table water_order enable trigger user;
         alter table makeup enable trigger user;
-        analyze water_order, makeup""")
+        alter table gate enable trigger user;
+        analyze gate, water_order, makeup""")
 
 
 def set_terms(what, shortest_makeup):
@@ -42,7 +46,8 @@ def set_terms(what, shortest_makeup):
 def check_bills():
     prices = {"ordered_price": 1, "unordered_price": 1}
     timed("closing their month", "POST", f"/months/{MONTH:%Y-%m}/close", prices)
-    assert sql(f"select count(*) from bill where total = {-36000 * DAYS}") == str(GATES)
+    assert sql(f"select count(*) from bill where total = {-36000 * DAYS}") == str(GATES // 2)
+    assert call("GET", "/bills?farmer_id=2")[1]["items"][0]["total"] == -36000 * DAYS * GATES // 2
     payoffs = timed("a page of payoffs", "GET", "/payoffs?limit=200")["items"]
     assert [payoff["credited"] for payoff in payoffs] == [36000] * 200
 
