@@ -14,4 +14,5 @@ limits src/main.stet
   only src/debts, src/ledger, src/offers, src/schedule may use src/access.all_makeups
   only src/debts, src/ledger may use src/access.all_payoffs
   only src/settlement may use src/access.orders_for_job
+  only src/terms may use src/access.all_canals, src/access.canals_for_job
   nobody may use db.unchecked

@@ -82,7 +82,7 @@ pub Manager is verbs.Caller<Text> {
   }
 }
 
-// The server itself, when it reviews an order that's due.
+// The server itself, when it reviews an order that's due or applies a canal's new terms.
 pub check Job {}
 
 pub Job is owned.Worker<Text> {
@@ -263,10 +263,12 @@ pub fn managed_bills(_: Manager) -> sql.Writable<Bills, sql.Everyone> { Bills.ro
 // ## Everyone's rows
 // These have no caller, so package.stet says which modules may use them.
 
+pub fn all_canals() -> sql.Writable<Canals, sql.Everyone> { Canals.rows() }
 pub fn all_gates() -> sql.Rows<Gates> { Gates.rows().read_only() }
 pub fn all_orders() -> sql.Writable<Orders, sql.Everyone> { Orders.rows() }
 pub fn all_readings() -> sql.Writable<Readings, sql.Everyone> { Readings.rows() }
 pub fn all_credits() -> sql.Writable<Credits, sql.Everyone> { Credits.rows() }
 pub fn all_makeups() -> sql.Writable<Makeups, sql.Everyone> { Makeups.rows() }
 pub fn all_payoffs() -> sql.Writable<Payoffs, sql.Everyone> { Payoffs.rows() }
+pub fn canals_for_job() -> owned.Whole<Canals, tables.Nobody> { Canals.whole() }
 pub fn orders_for_job() -> owned.Whole<Orders, tables.Nobody> { Orders.whole() }

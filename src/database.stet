@@ -561,6 +561,13 @@ pub Migrations is db.Schema {
           where gate.farmer_id = new.farmer_id)
         """,
     ),
+    db.step(
+      "sweep_canals",
+      """
+        alter table canal add sweep_at timestamptz, add swept_to bigint not null default 0;
+        create index on canal (sweep_at, id) where sweep_at is not null
+        """,
+    ),
   ]
 }
 

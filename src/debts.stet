@@ -22,6 +22,19 @@ pub data Payoff is Json, Row {
   credited: Money,
 }
 
+// The ids of the orders at the canal's own gates that are owed any.
+pub fn along_canal(edit tx: Tx, canal_id: Int, after: Int, limit: Int) -> List<Int> {
+  tx.all<Int>("""
+    select water_order.id
+    from {access.all_orders()}
+      join {access.all_gates()} on gate.id = water_order.gate_id
+      join {access.sections()} on section.id = gate.section_id
+    where section.canal_id = {canal_id} and water_order.id > {after}
+      and water_order.status = 'settled' and delivered + turned_away + paid_off < ordered
+    order by water_order.id limit {limit}
+    """)
+}
+
 // An order, with the terms of its gate's own canal.
 pub data Debt is Row {
   order: Order,

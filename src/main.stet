@@ -22,8 +22,8 @@ import ./payoffs
 import ./settlement
 import ./terms
 
-// No route, and no review of an order, saves anything before it has waited for its turn.
-claim before db.Db.write() inside db.change, settlement.review_when_due {
+// No route, and no job, saves anything before it has waited for its turn.
+claim before db.Db.write() inside db.change, settlement.review_when_due, terms.sweep_when_due {
   access.take_turn(_) returned _
 }
 
@@ -33,7 +33,7 @@ fn add_routes(edit router: http.Router<Text>) {
   owed.add_routes(edit router)
   payoffs.add_routes(edit router)
 
-  // These work through all of a canal's bookings, a gate's readings or a month's bills.
+  // These work through all of a canal's bookings or debts, a gate's readings or a month's bills.
   router.with(http.Options { cpu: 10s }, group => {
     orders.add_routes(edit group)
     readings.add_routes(edit group)
@@ -44,6 +44,7 @@ fn add_routes(edit router: http.Router<Text>) {
   })
 
   router.background(settlement.review_when_due)
+  router.background(terms.sweep_when_due)
   router.health("/healthz", () => true)
 }
 

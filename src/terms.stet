@@ -3,6 +3,8 @@ import error
 import json { Json }
 import server/db { Tx }
 import server/http
+import server/jobs_sql
+import server/row
 import server/verbs { Verbs }
 import ./access { Manager }
 import ./canals { Canal }
@@ -16,23 +18,40 @@ pub fn add_routes(edit router: http.Router<Text>) {
 
 data Terms is Json { shortest_makeup: ShortestMakeup, payoff_price: Price }
 
-// The debts that are now small are paid off here and all at once. The job would take them one by
-// one, and behind any offers that it has yet to make.
 fn change_terms(manager: Manager, edit tx: Tx, id: Int, terms: Terms) -> Canal {
   canal = error.found(tx.execute_one<Canal>("""
     update {access.managed_canals(manager)}
     set shortest_makeup = {terms.shortest_makeup}, payoff_price = {terms.payoff_price}
     where id = {id} returning *
     """))
-
-  owed_ids = tx.all<Int>("""
-    select water_order.id
-    from {access.orders(manager.user)}
-      join {access.gates(manager.user)} on gate.id = water_order.gate_id
-      join {access.sections()} on section.id = gate.section_id
-    where section.canal_id = {id}
-      and water_order.status = 'settled' and delivered + turned_away + paid_off < ordered
-    """)
-  debts.pay_off_small(edit tx, owed_ids)
+  sweep(edit tx, id, after: 0)
   canal
+}
+
+// New terms can make years of debts small, and other changes mustn't wait for all of those. So this
+// many are looked at in each turn. They have a job of their own, since the one that reviews orders
+// takes them one by one, and behind any offers that it has yet to make.
+const debts_per_turn = 2000
+
+pub fn sweep_when_due() {
+  jobs_sql.times(access.canals_for_job(), "sweep_at", key: "id").when_due(sweep_due)
+}
+
+fn sweep_due(_: access.Job, edit tx: Tx, id: Str) {
+  canal_id = id.to_int() else panic("a canal's id is a number")
+  after = row.required(tx.one<Int>("select swept_to from {access.canals()} where id = {canal_id}"))
+  sweep(edit tx, canal_id, after)
+}
+
+// Pays off the canal's next small debts, in order of id, and leaves any others to the job.
+fn sweep(edit tx: Tx, canal_id: Int, after: Int) {
+  order_ids = debts.along_canal(edit tx, canal_id, after, limit: debts_per_turn)
+  debts.pay_off_small(edit tx, order_ids)
+
+  // The job takes a step that leaves its time as it was to have failed.
+  sweep_at: Moment? = if order_ids.size == debts_per_turn { Clock.now() + 1ms } else { none }
+  tx.execute("""
+    update {access.all_canals()} set sweep_at = {sweep_at}, swept_to = {order_ids.last() else after}
+    where id = {canal_id}
+    """)
 }

@@ -1,7 +1,9 @@
 import keys
-import server/scenarios
+import sql
+import server/scenarios { kill, start }
+import server/test_db
 import ./district { add_district, manager, set_terms }
-import ./main { with_server }
+import ./main { with_server, with_server_after }
 
 with scenarios
 with Keys, keys.KeyChecks = district.server_keys()
@@ -42,5 +44,29 @@ test "only a manager sets terms, and only whole ones that are within the limits"
 
     expect set_terms(9, 30, 50.00).status() == 404
     expect manager().get("/canals").json_at("items.0") == `{"id":1,"name":"Main"}`
+  })
+}
+
+// A gate has more debts than a turn takes. Only the last two, of an hour each, are under two hours.
+const many_debts: Sql = """
+  insert into canal (name) values ('Main');
+  insert into section (canal_id, name, capacity, above) values (1, 'reach', 100, '\{}');
+  insert into gate (section_id, farmer_id, name) values (1, 1, 'field');
+  insert into water_order (gate_id, flow, starts_at, ends_at, status, ordered)
+  select 1, 1, at, at + hours * interval '1 hour', 'settled', hours * 3600
+  from generate_series(1, 4001) n, lateral (
+    select '2025-01-01Z'::timestamptz + n * interval '2 hours', case when n < 4000 then 2 else 1 end
+  ) run (at, hours)
+  order by n
+  """
+
+test "new terms reach the last of many debts, even if the server is killed on the way" {
+  with_server_after([many_debts], () => {
+    expect set_terms(1, 120, 50.00).status() == 200
+    kill()
+    start([])
+    district.let_jobs_run()
+    expect test_db.rows("select order_id from payoff order by id") == [["4000"], ["4001"]]
+    expect test_db.rows("select id from canal where sweep_at is not null") == []
   })
 }

@@ -2,7 +2,7 @@
 """Gives terms to a large canal with a season of small debts, and bills their payoffs."""
 import datetime as dt
 
-from district import GATES, HOUR, NOW, call, load_district, running_server, sql, timed
+from district import GATES, HOUR, NOW, call, load_district, running_server, sql, timed, wait_for
 
 DAYS = 10
 MONTH = (NOW.replace(day=1, hour=0) - dt.timedelta(days=70)).replace(day=1)
@@ -40,6 +40,7 @@ def set_terms(what, shortest_makeup):
     """Returns what's then owed along the canal."""
     terms = {"shortest_makeup": shortest_makeup, "payoff_price": 100000}
     timed(what, "PUT", "/canals/1/terms", terms)
+    wait_for("the rest of its debts", 240, lambda: sql("select count(sweep_at) from canal") == "0")
     return timed("what's owed along the canal", "GET", "/canals/1/owed")["owed"]
 
 
