@@ -185,6 +185,21 @@ test "a payoff that shrinks after it was credited is taken back on the next bill
   })
 }
 
+test "a payoff that grows back after it was credited has the rest on the next bill" {
+  with_server(() => {
+    world = add_with_terms()
+    id = world.ann.order(100, april - 6, april).int_at("id")
+    go_to_hour(april + 24)
+    _ = world.ann.pay_off(id)
+    mistake = world.read(world.ann, 100, april - 3, april + 1).int_at("id")
+    close_at(april + 24, "2027-03")
+
+    _ = world.void(mistake)
+    close_at(may + 24, "2027-04")
+    expect sums(world.ann) == ["2027-03: 0.00 - 36.00 = -36.00", "2027-04: 0.00 - 72.00 = -72.00"]
+  })
+}
+
 test "a payoff for a closed month's order goes on the next bill, unless it's worth nothing" {
   with_server(() => {
     world = add_with_terms()

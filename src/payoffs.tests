@@ -2,7 +2,7 @@ import json
 import keys
 import tasks
 import server/scenarios
-import ./district { add_district, go_to_hour, litres, manager, payoffs_of, set_terms }
+import ./district { Farmer, add_district, go_to_hour, litres, manager, payoffs_of, set_terms }
 import ./main { with_server }
 
 with scenarios
@@ -154,6 +154,20 @@ test "a debt is paid once, even if it's asked for twice as its makeup is accepte
     })
 
     expect statuses[..2].sorted() == [201, 409]
+    expect payoffs_of(id) == ["1440000 of 1440000 L for 72.00"]
+    expect world.makeups(id) == ["withdrawn 23-27"]
+  })
+}
+
+test "whatever fails, a payoff that's asked for again is made once" {
+  set_time_limit(5m)
+  with_server(() => {
+    world = district.add_with_terms()
+    id = world.short_order()
+    ann = Farmer { ..world.ann, client: world.ann.client.with_header("idempotency-key", "k") }
+    simulate(() => { _ = ann.pay_off(id) })
+
+    expect ann.pay_off(id).int_at("agreed") == litres(100, 4)
     expect payoffs_of(id) == ["1440000 of 1440000 L for 72.00"]
     expect world.makeups(id) == ["withdrawn 23-27"]
   })

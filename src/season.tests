@@ -8,6 +8,7 @@ import server/scenarios { Reply }
 import server/test_db
 import ./district { District, Farmer, add_district, add_farmer, go_to_hour, manager, set_capacity }
 import ./main { with_server }
+import ./rules/pricing { Money }
 
 with scenarios
 with Keys, keys.KeyChecks = district.server_keys()
@@ -136,6 +137,37 @@ fn expect_credits_match_model() {
   )
 }
 
+// `amount` is in cents, and `ends` is when its order did.
+data Payoff { id: Int, order_id: Int, gate_id: Int, ends: Int, litres: Int, amount: Int }
+
+// Shares each order's shortfall among its payoffs, from scratch.
+fn model_payoffs() -> List<Payoff> {
+  var left = Map.of(model_ledger().accounts, account => (account.id, account.left))
+  var payoffs = List<Payoff>()
+  for n in numbers(test_db.rows("""
+    select payoff.id, order_id, payoff.gate_id, extract(epoch from ends_at)::int8, agreed, (price * 100)::int8
+    from payoff join water_order on water_order.id = order_id order by payoff.id
+    """)) {
+    litres = min(n[4], left[n[1]])
+    left[n[1]] -= litres
+    amount = (litres * n[5] + 500_000) / 1_000_000
+    payoffs.push(Payoff { id: n[0], order_id: n[1], gate_id: n[2], ends: n[3], litres, amount })
+  }
+
+  payoffs
+}
+
+fn expect_payoffs_match_model() {
+  payoffs = model_payoffs()
+  shares: List<List<Int>> = payoffs.map(each => [each.id, each.litres, each.amount])
+  expect shares
+    == numbers(test_db.rows("select id, litres, (amount * 100)::int8 from payoff order by id"))
+
+  for n in numbers(test_db.rows("select id, paid_off from water_order")) {
+    expect n[1] == payoffs.filter(each => each.order_id == n[0]).sum(each => each.litres)
+  }
+}
+
 data Debt { canal_id: Int, gate_id: Int, owed: Int, without_makeup: Int }
 
 // One for each settled order that's owed any, by section and then by gate.
@@ -146,7 +178,7 @@ fn model_debts() -> List<Debt> {
     from makeup where status in ('offered', 'accepted')
     """))
   numbers(test_db.rows("""
-    select water_order.id, canal_id, gate_id, ordered - delivered - turned_away
+    select water_order.id, canal_id, gate_id, ordered - delivered - turned_away - paid_off
     from water_order join gate on gate.id = gate_id join section on section.id = section_id
     where status = 'settled' order by section_id, gate_id
     """))
@@ -203,22 +235,41 @@ const april = Month {
   unordered_price: 301,
 }
 
-fn money(cents: Int) -> Text { "{cents / 100}.{(cents % 100).zero_pad(2)}" }
+fn money(cents: Int) -> Text {
+  if cents < 0 { "-{money(-cents)}" } else { "{cents / 100}.{(cents % 100).zero_pad(2)}" }
+}
 
-fn Month.close(self) {
+// Returns the payoffs that it takes in, as they then are.
+fn Month.close(self) -> List<Payoff> {
   prices =
     "\{\"ordered_price\":{money(@ordered_price)},\"unordered_price\":{money(@unordered_price)}}"
   expect manager().post("/months/{@name}/close", prices).status() == 201
+
+  taken_in = model_payoffs().filter(each => each.ends <= district.at_hour(@to).seconds())
+  for n in numbers(test_db.rows("select id, (credited * 100)::int8 from payoff")) {
+    expect n[1] == amount_of(n[0], taken_in)
+  }
+
+  taken_in
 }
 
-fn expect_bills_match_model(month: Month, farmers: [Farmer]) {
+fn amount_of(id: Int, payoffs: [Payoff]) -> Int {
+  payoffs.filter(each => each.id == id).sum(each => each.amount)
+}
+
+// `before` are the payoffs that the month before took in.
+fn expect_bills_match_model(month: Month, farmers: [Farmer], before: [Payoff], payoffs: [Payoff]) {
   (from, to) = (district.at_hour(month.from).seconds(), district.at_hour(month.to).seconds())
   in_month = model_ledger().splits.filter(split => from < split.reading.to <= to)
   for farmer in farmers {
     own = in_month.filter(split => split.reading.gate_id == farmer.gate_id)
     bills = farmer.client.get("/bills?month={month.name}")
-    expect bills.int_at("items.size") == min(own.size, 1)
-    if own.is_empty() { continue }
+    changes = payoffs
+      .filter(each => each.gate_id == farmer.gate_id)
+      .map(each => each.amount - amount_of(each.id, before))
+    is_billed = not own.is_empty() or changes.any(cents => cents != 0)
+    expect bills.int_at("items.size") == if is_billed { 1 } else { 0 }
+    if not is_billed { continue }
 
     (delivered, unordered) = (own.sum(split => split.delivered), own.sum(split => split.unordered))
     expect bills.int_at("items.0.delivered") == delivered
@@ -228,7 +279,9 @@ fn expect_bills_match_model(month: Month, farmers: [Farmer]) {
     unordered_cents = (unordered * month.unordered_price + 500_000) / 1_000_000
     expect bills.json_at("items.0.delivered_charge") == money(delivered_cents)
     expect bills.json_at("items.0.unordered_charge") == money(unordered_cents)
-    expect bills.json_at("items.0.total") == money(delivered_cents + unordered_cents)
+    expect bills.json_at("items.0.payoffs") == money(changes.sum())
+    expect bills.json_at("items.0.total")
+      == money(delivered_cents + unordered_cents - changes.sum())
   }
 
   // A month that lacked either kind of water would show little.
@@ -259,19 +312,44 @@ fn expect_rules_hold() {
   expect test_db.rows("""
     select makeup.id from makeup join water_order on water_order.id = order_id
     where makeup.status in ('offered', 'accepted') and makeup.starts_at > now()
-      and (water_order.status <> 'settled' or litres - makeup.flow >= ordered - delivered - turned_away)
+      and (water_order.status <> 'settled'
+        or litres - makeup.flow >= ordered - delivered - turned_away - paid_off)
     """)
     == []
 
   // No order is forgotten: it's waiting for a time that's still to come, or for its farmer to ask.
   expect test_db.rows("""
     select id from water_order
-    where (status = 'booked' or status = 'settled' and delivered + turned_away < ordered)
+    where (status = 'booked' or status = 'settled' and delivered + turned_away + paid_off < ordered)
       and not coalesce(review_at > now() - interval '5 seconds', false)
       and coalesce((select status from makeup where order_id = water_order.id order by id desc limit 1), '')
         not in ('declined', 'lapsed')
     """)
     == []
+
+  // Only an accepted makeup keeps a small debt from being paid off.
+  expect test_db.rows("""
+    select water_order.id
+    from water_order join gate on gate.id = gate_id join section on section.id = section_id
+      join canal on canal.id = canal_id
+    where status = 'settled'
+      and ordered - delivered - turned_away - paid_off between 1 and flow * 60 * shortest_makeup - 1
+      and not exists (select from makeup where order_id = water_order.id and status = 'accepted')
+    """)
+    == []
+}
+
+// The payoffs after this one were made unasked, under the terms as they are. Returns the last.
+fn expect_small_payoffs_after(id: Int) -> Int {
+  made = numbers(test_db.rows("""
+    select payoff.id, (price = payoff_price and agreed < flow * 60 * shortest_makeup)::int
+    from payoff join water_order on water_order.id = order_id join gate on gate.id = payoff.gate_id
+      join section on section.id = section_id join canal on canal.id = canal_id
+    order by payoff.id
+    """))
+    .filter(n => n[0] > id)
+  expect made.all(n => n[1] == 1)
+  made.last().map(n => n[0]) else id
 }
 
 // ## The days
@@ -304,6 +382,61 @@ fn act(world: District, farmer: Farmer, hour: Int, edit rng: Rng) {
   }
 
   expect reply.status() is 200 | 201 | 404 | 409
+}
+
+fn change_terms(world: District, edit rng: Rng) {
+  canal_id = [world.main, world.lateral][rng.below(2)]
+  price = Money.units([0, 1, 3333, 5000, 8000][rng.below(5)])
+  expect district.set_terms(canal_id, [0, 30, 120, 240][rng.below(4)], price).status() == 200
+}
+
+// Asks for one of the debts to be paid off, and returns the payoff's id if it is.
+fn ask_for_payoff(edit rng: Rng) -> Int? {
+  owed = numbers(test_db.rows("""
+    select water_order.id, ordered - delivered - turned_away - paid_off, (payoff_price is null)::int,
+      (select count(*) from makeup
+        where order_id = water_order.id and status = 'accepted' and starts_at <= now())
+    from water_order join gate on gate.id = gate_id join section on section.id = section_id
+      join canal on canal.id = canal_id
+    where status = 'settled' and delivered + turned_away + paid_off < ordered order by 1
+    """))
+  debt = try rng.choice(owed)
+  reply = manager().post("/orders/{debt[0]}/payoff", "")
+  if debt[2] + debt[3] > 0 {
+    expect reply.text_at("code") == if debt[2] > 0 { "no_terms" } else { "already_begun" }
+    return none
+  }
+
+  expect reply.int_at("agreed") == debt[1]
+  reply.int_at("id")
+}
+
+// Random readings seldom change an order that's been paid off, so this reads one again.
+fn correct_paid_order(world: District, farmers: [Farmer], hour: Int, edit rng: Rng) {
+  paid = stretches(test_db.rows("""
+    select id, gate_id, extract(epoch from starts_at)::int8, extract(epoch from ends_at)::int8, flow, 0
+    from water_order where id in (select order_id from payoff) order by id
+    """))
+  run = rng.choice(paid) else return
+  farmer = farmers.first_where(each => each.gate_id == run.gate_id) else panic("it's one of these")
+  midnight = district.at_hour(0).seconds()
+  (from, to) = ((run.from - midnight) / 3600, min((run.to - midnight) / 3600 + 3, hour))
+  wanted = Stretch { ..run, to: district.at_hour(to).seconds() }
+  for reading in standing_readings().filter(each => shared_seconds(each, wanted) > 0) {
+    expect world.void(reading.id).status() is 200 | 409
+  }
+
+  flow = [0, run.flow / 4, run.flow / 2, run.flow][rng.below(4)]
+  expect world.read(farmer, flow, from, to, turned_away: [0, 10][rng.below(2)]).status() is 201
+    | 409
+}
+
+// `checked` is the last payoff that's known to have been asked for, or to have been small.
+fn deal_in_payoffs(world: District, edit checked: Int, edit rng: Rng) {
+  checked = expect_small_payoffs_after(checked)
+  if rng.below(3) == 0 { change_terms(world, edit rng) }
+  checked = expect_small_payoffs_after(checked)
+  checked = ask_for_payoff(edit rng) else checked
 }
 
 fn accept_most_offers(edit rng: Rng) {
@@ -351,7 +484,7 @@ fn read_orders(world: District, farmers: [Farmer], edit rng: Rng) {
   }
 }
 
-fn play(seed: Int) {
+fn play(seed: Int, has_payoffs: Bool) {
   world = add_district()
   farmers = [world.ann, world.bo, add_farmer("cy", world.tail)]
 
@@ -362,11 +495,11 @@ fn play(seed: Int) {
     }
   }
 
-  var rng = random.new(u64(seed))
+  var rng = random.new(u64(seed)), in_march = List<Payoff>(), checked = 0
   for round in 0..24 {
     hour = first_hour + round * 7
     go_to_hour(hour)
-    if round == 20 { march.close() }
+    if round == 20 { in_march = march.close() }
     read_makeups(world, farmers, edit rng)
     read_orders(world, farmers, edit rng)
     for _ in 0..5 {
@@ -376,14 +509,23 @@ fn play(seed: Int) {
       expect_rules_hold()
     }
 
+    if has_payoffs {
+      correct_paid_order(world, farmers, hour, edit rng)
+      deal_in_payoffs(world, edit checked, edit rng)
+      expect_rules_hold()
+      expect_payoffs_match_model()
+    }
+
     accept_most_offers(edit rng)
     expect_credits_match_model()
     expect_reports_match_model(world)
   }
 
   go_to_hour(april.to + 24)
-  april.close()
-  for month in [march, april] { expect_bills_match_model(month, farmers) }
+  in_april = april.close()
+  expect_bills_match_model(march, farmers, [], in_march)
+  expect_bills_match_model(april, farmers, in_march, in_april)
+  expect in_april.any(each => each.amount > 0) == has_payoffs
   expect test_db.rows(
     "select farmer_id, sum(delivered + unordered)::int8 from bill group by 1 order by 1"
   )
@@ -396,12 +538,18 @@ fn play(seed: Int) {
 test "the rules hold through a random week" {
   set_time_limit(5m)
   seed = each(0..8)
-  with_server(() => play(seed))
+  with_server(() => play(seed, has_payoffs: false))
+}
+
+test "the rules hold through a random week with payoffs" {
+  set_time_limit(5m)
+  seed = each(8..14)
+  with_server(() => play(seed, has_payoffs: true))
 }
 
 test "the rules hold when farmers, riders and managers all act at once" {
   set_time_limit(5m)
-  seed = each(0..3)
+  (seed, has_payoffs) = (each(0..3), each(false, true))
   with_server(() => {
     world = add_district()
     farmers = [world.ann, world.bo, add_farmer("cy", world.tail)]
@@ -419,11 +567,17 @@ test "the rules hold when farmers, riders and managers all act at once" {
       _ = tasks.map_index(seeds.size, i => {
         var own = random.new(u64(seeds[i]))
         act(world, farmers[i % 3], hour, edit own)
+        if has_payoffs and i % 4 == 0 { change_terms(world, edit own) }
+        if has_payoffs {
+          expect manager().post("/orders/{1 + own.below(12)}/payoff", "").status() is 201 | 404
+            | 409
+        }
       })
 
       scenarios.wait(2s)
       expect_rules_hold()
       expect_credits_match_model()
+      expect_payoffs_match_model()
       expect_reports_match_model(world)
     }
   })
