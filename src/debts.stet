@@ -68,6 +68,12 @@ data NewPayoff is Row {
 }
 
 fn NewPayoff.of(debt: Debt) -> NewPayoff {
+  // It's for all that's owed, and for no water that was delivered, turned away or paid for already.
+  spec counted = debt.order.delivered + debt.order.turned_away + debt.order.paid_off
+  claim debt.order.status != :settled or counted + result.agreed == debt.order.ordered
+  claim result.litres == result.agreed and result.price == debt.payoff_price
+  claim -500_000 < result.amount.units * 1_000_000 - result.litres * result.price.units <= 500_000
+
   (order, price, litres) = (debt.order, debt.payoff_price, debt.order.owed())
   amount = pricing.charge(litres, price)
   NewPayoff { order_id: order.id, gate_id: order.gate_id, price, agreed: litres, litres, amount }
