@@ -17,6 +17,8 @@ None.
    refused water earns no money, and paid-off water earns no makeup.
 8. Once a month closes, the bills together have credited each payoff that it takes in with exactly
    its amount then.
+9. Moving a gate changes no reading, credit or bill, and no order's shortfall.
+10. Only a manager can move a gate.
 
 ## Other rules
 Changes are saved one at a time, in the order that they come, so a long one makes the rest wait.
@@ -38,7 +40,7 @@ Volumes are in litres, flows in litres a second, and months in UTC.
 - A reading has ended, within the last 366 days, and is at most 31 days long. Any rider may read any
   gate, or void any reading. A voided one stays on file, and counts for nothing.
 - Water is only turned away if the rider says so, in the reading. Any other shortfall is the
-  district's, even for hours that nobody read.
+  district's, even for hours that nobody read. Those count as dry for a payoff too.
 - Only flow that was ordered counts as turned away, so the district can't clear a debt with a flood.
 - An order first gets the water that ran in its own hours, up to its volume. The rest of the reading
   fills the orders that it overlaps, oldest first. A reading that overlaps none is all unordered.
@@ -90,6 +92,18 @@ Volumes are in litres, flows in litres a second, and months in UTC.
   payoff can shrink, and grow back. Its `amount` is its share at its price, rounded like a charge.
 - Only what's left over is `owed`, and in the reports. It gets a makeup or a payoff by the usual
   rules, so if the order's last makeup was declined or lapsed, someone has to ask for the next.
+
+**Moving a gate**
+- A gate can move to any section of any canal, at once, and is never refused for lack of room. It
+  keeps its id, name and farmer. Moving it to the section that it's on changes nothing.
+- From then on, its water passes through the new section and those that feed it. That goes for its
+  orders and makeups too. Orders stand, even running ones, and even if they overload a section.
+- Makeups give way instead (rule 3), as for a change of capacity, and whoever's gate they're at. One
+  stays if it fits in all of its sections beside the orders and the older makeups that stay. So the
+  moved gate's makeup can push out a newer one that was there already.
+- What the gate is owed counts under its new canal, and goes by that canal's terms or lack of them.
+  A debt that they make small is paid off first, so its offer pushes out no other.
+- A debt that was waiting for a large enough section gets its offer at the next hourly try.
 
 **Bills**
 - Measured water is billed, at two prices that the manager gives when closing the month: one for
