@@ -28,7 +28,7 @@ fn change_capacity(manager: Manager, edit tx: Tx, id: Int, new: NewCapacity) -> 
 
   now = Clock.now()
   section = capacity.Section { id, capacity: new.capacity }
-  order_ids = offers.stop_over_capacity(edit tx, section, now)
+  order_ids = offers.stop_over_capacity(edit tx, [section], now)
   settlement.review_soon(edit tx, order_ids, now)
   debts.pay_off_small(edit tx, order_ids)
   after

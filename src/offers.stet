@@ -85,10 +85,10 @@ pub fn end_at(edit tx: Tx, makeup: Makeup, second: Int) -> ignorable Makeup {
     """))
 }
 
-// Stops the makeups that a section no longer has room for, and returns the ids of their orders.
-pub fn stop_over_capacity(edit tx: Tx, section: Section, now: Moment) -> List<Int> {
-  bookings = schedule.bookings_along(edit tx, [section], now, until: none)
-  kept = Set.of(capacity.still_standing(section, bookings).filter_map(each => each.makeup_id))
+// Stops the makeups that the sections no longer have room for, and returns the ids of their orders.
+pub fn stop_over_capacity(edit tx: Tx, sections: [Section], now: Moment) -> List<Int> {
+  bookings = schedule.bookings_along(edit tx, sections, now, until: none)
+  kept = Set.of(capacity.still_standing(sections, bookings).filter_map(each => each.makeup_id))
   dropped = bookings.filter_map(each => each.makeup_id).filter(id => not kept.has(id))
 
   // This is `end_at` for all of them at once, since there may be thousands.

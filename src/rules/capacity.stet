@@ -67,14 +67,15 @@ pub fn first_opening(route: Route, bookings: [Booking], wanted: Run) -> Span? {
   first_gap(busy_times(route, bookings, wanted.flow), wanted.span)
 }
 
-// The bookings that stand once a section has a new capacity. Makeups that come earlier in the list
-// are kept in preference to later ones.
-pub fn still_standing(section: Section, bookings: [Booking]) -> List<Booking> {
+// The bookings that stand once these sections have less room than they had. Makeups that come
+// earlier in the list are kept in preference to later ones. The sections are judged together, so a
+// makeup that one of them can't carry takes no room in the others.
+pub fn still_standing(sections: [Section], bookings: [Booking]) -> List<Booking> {
   claim every booking in bookings {
     if booking.makeup_id is none { result.has(booking) }
   }
 
-  claim is_safe_for_makeups(section, result)
+  claim every section in sections { is_safe_for_makeups(section, result) }
 
   // Nothing is invented, or kept twice.
   claim every booking: Booking {
@@ -85,77 +86,84 @@ pub fn still_standing(section: Section, bookings: [Booking]) -> List<Booking> {
   // one never pushes it out.
   claim every at, booking in bookings {
     result.has(booking) or any count in 0..=result.size {
-      crowds_out(section, result[..count], bookings[..at], booking)
+      crowds_out(sections, result[..count], bookings[..at], booking)
     }
   }
 
-  // The load is kept up to date, since sorting it again for each makeup takes too long.
   var kept = bookings.filter(booking => booking.makeup_id is none)
-  var changes = changes_in(section.id, kept)
-  for at, booking in bookings {
-    invariant every second: Int { level(changes, second) == load(kept, section.id, second) }
-    invariant every one: Booking {
-      kept.count(each => each == one)
-        <= if one.makeup_id is none {
-          bookings.count(each => each == one)
-        } else {
-          bookings[..at].count(each => each == one)
-        }
-    }
+  var loads = Loads.at_starts(sections, bookings)
+  for order in kept { loads.add(order) }
 
-    invariant every each in kept { each.makeup_id is none or bookings[..at].has(each) }
-    invariant every i in 0..at {
-      kept.has(bookings[i]) or any count in 0..=kept.size {
-        crowds_out(section, kept[..count], bookings[..i], bookings[i])
-      }
-    }
-
-    if booking.makeup_id is none or not can_carry(section, changes, booking.run) { continue }
+  for booking in bookings {
+    if booking.makeup_id is none or not loads.can_carry(booking) { continue }
 
     kept.push(booking)
-    if booking.section_ids.has(section.id) {
-      insert_in_order(edit changes, Change { at: booking.run.span.from, by: booking.run.flow })
-      insert_in_order(edit changes, Change { at: booking.run.span.to, by: -booking.run.flow })
-    }
+    loads.add(booking)
   }
 
   kept
 }
 
-fn can_carry(section: Section, changes: [Change], run: Run) -> Bool {
-  proved require is_in_order(changes) and changes.sum(change => change.by) == 0
-  proved require every second: Int { level(changes, second) >= 0 }
-  claim result == every second in run.span.from..run.span.to {
-    level(changes, second) + run.flow <= section.capacity
+// The flow through each section at each time when a booking starts, which is when a load can rise.
+// A makeup is judged by just the times in its own run, since there may be thousands of both.
+type Loads { sections: List<Section>, starts: List<Int>, flows: List<List<Int>> }
+
+// None of the bookings is counted until it's added.
+fn Loads.at_starts(sections: [Section], bookings: [Booking]) -> Loads {
+  starts = bookings.map(booking => booking.run.span.from).sorted()
+  Loads { sections, starts, flows: List.filled(sections.size, List.filled(starts.size, 0)) }
+}
+
+fn Loads.starts_before(self, second: Int) -> Size {
+  @starts.partition_point(start => start < second)
+}
+
+fn Loads.add(edit self, booking: Booking) {
+  (first, end) = (@starts_before(booking.run.span.from), @starts_before(booking.run.span.to))
+  for i, section in @sections {
+    if not booking.section_ids.has(section.id) { continue }
+
+    for edit flow in @flows[i][first..end] { flow += booking.run.flow }
   }
+}
 
-  if run.flow > section.capacity { return false }
+fn Loads.can_carry(self, booking: Booking) -> Bool {
+  (first, end) = (@starts_before(booking.run.span.from), @starts_before(booking.run.span.to))
+  for i, section in @sections {
+    if not booking.section_ids.has(section.id) { continue }
 
-  full = times_above(changes, section.capacity - run.flow)
-  for span in full {
-    if span.from < run.span.to and run.span.from < span.to {
-      prove is_in(full, max(span.from, run.span.from))
-      return false
-    }
+    room = section.capacity - booking.run.flow
+    if @flows[i][first..end].any(flow => flow > room) { return false }
   }
 
   true
 }
 
-// Whether `others` are all orders or `older` makeups, and at some time leave this one no room.
-spec fn crowds_out(section: Section, others: [Booking], older: [Booking], makeup: Booking) -> Bool {
+// Whether `others` are all orders or `older` makeups, and at some time leave this one no room in a
+// section that it passes through.
+spec fn crowds_out(
+  sections: [Section],
+  others: [Booking],
+  older: [Booking],
+  makeup: Booking,
+) -> Bool {
   (every other in others { other.makeup_id is none or older.has(other) })
-    and any second in makeup.run.span.from..makeup.run.span.to {
-      load(others, section.id, second) + makeup.run.flow > section.capacity
+    and any section in sections {
+      makeup.section_ids.has(section.id)
+        and any second in makeup.run.span.from..makeup.run.span.to {
+          load(others, section.id, second) + makeup.run.flow > section.capacity
+        }
     }
 }
 
-// The section is never over its capacity while a makeup is running.
+// The section is never over its capacity while a makeup is running through it.
 spec fn is_safe_for_makeups(section: Section, bookings: [Booking]) -> Bool {
   every booking in bookings {
-    booking.makeup_id is none or every second in booking.run.span.from..booking.run.span.to {
-      load(bookings, section.id, second) <= section.capacity
-    }
+    booking.makeup_id is none
+      or not booking.section_ids.has(section.id)
+      or every second in booking.run.span.from..booking.run.span.to {
+        load(bookings, section.id, second) <= section.capacity
+      }
   }
 }
 
@@ -239,17 +247,6 @@ fn changes_in(section_id: Int, bookings: [Booking]) -> List<Change> {
 
   changes.sort_by_int(change => change.at)
   changes
-}
-
-fn insert_in_order(edit changes: List<Change>, new: Change) {
-  proved require is_in_order(changes)
-  claim is_in_order(changes)
-  claim changes.sum(change => change.by) == (old changes).sum(change => change.by) + new.by
-  claim every second: Int {
-    level(changes, second) == level(old changes, second) + if new.at <= second { new.by } else { 0 }
-  }
-
-  changes.insert(changes.partition_point(change => change.at <= new.at), new)
 }
 
 fn times_above(changes: [Change], limit: Flow) -> List<Span> {

@@ -46,6 +46,26 @@ test "a smaller section keeps every order, and the earliest makeups that still f
     upstream(5, 15, 60),
     upstream(20, 30, 150),
   ]
-  kept = still_standing(Section { id: 1, capacity: 100 }, bookings)
+  kept = still_standing([Section { id: 1, capacity: 100 }], bookings)
   expect kept.map(booking => booking.gate_id) == [2, 2, 3, 5]
+}
+
+fn makeup(id: Int, section_ids: [Int], flow: PositiveFlow) -> Booking {
+  Booking { gate_id: 10 + id, section_ids, run: run(0, 10, flow), makeup_id: id }
+}
+
+fn makeups_kept(sections: [Section], bookings: [Booking]) -> List<Int> {
+  still_standing(sections, bookings).filter_map(booking => booking.makeup_id)
+}
+
+test "a makeup that one section can't carry takes no room in another" {
+  sections = each(route().sections, route().sections.reversed())
+  expect makeups_kept(sections, [makeup(1, [1, 2], 101), makeup(2, [1], 150)]) == [2]
+  expect makeups_kept(sections, [makeup(1, [1], 100), makeup(2, [1, 2], 60), makeup(3, [1, 2], 50)])
+    == [1, 3]
+}
+
+test "a makeup isn't dropped for a section that it doesn't pass through" {
+  too_large = Booking { gate_id: 1, section_ids: [1, 2], run: run(0, 10, 120) }
+  expect makeups_kept(route().sections, [too_large, makeup(1, [1], 30)]) == [1]
 }
