@@ -164,7 +164,7 @@ pub type Gates {}
 
 Gates is tables.Shared {
   name = "gate"
-  fixed = ["section_id", "farmer_id"]
+  fixed = ["farmer_id"]
 }
 
 pub Gates is row_ids.Table {

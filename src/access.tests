@@ -53,7 +53,7 @@ fn set_up_farmer(name: Str) -> access_test.Customer {
     staff_only: [
       "/accounts/*", "POST /canals", "POST /sections", "POST /gates", "/sections/:id/capacity",
       "POST /readings/*", "/owed", "/canals/:id/owed", "/months/:month/close",
-      "/canals/:id/terms",
+      "/canals/:id/terms", "/gates/:id/section",
     ],
     refused: [(rider, "POST PUT /* except /readings/*")],
   }

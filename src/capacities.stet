@@ -18,18 +18,22 @@ pub fn add_routes(edit router: http.Router<Text>) {
 
 data NewCapacity is Json { capacity: Flow }
 
-// This states a fact about the canal, so it's never refused. Orders stand, and are owed whatever
-// can't be delivered. Makeups give way, and are offered again unless the debt is small.
+// This states a fact about the canal, so it's never refused.
 fn change_capacity(manager: Manager, edit tx: Tx, id: Int, new: NewCapacity) -> Section {
   sections = access.managed_sections(manager)
   before = error.found(tx.find<Section>(sections, id))
   after = Section { ..copy before, capacity: new.capacity }
   tx.save(sections, before, after)
 
+  make_room(edit tx, [capacity.Section { id, capacity: new.capacity }])
+  after
+}
+
+// Call this when sections may be overloaded. Orders stand, and are owed whatever can't be
+// delivered. Makeups give way, and are offered again unless the debt is small.
+pub fn make_room(edit tx: Tx, sections: [capacity.Section]) {
   now = Clock.now()
-  section = capacity.Section { id, capacity: new.capacity }
-  order_ids = offers.stop_over_capacity(edit tx, [section], now)
+  order_ids = offers.stop_over_capacity(edit tx, sections, now)
   settlement.review_soon(edit tx, order_ids, now)
   debts.pay_off_small(edit tx, order_ids)
-  after
 }

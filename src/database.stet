@@ -568,6 +568,41 @@ pub Migrations is db.Schema {
         create index on canal (sweep_at, id) where sweep_at is not null
         """,
     ),
+
+    // A gate may now move, which is a fourth way for a section's load to pass its capacity. This is
+    // `capacity_leaves_makeups_room`, for each section that didn't feed the gate before.
+    db_rules.drop("gate_is_fixed"),
+    db_rules.on_update("gate_keeps_its_farmer", "gate", "new.farmer_id = old.farmer_id"),
+    db_rules.on_update(
+      "move_leaves_makeups_room",
+      "gate",
+      """
+        new.section_id = old.section_id or not exists (
+          select from (
+            select passed.id as section_id,
+              sum(step.sign * run.flow) over (partition by passed.id order by step.at) as flow,
+              sum(step.sign * run.makeups) over (partition by passed.id order by step.at) as makeups
+            from (
+              select gate_id, flow, starts_at, ends_at, 0 as makeups from water_order
+              where status <> 'cancelled'
+              union all
+              select gate_id, flow, starts_at, ends_at, 1 from makeup
+              where status in ('offered', 'accepted')
+            ) run
+              join gate on gate.id = run.gate_id join section on section.id = gate.section_id,
+              unnest(section.above || section.id) passed (id),
+              lateral (values (run.starts_at, 1), (run.ends_at, -1)) step (at, sign)
+            where run.ends_at > now() + interval '5 minutes'
+              and passed.id in (
+                select unnest(joined.above || joined.id) from section joined
+                where joined.id = new.section_id
+                except
+                select unnest(former.above || former.id) from section former
+                where former.id = old.section_id)
+          ) level join section on section.id = level.section_id
+          where level.makeups > 0 and level.flow > section.capacity)
+        """,
+    ),
   ]
 }
 

@@ -90,8 +90,7 @@ test "what was ordered and what was measured stay on file as they were" {
     expect refusal("delete from reading where id = 1").contains("reading_is_kept")
     expect refusal_of_all(["delete from makeup", "delete from water_order"])
       .contains("order_is_kept")
-    expect refusal("update gate set farmer_id = {world.bo.id}").contains("gate_is_fixed")
-    expect refusal("update gate set section_id = {world.head}").contains("gate_is_fixed")
+    expect refusal("update gate set farmer_id = {world.bo.id}").contains("gate_keeps_its_farmer")
   })
 }
 
@@ -282,6 +281,29 @@ test "no new makeup, new order or lower capacity can overload a section while a 
   })
 }
 
+test "no move of a gate can overload a section while a makeup runs" {
+  with_server(() => {
+    world = add_district()
+    _ = world.bo.order(1, 26, 30)
+    id = world.short_order()
+    expect world.makeups(id) == ["offered 23-27"]
+
+    // Her makeup fills her section, and would fill his.
+    (ann, bo) = (world.ann.gate_id, world.bo.gate_id)
+    below_tail = district.add_section(world.main, 1000, fed_by: world.tail)
+    expect_each_refused("move_leaves_makeups_room", [
+      move(bo, world.tail),
+      move(bo, below_tail),
+      move(ann, district.add_section(world.lateral, 99, fed_by: world.head)),
+    ])
+    expect refusal(move(ann, district.add_section(world.lateral, 100))) == saved
+    expect refusal(move(bo, district.add_section(world.lateral, 0, fed_by: world.head))) == saved
+
+    shorten: Sql = "update makeup set ends_at = {at_hour(26)}"
+    expect refusal_of_all([move(ann, world.tail), move(bo, world.tail), shorten]) == saved
+  })
+}
+
 test "a payoff can only be made for all that's owed, at the canal's price, in place of a makeup" {
   with_server(() => {
     world = district.add_with_terms()
@@ -378,6 +400,10 @@ fn payoff_bill(world: District, payoffs: Money, month: Str = "2027-03") -> Sql {
       (month, farmer_id, delivered, delivered_charge, unordered, unordered_charge, payoffs, total)
     values ({month}, {world.ann.id}, 0, 0, 0, 0, {payoffs}, {-payoffs})
     """
+}
+
+fn move(gate_id: Int, section_id: Int) -> Sql {
+  "update gate set section_id = {section_id} where id = {gate_id}"
 }
 
 fn order(gate_id: Int, flow: Int, from: Int, to: Int) -> Sql {

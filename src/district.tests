@@ -145,6 +145,10 @@ pub fn set_capacity(section_id: Int, capacity: Int) -> Reply {
   manager().put("/sections/{section_id}/capacity", json.object().int("capacity", capacity).finish())
 }
 
+pub fn Farmer.move_to(self, section_id: Int) -> Reply {
+  manager().put("/gates/{@gate_id}/section", json.object().int("section_id", section_id).finish())
+}
+
 pub fn set_terms(canal_id: Int, shortest_makeup: Int, payoff_price: Money) -> Reply {
   body = json.object().int("shortest_makeup", shortest_makeup).put("payoff_price", payoff_price)
   manager().put("/canals/{canal_id}/terms", body.finish())

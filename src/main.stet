@@ -15,6 +15,7 @@ import ./bills
 import ./owed
 import ./capacities
 import ./makeups
+import ./moves
 import ./readings
 import ./orders
 import ./canals
@@ -39,6 +40,7 @@ fn add_routes(edit router: http.Router<Text>) {
     readings.add_routes(edit group)
     makeups.add_routes(edit group)
     capacities.add_routes(edit group)
+    moves.add_routes(edit group)
     terms.add_routes(edit group)
     bills.add_routes(edit group)
   })

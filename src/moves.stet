@@ -1,0 +1,36 @@
+// A manager moves a gate to another section, as when it was entered on the wrong one, or its field
+// is now piped from another lateral.
+import error
+import json { Json }
+import server/db { Tx }
+import server/http
+import server/verbs { Verbs }
+import ./access { Manager }
+import ./canals { Gate, Section }
+import ./capacities
+import ./schedule
+
+pub fn add_routes(edit router: http.Router<Text>) {
+  router.change("PUT /gates/:id/section", move_gate)
+}
+
+data NewPlace is Json { section_id: Int }
+
+// This states a fact about the ground, so it's never refused. The gate's orders, makeups and debts
+// go with it, since they only name the gate.
+fn move_gate(manager: Manager, edit tx: Tx, id: Int, new: NewPlace) -> Gate {
+  gates = access.managed_gates(manager)
+  before = error.found(tx.find<Gate>(gates, id))
+  found = tx.find<Section>(access.sections(), new.section_id)
+  _ = error.check_field("section_id", found, "isn't a section")
+  if new.section_id == before.section_id { return before }
+
+  old_route = schedule.route_to(edit tx, id)
+  after = Gate { ..copy before, section_id: new.section_id }
+  tx.save(gates, before, after)
+
+  // A section that fed the gate before carries no more than it did.
+  joined = schedule.route_to(edit tx, id).sections.filter(each => not old_route.sections.has(each))
+  capacities.make_room(edit tx, joined)
+  after
+}
