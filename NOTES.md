@@ -102,7 +102,8 @@ Volumes are in litres, flows in litres a second, and months in UTC.
   stays if it fits in all of its sections beside the orders and the older makeups that stay. So the
   moved gate's makeup can push out a newer one that was there already.
 - What the gate is owed counts under its new canal, and goes by that canal's terms or lack of them.
-  A debt that they make small is paid off first, so its offer pushes out no other.
+  A debt that they make small is paid off first, so its offer pushes out no other. If the gate has
+  over 2,000 debts, the older ones are paid off afterward, within seconds.
 - A debt that was waiting for a large enough section gets its offer at the next hourly try.
 
 **Bills**

@@ -35,6 +35,15 @@ pub fn along_canal(edit tx: Tx, canal_id: Int, after: Int, limit: Int) -> List<I
     """)
 }
 
+// The ids of the gate's newest orders that are owed any.
+pub fn newest_at_gate(edit tx: Tx, gate_id: Int, limit: Int) -> List<Int> {
+  tx.all<Int>("""
+    select id from {access.all_orders()}
+    where gate_id = {gate_id} and status = 'settled' and delivered + turned_away + paid_off < ordered
+    order by id desc limit {limit}
+    """)
+}
+
 // An order, with the terms of its gate's own canal.
 pub data Debt is Row {
   order: Order,

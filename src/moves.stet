@@ -9,6 +9,7 @@ import ./access { Manager }
 import ./canals { Gate, Section }
 import ./capacities
 import ./schedule
+import ./terms
 
 pub fn add_routes(edit router: http.Router<Text>) {
   router.change("PUT /gates/:id/section", move_gate)
@@ -22,12 +23,15 @@ fn move_gate(manager: Manager, edit tx: Tx, id: Int, new: NewPlace) -> Gate {
   gates = access.managed_gates(manager)
   before = error.found(tx.find<Gate>(gates, id))
   found = tx.find<Section>(access.sections(), new.section_id)
-  _ = error.check_field("section_id", found, "isn't a section")
+  section = error.check_field("section_id", found, "isn't a section")
   if new.section_id == before.section_id { return before }
 
   old_route = schedule.route_to(edit tx, id)
   after = Gate { ..copy before, section_id: new.section_id }
   tx.save(gates, before, after)
+
+  // This comes first, so that an offer which is paid off doesn't push out another.
+  terms.apply_to_gate(edit tx, section.canal_id, id)
 
   // A section that fed the gate before carries no more than it did.
   joined = schedule.route_to(edit tx, id).sections.filter(each => not old_route.sections.has(each))

@@ -2,7 +2,7 @@ import keys
 import tasks
 import server/scenarios
 import ./district { District, add_canal, add_farmer, add_person, add_section, go_to_hour }
-import ./district { litres, manager }
+import ./district { litres, manager, payoffs_of, set_terms }
 import ./main { with_server }
 
 with scenarios
@@ -200,5 +200,74 @@ test "a gate that's moved to a closed section just as a makeup is offered is lef
 
     expect statuses == [201, 200]
     expect world.makeups(id).all(makeup => makeup.starts_with("withdrawn"))
+  })
+}
+
+// ## Payoffs and bills
+
+test "a debt goes by its new canal's terms, and a payoff keeps its price" {
+  with_server(() => {
+    Fork { world, west_canal, west } = add_fork()
+    _ = set_terms(west_canal, 30, 50.00)
+    _ = set_terms(world.main, 30, 80.00)
+    id = world.morning_order(98)
+    district.let_jobs_run()
+    expect world.rider.get("/makeups").int_at("items.0.litres") == 100 * 432
+
+    _ = world.ann.move_to(west)
+    expect payoffs_of(id) == ["43200 of 43200 L for 2.16"]
+    expect world.makeups(id) == ["withdrawn 25-25"]
+
+    _ = world.ann.move_to(world.head)
+    _ = world.void(1)
+    expect world.ann.pay_off(id).status() == 201
+    expect payoffs_of(id) == ["43200 of 43200 L for 2.16", "2116800 of 2116800 L for 169.34"]
+  })
+}
+
+test "a move leaves a bill and its reading as they were, and the old canal's terms behind" {
+  with_server(() => {
+    Fork { world, west, .. } = add_fork()
+    _ = set_terms(world.lateral, 30, 50.00)
+    id = world.morning_order(50)
+    go_to_hour(31 * 24)
+    _ = manager().post("/months/2027-03/close", `{"ordered_price":20,"unordered_price":20}`)
+    expect manager().get("/bills").json_at("items.0.total") == "21.60"
+    (bills, readings) = (shown("/bills"), shown("/readings"))
+
+    expect world.ann.move_to(west).status() == 200
+    expect shown("/bills") == bills and shown("/readings") == readings
+    expect world.ann.pay_off(id).text_at("code") == "no_terms"
+  })
+}
+
+test "a debt that a move makes small is paid off, unless its accepted makeup still fits" {
+  (answer, west_capacity, makeup) =
+    each(("decline", 100, "declined"), ("accept", 100, "accepted"), ("accept", 99, "withdrawn"))
+  with_server(() => {
+    Fork { world, west_canal, west } = add_fork(west_capacity: west_capacity)
+    _ = set_terms(west_canal, 30, 50.00)
+    id = world.morning_order(98)
+    _ = world.ann.answer(id, answer)
+
+    _ = world.ann.move_to(west)
+    expect payoffs_of(id).join("")
+      == if makeup == "accepted" { "" } else { "43200 of 43200 L for 2.16" }
+    expect world.makeups(id) == ["{makeup} 25-25"]
+  })
+}
+
+test "an offer that a move pays off doesn't push out a newer makeup" {
+  with_server(() => {
+    Fork { world, west_canal, west } = add_fork(west_capacity: 100)
+    _ = set_terms(west_canal, 30, 50.00)
+    bos = world.bo.order(100, 6, 12).int_at("id")
+    anns = world.morning_order(98)
+    expect world.makeups(anns) == ["offered 25-25"]
+    _ = world.read(world.bo, 50, 6, 12)
+    expect world.makeups(bos) == ["offered 25-28"]
+
+    _ = world.ann.move_to(west)
+    expect world.makeups(anns) == ["withdrawn 25-25"] and world.makeups(bos) == ["offered 25-28"]
   })
 }

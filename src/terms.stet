@@ -33,6 +33,18 @@ fn change_terms(manager: Manager, edit tx: Tx, id: Int, terms: Terms) -> Canal {
 // takes them one by one, and behind any offers that it has yet to make.
 const debts_per_turn = 2000
 
+// Pays off the small debts of a gate that has just joined the canal. If it has more debts than a
+// turn takes, the job goes through the canal's from the start.
+pub fn apply_to_gate(edit tx: Tx, canal_id: Int, gate_id: Int) {
+  order_ids = debts.newest_at_gate(edit tx, gate_id, limit: debts_per_turn)
+  debts.pay_off_small(edit tx, order_ids)
+  if order_ids.size < debts_per_turn { return }
+
+  tx.execute(
+    "update {access.all_canals()} set sweep_at = {Clock.now()}, swept_to = 0 where id = {canal_id}"
+  )
+}
+
 pub fn sweep_when_due() {
   jobs_sql.times(access.canals_for_job(), "sweep_at", key: "id").when_due(sweep_due)
 }

@@ -70,3 +70,24 @@ test "new terms reach the last of many debts, even if the server is killed on th
     expect test_db.rows("select id from canal where sweep_at is not null") == []
   })
 }
+
+// The gate is on a canal without terms, and the other has been through its own debts before.
+const other_canal: Sql = """
+  insert into canal (name, shortest_makeup, payoff_price, swept_to) values ('West', 120, 50, 9999);
+  insert into section (canal_id, name, capacity, above) values (2, 'reach', 100, '\{}');
+  insert into water_order (id, gate_id, flow, starts_at, ends_at, status, ordered)
+  select 5000 + n, 1, 1, at, at + interval '2 hours', 'settled', 7200
+  from generate_series(1, 1999) n,
+    lateral (select '2026-01-01Z'::timestamptz + n * interval '2 hours') run (at)
+  """
+
+test "a canal's terms reach all of a moved gate's many debts, even if the server is killed" {
+  with_server_after([many_debts, other_canal], () => {
+    expect manager().put("/gates/1/section", `{"section_id":2}`).status() == 200
+    kill()
+    start([])
+    district.let_jobs_run()
+    expect test_db.rows("select order_id from payoff order by id") == [["4001"], ["4000"]]
+    expect test_db.rows("select id from canal where sweep_at is not null") == []
+  })
+}
