@@ -345,9 +345,8 @@ fn expect_small_payoffs_after(id: Int) -> Int {
     select payoff.id, (price = payoff_price and agreed < flow * 60 * shortest_makeup)::int
     from payoff join water_order on water_order.id = order_id join gate on gate.id = payoff.gate_id
       join section on section.id = section_id join canal on canal.id = canal_id
-    order by payoff.id
+    where payoff.id > {id} order by payoff.id
     """))
-    .filter(n => n[0] > id)
   expect made.all(n => n[1] == 1)
   made.last().map(n => n[0]) else id
 }
@@ -439,6 +438,37 @@ fn deal_in_payoffs(world: District, edit checked: Int, edit rng: Rng) {
   checked = ask_for_payoff(edit rng) else checked
 }
 
+fn move_anywhere(farmer: Farmer, edit rng: Rng) {
+  sections = numbers(test_db.rows("select id from section order by id"))
+  expect farmer.move_to(sections[rng.below(sections.size)][0]).status() == 200
+}
+
+fn what_no_move_changes() -> List<List<List<Text?>>> {
+  [
+    test_db.rows("select * from reading order by id"),
+    test_db.rows("select * from credit order by reading_id, order_id"),
+    test_db.rows("select * from bill order by id"),
+    test_db.rows("select id, name, farmer_id from gate order by id"),
+    test_db.rows("""
+      select id, gate_id, flow, starts_at, ends_at, status, ordered, delivered, turned_away
+      from water_order order by id
+      """),
+  ]
+}
+
+// Payoffs are checked before each move, while the terms that they were made under still apply.
+fn move_gates(farmers: [Farmer], edit checked: Int, edit rng: Rng) {
+  district.let_jobs_run()
+  before = what_no_move_changes()
+  for farmer in farmers {
+    checked = expect_small_payoffs_after(checked)
+    move_anywhere(farmer, edit rng)
+    expect_rules_hold()
+    district.let_jobs_run()
+    expect what_no_move_changes() == before
+  }
+}
+
 fn accept_most_offers(edit rng: Rng) {
   for row in numbers(test_db.rows("select id from makeup where status = 'offered' order by id")) {
     if rng.below(4) > 0 {
@@ -484,7 +514,7 @@ fn read_orders(world: District, farmers: [Farmer], edit rng: Rng) {
   }
 }
 
-fn play(seed: Int, has_payoffs: Bool) {
+fn play(seed: Int, has_payoffs: Bool, has_moves: Bool = false) {
   world = add_district()
   farmers = [world.ann, world.bo, add_farmer("cy", world.tail)]
 
@@ -516,6 +546,7 @@ fn play(seed: Int, has_payoffs: Bool) {
       expect_payoffs_match_model()
     }
 
+    if has_moves { move_gates(farmers, edit checked, edit rng) }
     accept_most_offers(edit rng)
     expect_credits_match_model()
     expect_reports_match_model(world)
@@ -547,9 +578,16 @@ test "the rules hold through a random week with payoffs" {
   with_server(() => play(seed, has_payoffs: true))
 }
 
+test "the rules hold through a random week in which gates move" {
+  set_time_limit(5m)
+  seed = each(14..18)
+  with_server(() => play(seed, has_payoffs: seed % 2 == 0, has_moves: true))
+}
+
 test "the rules hold when farmers, riders and managers all act at once" {
   set_time_limit(5m)
-  (seed, has_payoffs) = (each(0..3), each(false, true))
+  seed = each(0..3)
+  (has_payoffs, has_moves) = each((false, false), (true, false), (true, true))
   with_server(() => {
     world = add_district()
     farmers = [world.ann, world.bo, add_farmer("cy", world.tail)]
@@ -567,6 +605,7 @@ test "the rules hold when farmers, riders and managers all act at once" {
       _ = tasks.map_index(seeds.size, i => {
         var own = random.new(u64(seeds[i]))
         act(world, farmers[i % 3], hour, edit own)
+        if has_moves and i % 2 == 1 { move_anywhere(farmers[own.below(3)], edit own) }
         if has_payoffs and i % 4 == 0 { change_terms(world, edit own) }
         if has_payoffs {
           expect manager().post("/orders/{1 + own.below(12)}/payoff", "").status() is 201 | 404
