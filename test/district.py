@@ -15,7 +15,7 @@ import urllib.request
 from concurrent.futures import ThreadPoolExecutor
 
 TOKEN = "the-admin-token-for-this-script"
-GATES, DEPTH = 2000, 50
+GATES, DEPTH, DRY_DAYS = 2000, 50, 3
 OTHER_GATE = GATES + 1
 HOUR = dt.timedelta(hours=1)
 NOW = dt.datetime.now(dt.timezone.utc).replace(minute=0, second=0, microsecond=0)
@@ -116,3 +116,30 @@ def load_district():
         insert into section (canal_id, name, capacity, above) values (2, 'reach', 1, '{{}}');
         insert into gate (section_id, farmer_id, name) values ({DEPTH + 1}, 2, 'gate');
         analyze gate, section, water_order""")
+
+
+def load_makeups():
+    """Each gate's last orders were dry, and a makeup is to follow each of its next ones.
+
+    The database's rules are off meanwhile, since they'd take minutes to check each row in turn.
+    """
+    sql(f"""
+        alter table water_order disable trigger user;
+        alter table makeup disable trigger user;
+        with dry as (
+          insert into water_order (gate_id, flow, starts_at, ends_at, ordered, status)
+          select id, 100, at, at + interval '10 hours', 3600000, 'settled'
+          from gate, generate_series(1, {DRY_DAYS}) n,
+            lateral (select '{NOW}'::timestamptz - (24 + n * 24) * interval '1 hour') as start (at)
+          where id <= {GATES}
+          returning *)
+        insert into makeup (order_id, gate_id, flow, starts_at, ends_at)
+          select id, gate_id, flow, at, at + interval '10 hours'
+          from (select *, rank() over (partition by gate_id order by id) - 1 as week from dry) dry,
+            lateral (
+              select '{NOW}'::timestamptz + (36 + week * 168) * interval '1 hour'
+                + gate_id * interval '4 min'
+            ) as start (at);
+        alter table water_order enable trigger user;
+        alter table makeup enable trigger user;
+        analyze water_order, makeup""")
