@@ -20,6 +20,10 @@ data NewPlace is Json { section_id: Int }
 // This states a fact about the ground, so it's never refused. The gate's orders, makeups and debts
 // go with it, since they only name the gate.
 fn move_gate(manager: Manager, edit tx: Tx, id: Int, new: NewPlace) -> Gate {
+  // These are the only ways to write to a reading, a credit or a bill.
+  claim access.recorded_readings never called and access.all_readings never called
+  claim access.all_credits never called and access.managed_bills never called
+
   gates = access.managed_gates(manager)
   before = error.found(tx.find<Gate>(gates, id))
   found = tx.find<Section>(access.sections(), new.section_id)

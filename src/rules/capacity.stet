@@ -92,10 +92,44 @@ pub fn still_standing(sections: [Section], bookings: [Booking]) -> List<Booking>
 
   var kept = bookings.filter(booking => booking.makeup_id is none)
   var loads = Loads.at_starts(sections, bookings)
-  for order in kept { loads.add(order) }
+  for at, order in kept {
+    invariant loads.sections == sections and loads.has_starts_of(bookings)
+    invariant loads.counts(kept[..at])
 
-  for booking in bookings {
+    loads.add(order)
+  }
+
+  for at, booking in bookings {
+    invariant loads.sections == sections and loads.has_starts_of(bookings) and loads.counts(kept)
+    invariant every one: Booking {
+      kept.count(each => each == one)
+        <= if one.makeup_id is none {
+          bookings.count(each => each == one)
+        } else {
+          bookings[..at].count(each => each == one)
+        }
+    }
+
+    invariant every each in kept { each.makeup_id is none or bookings[..at].has(each) }
+    invariant every i in 0..at {
+      kept.has(bookings[i]) or any count in 0..=kept.size {
+        crowds_out(sections, kept[..count], bookings[..i], bookings[i])
+      }
+    }
+
+    invariant every section in sections { is_safe_for_makeups(section, kept) }
+
     if booking.makeup_id is none or not loads.can_carry(booking) { continue }
+
+    prove every section in sections {
+      every second in booking.run.span.from..booking.run.span.to {
+        if booking.section_ids.has(section.id) {
+          load(kept, section.id, second) + booking.run.flow <= section.capacity
+        }
+      }
+    } by {
+      peaks_at_a_start(kept, section.id, loads.starts, booking.run.span.from, second)
+    }
 
     kept.push(booking)
     loads.add(booking)
@@ -107,27 +141,73 @@ pub fn still_standing(sections: [Section], bookings: [Booking]) -> List<Booking>
 // The flow through each section at each time when a booking starts, which is when a load can rise.
 // A makeup is judged by just the times in its own run, since there may be thousands of both.
 type Loads { sections: List<Section>, starts: List<Int>, flows: List<List<Int>> }
+  claim @starts.is_sorted() and @flows.size == @sections.size
+  claim every row in @flows { row.size == @starts.size }
+
+spec fn Loads.has_starts_of(self, bookings: [Booking]) -> Bool {
+  every booking in bookings { @starts.has(booking.run.span.from) }
+}
+
+spec fn Loads.counts(self, bookings: [Booking]) -> Bool {
+  every i, section in @sections {
+    every j, start in @starts { @flows[i][j] == load(bookings, section.id, start) }
+  }
+}
 
 // None of the bookings is counted until it's added.
 fn Loads.at_starts(sections: [Section], bookings: [Booking]) -> Loads {
+  claim result.sections == sections and result.has_starts_of(bookings) and result.counts([])
+
   starts = bookings.map(booking => booking.run.span.from).sorted()
   Loads { sections, starts, flows: List.filled(sections.size, List.filled(starts.size, 0)) }
 }
 
 fn Loads.starts_before(self, second: Int) -> Size {
+  claim result <= @starts.size and every j, start in @starts { (j < result) == (start < second) }
+
   @starts.partition_point(start => start < second)
 }
 
 fn Loads.add(edit self, booking: Booking) {
-  (first, end) = (@starts_before(booking.run.span.from), @starts_before(booking.run.span.to))
-  for i, section in @sections {
-    if not booking.section_ids.has(section.id) { continue }
+  claim @sections == old @sections and @starts == old @starts
+  claim every i, section in @sections {
+    every j, start in @starts {
+      @flows[i][j] == (old @flows)[i][j] + load([booking], section.id, start)
+    }
+  }
 
-    for edit flow in @flows[i][first..end] { flow += booking.run.flow }
+  (first, end) = (@starts_before(booking.run.span.from), @starts_before(booking.run.span.to))
+  for at, section in @sections {
+    invariant @flows.size == @sections.size and every row in @flows { row.size == @starts.size }
+    invariant every i in at..@sections.size { @flows[i] == (old @flows)[i] }
+    invariant every i in 0..at {
+      every j, start in @starts {
+        @flows[i][j] == (old @flows)[i][j] + load([booking], @sections[i].id, start)
+      }
+    }
+
+    if booking.section_ids.has(section.id) { raise(edit @flows[at], first, end, booking.run.flow) }
   }
 }
 
+fn raise(edit flows: List<Int>, first: Size, end: Size, by: Flow) {
+  claim flows.size == (old flows).size
+  claim every j, flow in flows {
+    flow == (old flows)[j] + if first <= j < end { by } else { 0 }
+  }
+
+  for j in first..end { flows[j] += by }
+}
+
 fn Loads.can_carry(self, booking: Booking) -> Bool {
+  claim result == every i, section in @sections {
+    every j, start in @starts {
+      if booking.section_ids.has(section.id) and booking.run.span.covers(start) {
+        @flows[i][j] + booking.run.flow <= section.capacity
+      }
+    }
+  }
+
   (first, end) = (@starts_before(booking.run.span.from), @starts_before(booking.run.span.to))
   for i, section in @sections {
     if not booking.section_ids.has(section.id) { continue }
@@ -137,6 +217,28 @@ fn Loads.can_carry(self, booking: Booking) -> Bool {
   }
 
   true
+}
+
+// The load at this second is no more than it was at one of the `starts` since `from`.
+proof fn peaks_at_a_start(
+  bookings: [Booking],
+  section_id: Int,
+  starts: [Int],
+  from: Int,
+  second: Int,
+) {
+  decreases second - from
+  require from <= second and starts.has(from)
+  require every booking in bookings { starts.has(booking.run.span.from) }
+  claim any start in starts {
+    from <= start <= second
+      and load(bookings, section_id, second) <= load(bookings, section_id, start)
+  }
+
+  if not starts.has(second) {
+    prove load(bookings, section_id, second) <= load(bookings, section_id, second - 1)
+    peaks_at_a_start(bookings, section_id, starts, from, second - 1)
+  }
 }
 
 // Whether `others` are all orders or `older` makeups, and at some time leave this one no room in a
