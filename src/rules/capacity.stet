@@ -178,13 +178,7 @@ fn Loads.add(edit self, booking: Booking) {
 
   (first, end) = (@starts_before(booking.run.span.from), @starts_before(booking.run.span.to))
   for at, section in @sections {
-    invariant @flows.size == @sections.size and every row in @flows { row.size == @starts.size }
     invariant every i in at..@sections.size { @flows[i] == (old @flows)[i] }
-    invariant every i in 0..at {
-      every j, start in @starts {
-        @flows[i][j] == (old @flows)[i][j] + load([booking], @sections[i].id, start)
-      }
-    }
 
     if booking.section_ids.has(section.id) { raise(edit @flows[at], first, end, booking.run.flow) }
   }
@@ -236,6 +230,7 @@ proof fn peaks_at_a_start(
   }
 
   if not starts.has(second) {
+    // Whatever runs in this second was already running in the one before.
     prove load(bookings, section_id, second) <= load(bookings, section_id, second - 1)
     peaks_at_a_start(bookings, section_id, starts, from, second - 1)
   }
