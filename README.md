@@ -7,7 +7,8 @@ Farmers order a flow at a gate for some hours. Ditch riders record what went thr
 what the farmer turned away. The service credits each reading to the orders that it runs across,
 decides whose doing a shortfall was, and offers a makeup run for the district's share. Where a
 canal has terms, a debt can be paid off in money instead, and a small one always is. Managers see
-what's owed along each canal, and close each month into bills. NOTES.md has the finer rules.
+what's owed along each canal, move gates between sections, and close each month into bills.
+NOTES.md has the finer rules.
 
 ## Running it
 Postgres 14 or later has to be installed. This serves port 8080, on a development database:
@@ -49,6 +50,7 @@ whole seconds. A list takes `limit`, and `after` with the last page's `next`. A 
 | `POST /sections` | | `canal_id`, `name`, `capacity`, `fed_by?` (a section of any canal) |
 | `PUT /sections/:id/capacity` | | `capacity` |
 | `POST /gates` | | `section_id`, `farmer_id`, `name` |
+| `PUT /gates/:id/section` | | `section_id` (of any canal). Makeups that then have no room are offered again |
 | `GET /orders`, `/orders/:id` | Farmers, riders | `gate_id?`, `status?` |
 | `POST /orders` | Farmers | `gate_id`, `flow`, `starts_at`, `hours` |
 | `POST /orders/:id/cancel` | Farmers | |
@@ -96,13 +98,17 @@ those rows or saves the answers.
 - A new order or makeup has its gate to itself, and keeps each section above it within capacity at
   every second of its run. An order that fits is found to fit, and a makeup gets the earliest start
   that does.
-- After a change of capacity, every order stands, and the makeups that are kept fit in that section.
-  One is only dropped if it has no room beside the orders and the kept makeups listed before it.
+- After a change of capacity or a move, every order stands, and each makeup that's kept fits in
+  those of the given sections that it passes through. One is only dropped if it has no room in one
+  of them, beside the orders and the kept makeups listed before it. Finding the sections that a
+  moved gate has joined is only tested.
 - A charge is the volume times the price, to the nearest cent. A bill has the volumes and the sum of
   payoffs that it was given. Its total is within a cent of what that water costs, less that sum.
 
 It's also proved that no route or job saves anything before it has asked for its turn. That changes
-then run one at a time is only tested, by test/turns.py and the scenes that race.
+then run one at a time is only tested, by test/turns.py and the scenes that race. And it's proved
+that a move never calls a function of src/access.stet that lets it write a reading, a credit or a
+bill (rule 9). An order's shortfall follows from its credits, which the database checks.
 
 **Checked by the database at each commit,** whoever sent it. This isn't proved: a request that broke
 one of these would fail, and save nothing. src/database.tests tries each by plain SQL. The
@@ -112,7 +118,7 @@ numbers are those of NOTES.md's rules.
 |-|-|-|
 | 1, 4 | Each reading and each order agrees with its credits, and no order is overfilled. A credit is for an order at the reading's gate, with a run that it overlaps, and has no more turned away than the reading does. A gate's readings don't overlap. Orders and readings are never deleted or moved, and a settled order stays settled | How a reading is split between those orders and unordered water isn't checked |
 | 2 | A new makeup is at a settled order's gate, and is for no more than it's owed, rounded up to a second. It never grows, moves or opens again. When less is owed, it has to be cut to match | It goes by the credits, so it wouldn't notice a refusal that was never credited. A makeup that ends within five minutes needn't be cut |
-| 3 | No new makeup, new order or lower capacity leaves a section over capacity while an offered or accepted makeup runs through it | A lower capacity isn't checked against runs that end within five minutes. It trusts each section's list of those above it, which can't change |
+| 3 | No new makeup, new order, lower capacity or move of a gate leaves a section over capacity while an offered or accepted makeup runs through it | A lower capacity or a move isn't checked against runs that end within five minutes. It trusts each section's list of those above it, which can't change |
 | 5 | A farmer has one bill a month, whose volumes are their credits and unordered water in it, and whose charges follow from its prices. A month can't close with a reading unbilled. After that its prices, end, readings, credits and bills are final, and a gate never changes farmer | A bill with no readings is only checked to be for a farmer who has a payoff |
 | 7 | A new payoff is for all that a settled order is owed, at its canal's price, and leaves no makeup open. It keeps its order, price and `agreed`, and is never deleted. Its `litres` are its share of the shortfall, its `amount` follows from them, and the order's `paid_off` is their sum | It goes by the credits, like rule 2. It doesn't check that a small debt is paid off, or that a withdrawn makeup hadn't begun |
 | 8 | When a month closes, each payoff that it takes in is credited with its amount and no later one with anything, and each farmer's bills add up to what their payoffs were credited | If a payoff is marked as credited in between, that's only caught at the next closing |
@@ -121,13 +127,16 @@ The checks of new makeups and bills don't look back at rows that were saved befo
 
 **Only tested:** loading the right rows for the proved functions, oldest first, and saving their
 answers; that a valid request is accepted and what's owed does get an offer, or a payoff if it's
-small; the life of an order or an offer; the reports of what's owed; who may do what (rule 6); and
-requests that race or are retried.
+small; the life of an order or an offer; the reports of what's owed; who may do what (rules 6 and
+10); that a moved gate's debts go with it; and requests that race or are retried.
 - src/season.tests plays random weeks across two months, and compares each credit, each payoff, each
-  bill and both reports with a plain model. It also sends random requests at the same time.
+  bill and both reports with a plain model. In some weeks the gates move. It also sends random
+  requests at the same time.
 - src/access.tests tries every route as another farmer and as a rider. It also compares a farmer's
   replies in two worlds that differ only in a neighbour's reading or order.
 - test/large_district.py and test/breach.py run the built server with 2,000 gates and 10,000 orders,
   and send its largest requests while others are writing.
 - test/small_debts.py gives that canal terms that pay off 20,000 debts, and bills them. That takes
   about ten seconds, and other changes get a turn after every 2,000.
+- test/moved_gate.py moves a gate with a year of hourly orders to the end of that canal, among 6,000
+  makeups. That takes about four seconds, and other changes wait for it.
