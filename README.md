@@ -76,39 +76,42 @@ The reports show the litres `owed`, and as `without_makeup`, those that no open 
 A refusal has an `error`, and most have a `code`, such as `no_room`, or the `field` at fault.
 
 ## What's proved, and what isn't
-**Proved,** of the pure functions, for whatever rows they're given. No proof sees the SQL that loads
-those rows or saves the answers.
-- A reading's credits and its unordered water add up to exactly what was measured. No order gets
-  more than it's due, and none that the reading overlaps is left short while water is unordered.
-  An order only gets water from outside its own hours once those listed before it are full.
-- Water that a farmer turned away during a run, up to its flow, is taken off what they're due. So is
-  what they turned away late, exactly as NOTES.md says of each second, and they're blamed for no
-  other. Given that a gate takes one run at a time, a reading's credits never count more as turned
-  away than it recorded, or any flow above the largest of its orders' runs.
+**Proved,** of the functions that make each decision. The proofs take the orders, readings, sections
+and prices as they're given. Finding the right ones, putting them oldest first, carrying what's due
+from one reading to the next, and acting on each answer aren't proved. Nor is how soon that happens.
+- A reading's credits and its unordered water add up to exactly what was measured, and no order gets
+  more than it's due. Water is only unordered if each order that the reading overlaps is full,
+  counting what was turned away in its hours. Spare water goes to the oldest that isn't.
+- Ordered flow that a farmer turned away during a run is taken off what they're due. So is what they
+  turned away late, as NOTES.md says, but only in a reading that overlaps the run. Nothing else
+  counts as turned away.
+- If a gate takes one run at a time, a reading never counts more as turned away than the rider
+  recorded, or any flow above that of the largest run.
 - What's owed is exactly what was ordered, less what was delivered, turned away or paid off. The
   `fault` is the same whether or not any was paid off.
-- A makeup is planned for what's owed alone, rounded up to a whole second of flow. If a reading
-  lowers that, the end that's worked out for a makeup lets no more run from then on.
-- A new payoff is for exactly what's owed, at the price that it's given, to the nearest cent. A debt
-  is small just when it's less than the order's flow brings in the shortest makeup.
-- A shortfall is shared among an order's payoffs in the order listed, each up to what was agreed.
-  Together they have all of it, or all that was agreed if that's less.
-- A run can be judged once it's over and nothing is owed or it's wholly read, or else 24 hours after
-  its end, and never sooner.
-- A new order or makeup has its gate to itself, and keeps each section above it within capacity at
-  every second of its run. An order that fits is found to fit, and a makeup gets the earliest start
-  that does.
-- After a change of capacity or a move, every order stands, and each makeup that's kept fits in
-  those of the given sections that it passes through. One is only dropped if it has no room in one
-  of them, beside the orders and the kept makeups listed before it. Finding the sections that a
-  moved gate has joined is only tested.
-- A charge is the volume times the price, to the nearest cent. A bill has the volumes and the sum of
-  payoffs that it was given. Its total is within a cent of what that water costs, less that sum.
+- A makeup is planned for no more than what's owed, rounded up to a whole second of flow. If a
+  reading lowers what's owed, the part that hasn't run yet is cut to match.
+- A new payoff is for exactly what's owed, at the canal's price, to the nearest cent. A debt counts
+  as small just when it's less than the order's flow brings in `shortest_makeup` minutes.
+- A shortfall is shared among an order's payoffs, oldest first, each up to what was agreed. Together
+  they have all of it, or all that was agreed if that's less.
+- An order or a makeup is ready to be judged once it's over, if nothing is owed or it's wholly read.
+  Otherwise it's ready 24 hours after its end, and no sooner.
+- An order or a makeup is found to fit just when it has its gate to itself, and keeps each section
+  above the gate within capacity at every second. A makeup gets the earliest start that fits, from
+  the time that was asked for.
+- After a change of capacity or a move, every order stands, and each makeup that stays fits in the
+  sections that changed or that the gate joined. One is only dropped if it has no room in one of
+  those, beside the orders and the older makeups that stay.
+- A charge is the volume times the price, to the nearest cent. A bill's total is within a cent of
+  what its water costs, less its payoffs. Adding up a month's water and payoffs isn't proved.
 
-It's also proved that no route or job saves anything before it has asked for its turn. That changes
-then run one at a time is only tested, by test/turns.py and the scenes that race. And it's proved
-that a move never calls a function of src/access.stet that lets it write a reading, a credit or a
-bill (rule 9). An order's shortfall follows from its credits, which the database checks.
+Two things are proved of the server itself:
+- No route or job saves anything before it has asked for its turn. That changes then run one at a
+  time is only tested, by test/turns.py and the scenes that race.
+- A move calls none of the four functions that give access to write a reading, a credit or a bill
+  (rule 9). That it changes no shortfall rests on the database, which checks each order against its
+  credits.
 
 **Checked by the database at each commit,** whoever sent it. This isn't proved: a request that broke
 one of these would fail, and save nothing. src/database.tests tries each by plain SQL. The
