@@ -131,6 +131,14 @@ pub fn Farmer.answer(self, order_id: Int, verb: Str) -> Reply {
   @client.post("/makeups/{page.int_at("items.{page.int_at("items.size") - 1}.id")}/{verb}", "")
 }
 
+// Asks for a makeup. `from` is the hour that it mustn't start before.
+pub fn ask_for(client: TestClient, order_id: Int, from: Int? = none, flow: Int? = none) -> Reply {
+  var body = json.object().int("order_id", order_id)
+  if from is some(hour) { body = body.put("not_before", at_hour(hour)) }
+  if flow is some(wanted) { body = body.int("flow", wanted) }
+  client.post("/makeups", body.finish())
+}
+
 // Ann orders 100 L/s for the first 10 hours, and the last 4 are dry. It's then just after hour 10.
 pub fn District.short_order(self) -> Int {
   id = @ann.order(100, 0, 10).int_at("id")
@@ -186,4 +194,17 @@ pub fn payoffs_of(order_id: Int) -> List<Text> {
 pub fn District.standing(self, order_id: Int) -> Text {
   order = @rider.get("/orders/{order_id}")
   "{order.text_at("fault")}, {order.int_at("paid_off")} paid off, {order.int_at("owed")} owed"
+}
+
+pub data Settled { delivered: Int = 0, turned_away: Int = 0, owed: Int = 0, fault: Text }
+
+pub fn settled(world: District, order_id: Int) -> Settled {
+  order = world.rider.get("/orders/{order_id}")
+  expect order.text_at("status") == "settled"
+  Settled {
+    delivered: order.int_at("delivered"),
+    turned_away: order.int_at("turned_away"),
+    owed: order.int_at("owed"),
+    fault: order.text_at("fault"),
+  }
 }

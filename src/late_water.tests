@@ -1,7 +1,7 @@
 // A rider offers an order's water late, and the farmer turns it away.
 import keys
 import server/scenarios
-import ./district { District, add_district, go_to_hour, litres }
+import ./district { District, Settled, add_district, go_to_hour, litres, settled }
 import ./main { with_server }
 
 with scenarios
@@ -9,19 +9,6 @@ with Keys, keys.KeyChecks = district.server_keys()
 
 // Ann orders 100 L/s from 06:00 to 12:00, which is 2,160,000 L.
 fn morning_order(world: District) -> Int { world.ann.order(100, 6, 12).int_at("id") }
-
-data Settled { delivered: Int = 0, turned_away: Int = 0, owed: Int = 0, fault: Text }
-
-fn settled(world: District, order_id: Int) -> Settled {
-  order = world.rider.get("/orders/{order_id}")
-  expect order.text_at("status") == "settled"
-  Settled {
-    delivered: order.int_at("delivered"),
-    turned_away: order.int_at("turned_away"),
-    owed: order.int_at("owed"),
-    fault: order.text_at("fault"),
-  }
-}
 
 test "an order that's offered an hour late and refused is owed nothing" {
   flow = each(0, 60)

@@ -13,6 +13,11 @@ pub fn with_server_after(statements: [Sql], scene: fn()) {
   test_db.run(main, database.Migrations.steps, inserts: statements, scene)
 }
 
+// Saves the rows after only so many migrations, as an older build would have.
+pub fn with_server_from(migrations: Size, statements: [Sql], scene: fn()) {
+  test_db.run(main, database.Migrations.steps[..migrations], inserts: statements, scene)
+}
+
 test "only managers hand out tokens, and a new token ends the last one" {
   with_server(() => {
     (ann, rex) = (add_person("ann", "farmer"), add_person("rex", "rider"))
@@ -52,7 +57,7 @@ const rows_before_payoffs: Sql = """
   """
 
 test "a bill from before there were payoffs shows none, and a debt from then can be paid off" {
-  test_db.run(main, database.Migrations.steps[..39], inserts: [rows_before_payoffs], () => {
+  with_server_from(39, [rows_before_payoffs], () => {
     expect district.set_terms(1, 30, 50.00).status() == 200
     go_to_hour(0)
     _ = manager().post("/months/2027-02/close", `{"ordered_price":20,"unordered_price":20}`)
