@@ -603,6 +603,20 @@ pub Migrations is db.Schema {
           where level.makeups > 0 and level.flow > section.capacity)
         """,
     ),
+
+    // A refusal only counts as far as the gate lacked the order's own flow, whatever the run was.
+    // Credits that were saved before this stay as they are, until their readings are matched again.
+    db_rules.on_insert(
+      "refusal_is_of_ordered_flow",
+      "credit",
+      """
+        new.turned_away <= (
+          select greatest(water_order.flow - reading.flow, 0)
+            * extract(epoch from reading.ends_at - reading.starts_at)
+          from reading, water_order
+          where reading.id = new.reading_id and water_order.id = new.order_id)
+        """,
+    ),
   ]
 }
 

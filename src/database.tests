@@ -63,6 +63,20 @@ test "a reading's water can only be credited to an order that it ran across" {
   })
 }
 
+test "flow above the order's can't be credited as turned away" {
+  with_server(() => {
+    world = add_district()
+    id = world.ann.order(50, 0, 10).int_at("id")
+    go_to_hour(1)
+    _ = world.read(world.ann, 20, 0, 1, turned_away: 1000)
+
+    for (litres, answer) in [(108_001, "refusal_is_of_ordered_flow"), (108_000, saved)] {
+      credit: Sql = "insert into credit values (1, {id}, 72000, {litres})"
+      expect refusal_of_all(["delete from credit", credit, add_up_orders()]).contains(answer)
+    }
+  })
+}
+
 test "what was ordered and what was measured stay on file as they were" {
   with_server(() => {
     world = add_district()

@@ -1,9 +1,10 @@
 // A farmer who refuses more flow than they ordered loses nothing by it, even in a makeup.
 import keys
+import random
 import sql
 import server/scenarios
 import ./district { District, Settled, add_district, ask_for, at_hour }
-import ./district { go_to_hour, manager, settled }
+import ./district { go_to_hour, litres, manager, settled }
 import ./main { with_server, with_server_from }
 
 with scenarios
@@ -75,5 +76,25 @@ test "a refusal in a larger makeup that was saved earlier counts as at the order
     expect world.read(world.ann, flow, 0, 3, turned_away: 200 - flow).int_at("unordered") == 0
     expect settled(world, 1) == right
     expect world.makeups(1).join("") == "finished 0-3{next}"
+  })
+}
+
+// No reading here is large enough to fill the order.
+test "only flow that was ordered counts as refused, in any makeup or late after it" {
+  makeup_flow = each(40, 100, 101, 600)
+  with_saved_makeup(makeup_flow, 1, 2, world => {
+    go_to_hour(4)
+    var rng = random.new(u64(makeup_flow))
+    for _ in 0..25 {
+      (from, to, taken) = (rng.below(2), 2 + rng.below(3), rng.below(140))
+      refused = rng.below([50, 200, 100_000][rng.below(3)])
+      id = world.read(world.ann, taken, from, to, turned_away: refused).int_at("id")
+
+      lacked = max(min(makeup_flow, 100) - taken, 0)
+      order = settled(world, 1)
+      expect order.delivered == litres(taken, to - from)
+      expect order.turned_away == litres(min(refused, lacked), to - 1)
+      expect world.void(id).status() == 200
+    }
   })
 }
