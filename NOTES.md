@@ -6,7 +6,8 @@ None.
 ## Rules that must always hold
 1. Each measured litre is credited to one order or marked as unordered.
 2. Water that a farmer turned away never earns a makeup, even if it ran late in the same reading.
-   No refused litre counts twice, and refusing more flow than was ordered never counts.
+   No refused litre counts twice, and refusing more flow than was ordered never counts, in an order
+   or its makeups.
 3. A makeup run never puts any canal section above its gate over capacity.
 4. Water that the district failed to deliver stays owed until it's delivered, turned away or paid
    off, and no order is credited with more than it asked for.
@@ -42,6 +43,8 @@ Volumes are in litres, flows in litres a second, and months in UTC.
 - Water is only turned away if the rider says so, in the reading. Any other shortfall is the
   district's, even for hours that nobody read. Those count as dry for a payoff too.
 - Only flow that was ordered counts as turned away, so the district can't clear a debt with a flood.
+  An old makeup that's above its order's flow stands, but a refusal in it, or late after it, counts
+  as if it had the order's flow.
 - An order first gets the water that ran in its own hours, up to its volume. The rest of the reading
   fills the orders that it overlaps, oldest first. A reading that overlaps none is all unordered.
 - Then the reading's late seconds are taken in order of time. A second is late if it's in no run's
@@ -54,7 +57,7 @@ Volumes are in litres, flows in litres a second, and months in UTC.
 - Water that was turned away is no longer due, so later water doesn't refill it.
 - A gate's readings are matched in order of time, so a late or voided one can change later credits.
   If it shows that a makeup wasn't earned, the water of that makeup becomes unordered.
-- A reading that was saved before late refusals counted keeps its credits until it's next matched.
+- A reading that was saved under older rules for refusals keeps its credits until it's next matched.
 
 **Shortfalls and makeups**
 - An order is settled once its hours are over and it's filled or wholly read, or else 24 hours
@@ -63,6 +66,7 @@ Volumes are in litres, flows in litres a second, and months in UTC.
 - An offer is at the order's flow, in the first opening from 12 hours ahead, rounded up to the hour.
   If a section is too small for that flow, it's tried again each hour. It doesn't drop its flow
   unless someone asks for a lower one.
+- Nobody may ask for a makeup above the order's flow. That gets 400, after 404 and before any 409.
 - An order has one open makeup at a time, of at most 31 days. If that falls short, another follows.
 - An offer holds its room. It can be accepted or declined until it starts, and otherwise lapses.
   After a decline or a lapse, the farmer or a manager has to ask for the next.

@@ -80,12 +80,14 @@ data RunRow is Row {
 }
 
 // The gate's orders that have a run during `span`, from the oldest to the newest. A makeup that was
-// accepted is one more run of the order that it makes up.
+// accepted is one more run of the order that it makes up. A run's flow is the most that can count
+// as turned away, so an old makeup that's above its order's flow is given the order's.
 fn orders_during(edit tx: Tx, gate_id: Int, span: Span) -> Map<Int, Order> {
   rows = tx.all<RunRow>("""
-    select run.order_id, run.flow, run.starts_at, run.ends_at, ordered - (
-      select coalesce(sum(credit.delivered + credit.turned_away), 0)::bigint
-      from {access.all_credits()} where credit.order_id = run.order_id) as due
+    select run.order_id, least(run.flow, water_order.flow) as flow, run.starts_at, run.ends_at,
+      ordered - (
+        select coalesce(sum(credit.delivered + credit.turned_away), 0)::bigint
+        from {access.all_credits()} where credit.order_id = run.order_id) as due
     from (
       select id as order_id, gate_id, flow, starts_at, ends_at from {access.all_orders()}
       where status <> 'cancelled'

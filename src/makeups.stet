@@ -32,6 +32,11 @@ data Wanted is Json { order_id: Int, not_before: WholeSecond?, flow: PositiveFlo
 
 fn ask(customer: Customer, edit tx: Tx, wanted: Wanted) -> Created<Makeup> {
   order = error.found(tx.find<Order>(access.orders(customer.user), wanted.order_id))
+  flow = wanted.flow else order.flow
+  if flow > order.flow {
+    fail error.with_field(error.bad_request("can't be above the order's"), "flow")
+  }
+
   now = Clock.now()
   not_before = wanted.not_before else offers.usual_start(now)
   orders.check_start(not_before, now)
@@ -44,7 +49,7 @@ fn ask(customer: Customer, edit tx: Tx, wanted: Wanted) -> Created<Makeup> {
     fail error.conflict("makeup {last.id} is still open", code: "makeup_open")
   }
 
-  makeup = offers.offer(edit tx, order, wanted.flow else order.flow, not_before)
+  makeup = offers.offer(edit tx, order, flow, not_before)
     else fail error.conflict("a section above the gate can't carry that flow", code: "no_room")
   settlement.review(edit tx, [order.id], now)
   Created(makeup)

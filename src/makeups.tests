@@ -1,17 +1,11 @@
-import json
 import keys
 import tasks
-import server/scenarios { Reply }
-import ./district { Farmer, add_district, at_hour, go_to_hour, litres }
+import server/scenarios
+import ./district { add_district, ask_for, go_to_hour, litres }
 import ./main { with_server }
 
 with scenarios
 with Keys, keys.KeyChecks = district.server_keys()
-
-fn ask_for(farmer: Farmer, order_id: Int, from: Int, flow: Int = 100) -> Reply {
-  body = json.object().int("order_id", order_id).int("flow", flow).put("not_before", at_hour(from))
-  farmer.client.post("/makeups", body.finish())
-}
 
 test "the district's shortfall is offered, and its delivery is credited to the order" {
   with_server(() => {
@@ -38,7 +32,7 @@ test "water that was turned away earns no makeup, in the order's hours or in a m
     go_to_hour(27)
     _ = world.read(world.ann, 0, 23, 27, turned_away: 100)
     expect world.makeups(id) == ["finished 23-27"]
-    expect ask_for(world.ann, id, 50).text_at("code") == "nothing_owed"
+    expect ask_for(world.ann.client, id, 50).text_at("code") == "nothing_owed"
   })
 }
 
@@ -84,13 +78,14 @@ test "an offer that's declined or ignored is still owed, and the farmer asks for
   with_server(() => {
     world = add_district()
     id = world.short_order()
-    expect ask_for(world.ann, id, 30).text_at("code") == "makeup_open"
+    expect ask_for(world.ann.client, id, 30).text_at("code") == "makeup_open"
     expect world.ann.answer(id, "decline").text_at("status") == "declined"
     expect world.ann.answer(id, "accept").text_at("code") == "not_open"
 
-    expect ask_for(world.ann, id, 5).text_at("code") == "in_the_past"
-    expect ask_for(world.ann, id, 30, flow: 101).text_at("code") == "no_room"
-    expect ask_for(world.ann, id, 30, flow: 50).status() == 201
+    expect ask_for(world.ann.client, id, 5).text_at("code") == "in_the_past"
+    _ = district.set_capacity(world.tail, 99)
+    expect ask_for(world.ann.client, id, 30, flow: 100).text_at("code") == "no_room"
+    expect ask_for(world.ann.client, id, 30, flow: 50).status() == 201
     go_to_hour(40)
     expect world.makeups(id) == ["declined 23-27", "lapsed 30-38"]
     expect world.read(world.ann, 50, 30, 38).int_at("unordered") == litres(50, 8)
@@ -105,7 +100,7 @@ test "only its farmer answers a makeup, and only before it begins" {
     expect world.bo.client.get("/makeups").int_at("items.size") == 0
     expect world.bo.client.post("/makeups/1/accept", "").status() == 404
     expect world.bo.client.post("/makeups/1/decline", "").status() == 404
-    expect ask_for(world.bo, id, 30).status() == 404
+    expect ask_for(world.bo.client, id, 30).status() == 404
     expect world.rider.post("/makeups/1/accept", "").status() == 403
 
     _ = world.ann.answer(id, "accept")
