@@ -1,0 +1,81 @@
+// An order's unasked offers follow its last request for a makeup.
+import keys
+import random { Rng }
+import time
+import server/scenarios
+import ./district { District, add_district, add_farmer, add_section, ask_for, at_hour, go_to_hour }
+import ./district { manager, set_capacity }
+import ./main { with_server }
+
+with scenarios
+with Keys, keys.KeyChecks = district.server_keys()
+
+data Offer { flow: Int, starts_at: Moment, length: Duration }
+
+fn open_offer(order_id: Int) -> Offer? {
+  district.let_jobs_run()
+  page = manager().get("/makeups?order_id={order_id}&status=offered")
+  if page.int_at("items.size") == 0 { return none }
+
+  starts_at = time.parse(page.text_at("items.0.starts_at")) else panic("that's a time")
+  ends_at = time.parse(page.text_at("items.0.ends_at")) else panic("that's a time")
+  Offer { flow: page.int_at("items.0.flow"), starts_at, length: ends_at - starts_at }
+}
+
+fn offer(flow: Int, from: Int, length: Duration) -> Offer {
+  Offer { flow, starts_at: at_hour(from), length }
+}
+
+fn hour_of_day(day: Int, hour: Int) -> Int { (day - 1) * 24 + hour }
+
+// Closes Ann's section, opens it with this capacity, and waits for the next hourly try.
+fn close_and_open(world: District, capacity: Int) {
+  expect set_capacity(world.tail, 0).status() == 200
+  district.let_jobs_run()
+  expect set_capacity(world.tail, capacity).status() == 200
+  scenarios.move_clock(1h)
+}
+
+test "the date and flow that were asked for outlast a breach and a move" {
+  with_server(() => {
+    world = add_district()
+    id = world.morning_order(0)
+    _ = world.ann.answer(id, "decline")
+    wanted = hour_of_day(90, 6)
+    _ = ask_for(world.ann.client, id, wanted, flow: 40)
+    _ = world.ann.answer(id, "accept")
+
+    close_and_open(world, 50)
+    expect open_offer(id) == offer(40, wanted, 15h)
+
+    section = add_section(world.lateral, 100)
+    _ = add_farmer("cy", section).order(100, wanted, wanted + 2)
+    _ = world.ann.move_to(section)
+    expect open_offer(id) == offer(40, wanted + 2, 15h)
+    expect world.makeups(id)[1..3] == ["withdrawn 2142-2157", "withdrawn 2142-2157"]
+  })
+}
+
+test "a refused request changes no choice, and a new one replaces both" {
+  with_server(() => {
+    world = add_district()
+    id = world.morning_order(0)
+    _ = world.ann.answer(id, "decline")
+    (from, to) = (hour_of_day(3, 6), hour_of_day(3, 21))
+    _ = ask_for(world.ann.client, id, from, flow: 40)
+    _ = world.ann.answer(id, "accept")
+    expect ask_for(world.ann.client, id, flow: 10).text_at("code") == "makeup_open"
+
+    go_to_hour(to)
+    scenarios.move_clock(30m)
+    _ = world.read(world.ann, 30, from, to)
+    expect district.settled(world, id).owed == 540_000
+    expect open_offer(id) == offer(40, hour_of_day(4, 10), 225m)
+
+    _ = world.ann.answer(id, "decline")
+    _ = ask_for(world.ann.client, id)
+    expect open_offer(id) == offer(100, hour_of_day(4, 10), 90m)
+    close_and_open(world, 100)
+    expect open_offer(id) == offer(100, hour_of_day(4, 11), 90m)
+  })
+}
