@@ -79,3 +79,63 @@ test "a refused request changes no choice, and a new one replaces both" {
     expect open_offer(id) == offer(100, hour_of_day(4, 11), 90m)
   })
 }
+
+data Choices { from: Int? = none, flow: Int? = none }
+
+// Some of these are in the past or above the order's flow, and some are before the usual start.
+fn draw_choices(edit rng: Rng) -> Choices {
+  var choices = Choices {}
+  if rng.below(3) > 0 {
+    choices.from = district.hour_now() + [-1, 3, 20, 200][rng.below(4)]
+  }
+
+  if rng.below(3) > 0 { choices.flow = [10, 40, 70, 100, 101][rng.below(5)] }
+  choices
+}
+
+// Ends the offer in one of the ways that lead to another.
+fn spoil(world: District, order_id: Int, open: Offer, edit rng: Rng) {
+  match rng.below(4) {
+    0 => close_and_open(world, 100)
+    1 => {
+      _ = world.ann.move_to(add_section(world.lateral, 0))
+      district.let_jobs_run()
+      _ = world.ann.move_to(world.tail)
+      scenarios.move_clock(1h)
+    }
+    2 => _ = world.void(world.read(world.ann, 100, 6, 12).int_at("id"))
+    else => {
+      _ = world.ann.answer(order_id, "accept")  // Nobody reads it.
+      scenarios.move_clock(open.starts_at + open.length + 24h + 1m - Clock.now())
+    }
+  }
+}
+
+test "every unasked offer follows the last request that succeeded" {
+  set_time_limit(120s)
+  seed = each(0..4)
+  with_server(() => {
+    world = add_district()
+    id = world.ann.order(100, 6, 12).int_at("id")
+    go_to_hour(36)
+
+    var rng = random.new(u64(seed)), last = Choices {}
+    for _ in 0..12 {
+      spoil(world, id, open_offer(id) else panic("each round leaves an offer"), edit rng)
+      next = open_offer(id) else panic("it's still owed")
+      usual = district.hour_now() + 13
+      expect next.flow == (last.flow else 100)
+      expect next.starts_at == at_hour(max(usual, last.from else usual))
+
+      expect ask_for(world.ann.client, id, usual + 50, flow: 5).text_at("code") == "makeup_open"
+      if rng.below(3) == 0 { continue }
+
+      _ = world.ann.answer(id, "decline")
+      client = if rng.below(2) == 0 { manager() } else { copy world.ann.client }
+      loop {
+        last = draw_choices(edit rng)
+        if ask_for(client, id, last.from, last.flow).status() == 201 { break }
+      }
+    }
+  })
+}
