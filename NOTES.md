@@ -20,6 +20,7 @@ None.
    its amount then.
 9. Moving a gate changes no reading, credit or bill, and no order's shortfall.
 10. Only a manager can move a gate.
+11. No new offer is sooner, or at a higher flow, than the order's last request asked for.
 
 ## Other rules
 Changes are saved one at a time, in the order that they come, so a long one makes the rest wait.
@@ -66,6 +67,10 @@ Volumes are in litres, flows in litres a second, and months in UTC.
 - An offer is at the order's flow, in the first opening from 12 hours ahead, rounded up to the hour.
   If a section is too small for that flow, it's tried again each hour. It doesn't drop its flow
   unless someone asks for a lower one.
+- Each unasked offer follows the order's last successful request for a makeup. It has that flow, and
+  takes the first opening from the usual start or the request's `not_before`, whichever is later. A
+  new request replaces both choices, and one that it leaves out goes back to the usual. Requests from
+  before choices were kept don't count.
 - Nobody may ask for a makeup above the order's flow. That gets 400, after 404 and before any 409.
 - An order has one open makeup at a time, of at most 31 days. If that falls short, another follows.
 - An offer holds its room. It can be accepted or declined until it starts, and otherwise lapses.

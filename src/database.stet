@@ -617,6 +617,27 @@ pub Migrations is db.Schema {
           where reading.id = new.reading_id and water_order.id = new.order_id)
         """,
     ),
+
+    // These are the choices in an order's last request for a makeup, or null if it left them out.
+    db.step(
+      "add_makeup_choices",
+      """
+        alter table water_order
+          add asked_flow bigint,
+          add asked_not_before timestamptz,
+          add constraint asked_within_order check (asked_flow between 1 and flow)
+        """,
+    ),
+    db_rules.on_insert(
+      "makeup_is_as_asked",
+      "makeup",
+      """
+        not exists (
+          select from water_order
+          where water_order.id = new.order_id
+            and (new.flow <> asked_flow or new.starts_at < asked_not_before))
+        """,
+    ),
   ]
 }
 

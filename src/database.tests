@@ -215,6 +215,24 @@ test "a makeup can only be offered for what the district owes, at the order's ga
   })
 }
 
+test "a makeup can only be offered as its order's last request asked" {
+  with_server(() => {
+    world = add_district()
+    id = world.short_order()
+    _ = world.ann.answer(id, "decline")
+    _ = district.ask_for(world.ann.client, id, 50, flow: 40)
+    _ = world.ann.answer(id, "decline")
+
+    ann = world.ann.gate_id
+    expect_each_refused("makeup_is_as_asked", [
+      makeup(id, ann, 41, 50, 1h),
+      makeup(id, ann, 40, 49, 1h),
+    ])
+    expect refusal("update water_order set asked_flow = 101").contains("asked_within_order")
+    expect refusal(makeup(id, ann, 40, 50, 1h)) == saved
+  })
+}
+
 test "a makeup can't grow, move or be opened again" {
   with_server(() => {
     world = add_district()

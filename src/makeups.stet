@@ -32,8 +32,7 @@ data Wanted is Json { order_id: Int, not_before: WholeSecond?, flow: PositiveFlo
 
 fn ask(customer: Customer, edit tx: Tx, wanted: Wanted) -> Created<Makeup> {
   order = error.found(tx.find<Order>(access.orders(customer.user), wanted.order_id))
-  flow = wanted.flow else order.flow
-  if flow > order.flow {
+  if wanted.flow is some(flow) and flow > order.flow {
     fail error.with_field(error.bad_request("can't be above the order's"), "flow")
   }
 
@@ -49,7 +48,9 @@ fn ask(customer: Customer, edit tx: Tx, wanted: Wanted) -> Created<Makeup> {
     fail error.conflict("makeup {last.id} is still open", code: "makeup_open")
   }
 
-  makeup = offers.offer(edit tx, order, flow, not_before)
+  asked = Order { ..order, asked_flow: wanted.flow, asked_not_before: wanted.not_before }
+  tx.save(access.own_orders(customer), order, asked)
+  makeup = offers.offer(edit tx, asked, not_before)
     else fail error.conflict("a section above the gate can't carry that flow", code: "no_room")
   settlement.review(edit tx, [order.id], now)
   Created(makeup)

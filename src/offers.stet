@@ -48,8 +48,11 @@ pub fn latest(edit tx: Tx, order_id: Int) -> Makeup? {
 // This leaves the farmer time to answer, and the riders time to plan.
 pub fn usual_start(now: Moment) -> Moment { (now + 12h).round_up(1h) }
 
-// Returns none if nothing is owed, or if a section is too small for `flow`.
-pub fn offer(edit tx: Tx, order: Order, flow: PositiveFlow, not_before: Moment) -> Makeup? {
+// Offers the first run from `soonest` on that follows the order's last request. Returns none if
+// nothing is owed, or if a section is too small for the flow.
+pub fn offer(edit tx: Tx, order: Order, soonest: Moment) -> Makeup? {
+  flow = order.asked_flow else order.flow
+  not_before = max(soonest, order.asked_not_before else soonest)
   route = schedule.route_to(edit tx, order.gate_id)
   bookings = schedule.bookings_along(edit tx, route.sections, not_before, until: none)
   run = try makeup_run.plan(order.tally(), flow, not_before.seconds(), route, bookings)

@@ -37,6 +37,10 @@ pub data Order is Row {
   turned_away: Litres,
   paid_off: Litres,
   review_at: Moment?,
+
+  // The choices in its last request for a makeup, which later offers follow.
+  asked_flow: PositiveFlow?,
+  asked_not_before: Moment?,
 }
 
 pub fn Order.span(self) -> Span { Span.between(@starts_at, @ends_at) }

@@ -24,7 +24,7 @@ fn review_due(_: access.Job, edit tx: Tx, id: Str) {
   if debts.pay_off_small(edit tx, [order_id]) > 0 or need is not :offer { return }
 
   order = row.required(tx.find<Order>(access.all_orders(), order_id))
-  review_at = match offers.offer(edit tx, order, order.flow, offers.usual_start(now)) {
+  review_at = match offers.offer(edit tx, order, offers.usual_start(now)) {
     some(makeup) => makeup.starts_at
     none => now + 1h  // A section is too small, until a manager raises its capacity again.
   }
