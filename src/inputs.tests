@@ -42,3 +42,51 @@ test "a list takes its filters and its paging together" {
     expect manager().get("/bills?farmer_id=999").int_at("items.size") == 0
   })
 }
+
+// Each list's filters, as README.md gives them.
+table filters_of(route: Str) -> Str {
+  "/orders"   => "gate_id status"
+  "/readings" => "gate_id"
+  "/makeups"  => "order_id gate_id status"
+  "/payoffs"  => "order_id gate_id"
+  "/bills"    => "month farmer_id"
+  else        => ""
+}
+
+// Any name but `limit` may have an empty value.
+fn sent(name: Str) -> Text {
+  if name == "limit" { "limit=1" } else { "{name}=" }
+}
+
+// This finds each route by itself, including any that's added later.
+test "every list and report takes its own query names, and refuses any other" {
+  with_server(() => {
+    world = add_district()
+    names = "after limit gate_id order_id farmer_id canal_id status month id Limit gate_i gate_ids"
+    for (method, route) in scenarios.served_routes() {
+      if method != "GET" or route == "/healthz" or route.ends_with("/:id") { continue }
+
+      path = route.replace(":id", "{world.main}")
+      paging = if manager().get(path).body.starts_with(`{"items":`) { "after limit" } else { "" }
+      taken = "{paging} {filters_of(route)}"
+      for name in names.words() {
+        if taken.words().has(name) {
+          expect manager().get("{path}?{sent(name)}").status() == 200
+        } else {
+          expect refused_field("{path}?{sent(name)}") == name
+        }
+      }
+
+      all_taken = taken.words().map(name => sent(name)).join("&")
+      expect manager().get("{path}?{all_taken.replace("i", "%69")}&").status() == 200
+      for (odd, name) in [
+        ("x", "x"),
+        ("x=1&x=2", "x"),
+        ("%C3%A9+%22=1", `é "`),
+        ("a?limit=1", "a?limit"),
+      ] {
+        expect refused_field("{path}?{all_taken}&{odd}") == name
+      }
+    }
+  })
+}
