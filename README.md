@@ -37,7 +37,8 @@ In another shell that has it, and with GNU `date`:
 
 ## Routes
 Flows are in litres a second, volumes in litres, and prices for a megalitre. Times are RFC 3339, in
-whole seconds. A list takes `limit`, and `after` with the last page's `next`. A write may have an
+whole seconds. A list takes `limit`, and `after` with the last page's `next`. A list or a report
+refuses a query name that it doesn't take with 400, after any 401 or 403. A write may have an
 `Idempotency-Key` header. A manager may call every route, and a farmer reaches only their own gates.
 
 | Route | Who else | Takes (`?` is optional) |

@@ -7,7 +7,7 @@ import server/http { Created }
 import server/row
 import server/verbs { Verbs }
 import ./access { Manager, Role }
-import ./inputs { Name, Paging }
+import ./inputs { Name, Paging, QueryOnly }
 
 pub fn add_routes(edit router: http.Router<Text>) {
   router.read("GET /accounts", list_accounts)
@@ -19,7 +19,7 @@ pub fn add_routes(edit router: http.Router<Text>) {
 
 data Account is Json, Row { id: Int, name: Text, role: Role }
 
-fn list_accounts(manager: Manager, paging: Paging) -> Page<Account> {
+fn list_accounts(manager: Manager, paging: Paging, _: QueryOnly<Paging>) -> Page<Account> {
   db.page<Account>(access.accounts(manager), "id", paging.page())
 }
 

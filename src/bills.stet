@@ -12,7 +12,7 @@ import server/row
 import server/row_ids
 import server/verbs { Verbs }
 import ./access { Customer, Manager, User }
-import ./inputs { Paging }
+import ./inputs { Paging, QueryOnly }
 import ./rules/pricing { Money, Price }
 import ./rules/shortfall
 import ./rules/water { Litres }
@@ -26,7 +26,7 @@ pub fn add_routes(edit router: http.Router<Text>) {
 data ClosedMonth is Json, Row { month: YearMonth, ordered_price: Price, unordered_price: Price }
 ClosedMonth is row_ids.Searchable { skip month }
 
-fn list_months(_: User, paging: Paging) -> Page<ClosedMonth> {
+fn list_months(_: User, paging: Paging, _: QueryOnly<Paging>) -> Page<ClosedMonth> {
   db.page<ClosedMonth>(access.closed_months(), "month", paging.page())
 }
 
@@ -131,7 +131,12 @@ fn Charges.of(usage: Usage, closed: ClosedMonth) -> Charges {
 data Bill is Json, Row { id: Int, charges: format.Flat<Charges> }
 data Filter is http.Query { month: YearMonth? = none, farmer_id: Int? = none }
 
-fn list_bills(customer: Customer, filter: Filter, paging: Paging) -> Page<Bill> {
+fn list_bills(
+  customer: Customer,
+  filter: Filter,
+  paging: Paging,
+  _: QueryOnly<Filter, Paging>,
+) -> Page<Bill> {
   var rows = access.bills(customer)
   if filter.month is some(month) { rows = rows.where("month = {month}") }
   if filter.farmer_id is some(farmer_id) { rows = rows.where("farmer_id = {farmer_id}") }

@@ -9,7 +9,7 @@ import server/row
 import server/row_ids { Id }
 import server/verbs { Verbs }
 import ./access { Canals, Gates, Manager, Role, Sections, User }
-import ./inputs { Name, Paging }
+import ./inputs { Name, Paging, QueryOnly }
 import ./rules/payoff { ShortestMakeup }
 import ./rules/pricing { Price }
 import ./rules/water { Flow }
@@ -33,7 +33,7 @@ pub data Canal is Json, Row {
 
 data NewCanal is Json { name: Name }
 
-fn list_canals(_: User, paging: Paging) -> Page<Canal> {
+fn list_canals(_: User, paging: Paging, _: QueryOnly<Paging>) -> Page<Canal> {
   db.page<Canal>(access.canals(), "id", paging.page())
 }
 
@@ -55,7 +55,7 @@ pub data Section is Json, Row {
 
 data NewSection is Json { canal_id: Int, name: Name, capacity: Flow, fed_by: Int? }
 
-fn list_sections(_: User, paging: Paging) -> Page<Section> {
+fn list_sections(_: User, paging: Paging, _: QueryOnly<Paging>) -> Page<Section> {
   db.page<Section>(access.sections(), "id", paging.page())
 }
 
@@ -78,7 +78,7 @@ fn add_section(manager: Manager, edit tx: Tx, new: NewSection) -> Created<Sectio
 pub data Gate is Json, Row { id: Id<Gates>, section_id: Int, farmer_id: Int, name: Text }
 data NewGate is Json { section_id: Int, farmer_id: Int, name: Name }
 
-fn list_gates(user: User, paging: Paging) -> Page<Gate> {
+fn list_gates(user: User, paging: Paging, _: QueryOnly<Paging>) -> Page<Gate> {
   db.page<Gate>(access.gates(user), "id", paging.page())
 }
 

@@ -5,7 +5,7 @@ import server/db { Page, Tx }
 import server/http { Created }
 import server/verbs { Verbs }
 import ./access { Customer, User }
-import ./inputs { Paging }
+import ./inputs { Paging, QueryOnly }
 import ./offers { Makeup, Status }
 import ./orders { Order }
 import ./rules/water { PositiveFlow, WholeSecond }
@@ -20,7 +20,12 @@ pub fn add_routes(edit router: http.Router<Text>) {
 
 data Filter is http.Query { order_id: Int? = none, gate_id: Int? = none, status: Status? = none }
 
-fn list_makeups(user: User, filter: Filter, paging: Paging) -> Page<Makeup> {
+fn list_makeups(
+  user: User,
+  filter: Filter,
+  paging: Paging,
+  _: QueryOnly<Filter, Paging>,
+) -> Page<Makeup> {
   var rows = access.makeups(user)
   if filter.order_id is some(order_id) { rows = rows.where("order_id = {order_id}") }
   if filter.gate_id is some(gate_id) { rows = rows.where("gate_id = {gate_id}") }

@@ -8,7 +8,7 @@ import server/row
 import server/verbs { Verbs }
 import ./access { Customer, User }
 import ./canals { Gate }
-import ./inputs { Paging }
+import ./inputs { Paging, QueryOnly }
 import ./rules/water { Litres, PositiveFlow, Run, Span, WholeSecond }
 import ./schedule
 import ./rules/shortfall { Fault, Tally }
@@ -87,7 +87,12 @@ fn Order.view(self) -> OrderView {
 
 data Filter is http.Query { gate_id: Int? = none, status: Status? = none }
 
-fn list_orders(user: User, filter: Filter, paging: Paging) -> Page<OrderView> {
+fn list_orders(
+  user: User,
+  filter: Filter,
+  paging: Paging,
+  _: QueryOnly<Filter, Paging>,
+) -> Page<OrderView> {
   var rows = access.orders(user)
   if filter.gate_id is some(gate_id) { rows = rows.where("gate_id = {gate_id}") }
   if filter.status is some(status) { rows = rows.where("status = {status}") }

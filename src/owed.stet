@@ -7,7 +7,7 @@ import server/http
 import server/verbs { Verbs }
 import ./access { Manager }
 import ./canals { Canal }
-import ./inputs { Paging }
+import ./inputs { NoQuery, Paging, QueryOnly }
 import ./rules/water { Litres }
 
 pub fn add_routes(edit router: http.Router<Text>) {
@@ -52,7 +52,7 @@ fn owed_at_gates(manager: Manager) -> sql.Rows<AtGate> {
 
 data CanalTotal is Json, Row { canal_id: Int, name: Text, owed: Litres, without_makeup: Litres }
 
-fn list_canals(manager: Manager, paging: Paging) -> Page<CanalTotal> {
+fn list_canals(manager: Manager, paging: Paging, _: QueryOnly<Paging>) -> Page<CanalTotal> {
   totals: sql.Rows<CanalTotal> = """
     select canal.id as canal_id, canal.name, coalesce(sum(owed), 0)::bigint as owed,
       coalesce(sum(without_makeup), 0)::bigint as without_makeup
@@ -71,7 +71,7 @@ data AlongCanal is Json {
 }
 
 // A section is added after the one that feeds it, so this lists the gates from the head down.
-fn show_canal(manager: Manager, edit tx: Tx, id: Int) -> AlongCanal {
+fn show_canal(manager: Manager, edit tx: Tx, id: Int, _: QueryOnly<NoQuery>) -> AlongCanal {
   canal = error.found(tx.find<Canal>(access.canals(), id))
   gates = tx.all<AtGate>(
     "select * from {owed_at_gates(manager)} gates where canal_id = {id} order by section_id, gate_id"

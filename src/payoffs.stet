@@ -6,7 +6,7 @@ import server/row
 import server/verbs { Verbs }
 import ./access { Customer }
 import ./debts { Payoff }
-import ./inputs { Paging }
+import ./inputs { Paging, QueryOnly }
 import ./orders { Order }
 
 pub fn add_routes(edit router: http.Router<Text>) {
@@ -16,7 +16,12 @@ pub fn add_routes(edit router: http.Router<Text>) {
 
 data Filter is http.Query { order_id: Int? = none, gate_id: Int? = none }
 
-fn list_payoffs(customer: Customer, filter: Filter, paging: Paging) -> Page<Payoff> {
+fn list_payoffs(
+  customer: Customer,
+  filter: Filter,
+  paging: Paging,
+  _: QueryOnly<Filter, Paging>,
+) -> Page<Payoff> {
   var rows = access.payoffs(customer)
   if filter.order_id is some(order_id) { rows = rows.where("order_id = {order_id}") }
   if filter.gate_id is some(gate_id) { rows = rows.where("gate_id = {gate_id}") }

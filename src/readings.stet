@@ -9,7 +9,7 @@ import server/row
 import server/verbs { Verbs }
 import ./access { Rider, User }
 import ./canals { Gate }
-import ./inputs { Paging }
+import ./inputs { Paging, QueryOnly }
 import ./ledger
 import ./rules/water { Flow, Litres, Span, WholeSecond }
 import ./bills
@@ -50,7 +50,13 @@ fn with_credits(edit tx: Tx, user: User, readings: [Reading]) -> List<Credited> 
 
 data Filter is http.Query { gate_id: Int? = none }
 
-fn list_readings(user: User, edit tx: Tx, filter: Filter, paging: Paging) -> Page<Credited> {
+fn list_readings(
+  user: User,
+  edit tx: Tx,
+  filter: Filter,
+  paging: Paging,
+  _: QueryOnly<Filter, Paging>,
+) -> Page<Credited> {
   var rows = access.readings(user)
   if filter.gate_id is some(gate_id) { rows = rows.where("gate_id = {gate_id}") }
   page = tx.page<Reading>(rows, "id", paging.page())
