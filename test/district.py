@@ -97,16 +97,16 @@ def running_server():
         server.wait()
 
 
-def load_district():
+def load_district(depth=DEPTH):
     """One long canal, where each gate has five orders to come, and another with one idle gate."""
     sql(f"""
         insert into account (name, role) select 'farmer', 'farmer' from generate_series(1, {GATES});
         insert into canal (name) values ('Main');
         insert into section (canal_id, name, capacity, above)
           select 1, 'reach', 100000, array(select generate_series(1, n - 1))
-          from generate_series(1, {DEPTH}) n;
+          from generate_series(1, {depth}) n;
         insert into gate (section_id, farmer_id, name)
-          select {DEPTH} - (n - 1) % {DEPTH}, n + 1, 'gate' from generate_series(1, {GATES}) n;
+          select {depth} - (n - 1) % {depth}, n + 1, 'gate' from generate_series(1, {GATES}) n;
         insert into water_order (gate_id, flow, starts_at, ends_at, ordered, review_at)
           select id, 100, at, at + interval '12 hours', 4320000, at + interval '12 hours'
           from gate, generate_series(0, 4) week, lateral (
@@ -114,7 +114,7 @@ def load_district():
           ) as start (at);
         insert into canal (name) values ('Other');
         insert into section (canal_id, name, capacity, above) values (2, 'reach', 1, '{{}}');
-        insert into gate (section_id, farmer_id, name) values ({DEPTH + 1}, 2, 'gate');
+        insert into gate (section_id, farmer_id, name) values ({depth + 1}, 2, 'gate');
         analyze gate, section, water_order""")
 
 

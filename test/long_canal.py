@@ -1,0 +1,7 @@
+#!/usr/bin/env python3
+"""Moves a gate, offers makeups and records a breach, among 90,000 orders along 200 sections."""
+from district import running_server
+from season import check_booked_canal
+
+with running_server():
+    check_booked_canal(depth=200, days=40)
