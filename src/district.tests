@@ -208,3 +208,7 @@ pub fn settled(world: District, order_id: Int) -> Settled {
     fault: order.text_at("fault"),
   }
 }
+
+pub fn numbers(rows: [List<Text?>]) -> List<List<Int>> {
+  rows.map(row => row.map(cell => (cell else "").to_int() else panic("each column is a number")))
+}

@@ -6,16 +6,13 @@ import random { Rng }
 import tasks
 import server/scenarios { Reply }
 import server/test_db
-import ./district { District, Farmer, add_district, add_farmer, go_to_hour, manager, set_capacity }
+import ./district { District, Farmer, add_district, add_farmer, go_to_hour, manager, numbers }
+import ./district { set_capacity }
 import ./main { with_server }
 import ./rules/pricing { Money }
 
 with scenarios
 with Keys, keys.KeyChecks = district.server_keys()
-
-fn numbers(rows: [List<Text?>]) -> List<List<Int>> {
-  rows.map(row => row.map(cell => (cell else "").to_int() else panic("each column is a number")))
-}
 
 // ## The model, which matches every reading from scratch
 

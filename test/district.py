@@ -118,7 +118,11 @@ def load_district(depth=DEPTH):
         analyze gate, section, water_order""")
 
 
-def load_makeups():
+AFTER_EACH_ORDER = f"""
+    '{NOW}'::timestamptz + (36 + week * 168) * interval '1 hour' + gate_id * interval '4 min'"""
+
+
+def load_makeups(starts_at=AFTER_EACH_ORDER):
     """Each gate's last orders were dry, and a makeup is to follow each of its next ones.
 
     The database's rules are off meanwhile, since they'd take minutes to check each row in turn.
@@ -136,10 +140,7 @@ def load_makeups():
         insert into makeup (order_id, gate_id, flow, starts_at, ends_at)
           select id, gate_id, flow, at, at + interval '10 hours'
           from (select *, rank() over (partition by gate_id order by id) - 1 as week from dry) dry,
-            lateral (
-              select '{NOW}'::timestamptz + (36 + week * 168) * interval '1 hour'
-                + gate_id * interval '4 min'
-            ) as start (at);
+            lateral (select {starts_at}) as start (at);
         alter table water_order enable trigger user;
         alter table makeup enable trigger user;
         analyze water_order, makeup""")
