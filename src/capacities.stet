@@ -25,7 +25,7 @@ fn change_capacity(manager: Manager, edit tx: Tx, id: Int, new: NewCapacity) -> 
   after = Section { ..copy before, capacity: new.capacity }
   tx.save(sections, before, after)
 
-  make_room(edit tx, [capacity.Section { id, capacity: new.capacity }])
+  make_room(edit tx, [capacity.Section { id, depth: after.above.size + 1, capacity: new.capacity }])
   after
 }
 

@@ -5,22 +5,25 @@ import ./access
 import ./rules/capacity { Booking, Route, Section }
 import ./rules/water { Flow, PositiveFlow, Run, Span }
 
-data SectionRow is Row { id: Int, capacity: Flow }
+data SectionRow is Row { id: Int, depth: Int, capacity: Flow }
 
 pub fn route_to(edit tx: Tx, gate_id: Int) -> Route {
   rows = tx.all<SectionRow>("""
-    select id, capacity from {access.sections()}
+    select id, cardinality(above) + 1 as depth, capacity from {access.sections()}
     where id in (
       select unnest(section.above || section.id)
       from {access.all_gates()} join {access.sections()} on section.id = gate.section_id
       where gate.id = {gate_id})
     """)
-  Route { gate_id, sections: rows.map(row => Section { id: row.id, capacity: row.capacity }) }
+  Route {
+    gate_id,
+    sections: rows.map(row => Section { id: row.id, depth: row.depth, capacity: row.capacity }),
+  }
 }
 
 data BookingRow is Row {
   gate_id: Int,
-  section_ids: List<Int>,
+  depth: Int,
   flow: PositiveFlow,
   starts_at: Moment,
   ends_at: Moment,
@@ -37,7 +40,7 @@ pub fn bookings_along(
 ) -> List<Booking> {
   section_ids = sections.map(section => section.id)
   rows = tx.all<BookingRow>("""
-    select run.*, section.above || section.id as section_ids
+    select run.*, reach.depth
     from (
       select gate_id, flow, starts_at, ends_at, null::bigint as makeup_id from {access.all_orders()}
       where status <> 'cancelled'
@@ -46,14 +49,17 @@ pub fn bookings_along(
       where status in ('offered', 'accepted')
     ) run
       join {access.all_gates()} on gate.id = gate_id
-      join {access.sections()} on section.id = gate.section_id
+      join (
+        select section.id, max(passed.depth) as depth
+        from {access.sections()}, unnest(section.above || section.id) with ordinality passed (id, depth)
+        where passed.id = any({section_ids}) group by section.id
+      ) reach on reach.id = gate.section_id
     where ends_at > {from} and starts_at < coalesce({until}::timestamptz, 'infinity')
-      and (section.above || section.id) && {section_ids}::bigint[]
     order by makeup_id
     """)
   rows.map(row => Booking {
     gate_id: row.gate_id,
-    section_ids: row.section_ids,
+    depth: row.depth,
     run: Run { span: Span.between(row.starts_at, row.ends_at), flow: row.flow },
     makeup_id: row.makeup_id,
   })

@@ -1,20 +1,25 @@
 // When the canals have room for a run.
 import ./water { Flow, PositiveFlow, Run, Span }
 
-pub data Section { id: Int, capacity: Flow }
+// Its `depth` counts from the source, where it's 1. Sections that are judged together are all on
+// one route, so water that passes through one of them has passed through all that are less deep.
+pub data Section { id: Int, depth: Int, capacity: Flow }
 
 // A gate, and every section that its water passes through.
 pub data Route { gate_id: Int, sections: List<Section> }
 
-// A run that's already planned, anywhere in the district. It's an order's if it has no `makeup_id`.
-pub data Booking { gate_id: Int, section_ids: List<Int>, run: Run, makeup_id: Int? = none }
+// A run that's already planned. It's an order's if it has no `makeup_id`. Its water follows the
+// sections that are being judged as far as the one at `depth`.
+pub data Booking { gate_id: Int, depth: Int, run: Run, makeup_id: Int? = none }
+
+fn Booking.passes(self, section: Section) -> Bool { section.depth <= @depth }
 
 // The flow that's booked through a section during one second.
-pub spec fn load(bookings: [Booking], section_id: Int, second: Int) -> Int {
+pub spec fn load(bookings: [Booking], section: Section, second: Int) -> Int {
   claim result >= 0
 
   bookings.sum(booking => {
-    if booking.section_ids.has(section_id) and booking.run.span.covers(second) {
+    if booking.passes(section) and booking.run.span.covers(second) {
       Int(booking.run.flow)
     } else {
       0
@@ -31,7 +36,7 @@ spec fn is_open(bookings: [Booking], gate_id: Int, second: Int) -> Bool {
 // Whether the gate is idle during this second, and each section above it can carry `flow` more.
 pub spec fn is_free(route: Route, bookings: [Booking], flow: Int, second: Int) -> Bool {
   not is_open(bookings, route.gate_id, second) and every section in route.sections {
-    load(bookings, section.id, second) + flow <= section.capacity
+    load(bookings, section, second) + flow <= section.capacity
   }
 }
 
@@ -91,16 +96,11 @@ pub fn still_standing(sections: [Section], bookings: [Booking]) -> List<Booking>
   }
 
   var kept = bookings.filter(booking => booking.makeup_id is none)
-  var loads = Loads.at_starts(sections, bookings)
-  for at, order in kept {
-    invariant loads.sections == sections and loads.has_starts_of(bookings)
-    invariant loads.counts(kept[..at])
-
-    loads.add(order)
-  }
-
+  makeups = bookings.filter(booking => booking.makeup_id is not none)
+  var loads = Loads.of(kept, sections, stretches_of(makeups))
   for at, booking in bookings {
-    invariant loads.sections == sections and loads.has_starts_of(bookings) and loads.counts(kept)
+    invariant loads.sections == sections and loads.counts(kept)
+    invariant every makeup in makeups { divides(loads.stretches, makeup.run.span) }
     invariant every one: Booking {
       kept.count(each => each == one)
         <= if one.makeup_id is none {
@@ -121,16 +121,6 @@ pub fn still_standing(sections: [Section], bookings: [Booking]) -> List<Booking>
 
     if booking.makeup_id is none or not loads.can_carry(booking) { continue }
 
-    prove every section in sections {
-      every second in booking.run.span.from..booking.run.span.to {
-        if booking.section_ids.has(section.id) {
-          load(kept, section.id, second) + booking.run.flow <= section.capacity
-        }
-      }
-    } by {
-      peaks_at_a_start(kept, section.id, loads.starts, booking.run.span.from, second)
-    }
-
     kept.push(booking)
     loads.add(booking)
   }
@@ -138,49 +128,52 @@ pub fn still_standing(sections: [Section], bookings: [Booking]) -> List<Booking>
   kept
 }
 
-// The flow through each section at each time when a booking starts, which is when a load can rise.
-// A makeup is judged by just the times in its own run, since there may be thousands of both.
-type Loads { sections: List<Section>, starts: List<Int>, flows: List<List<Int>> }
-  claim @starts.is_sorted() and @flows.size == @sections.size
-  claim every row in @flows { row.size == @starts.size }
-
-spec fn Loads.has_starts_of(self, bookings: [Booking]) -> Bool {
-  every booking in bookings { @starts.has(booking.run.span.from) }
-}
+// The peak flow through each section, in each stretch of time in which no makeup starts or ends. A
+// makeup adds the same flow to all of a stretch, so this doesn't grow with the number of orders.
+type Loads { sections: List<Section>, stretches: List<Span>, peaks: List<List<Int>> }
+  claim are_in_order(@stretches) and @peaks.size == @sections.size
+  claim every row in @peaks { row.size == @stretches.size }
 
 spec fn Loads.counts(self, bookings: [Booking]) -> Bool {
   every i, section in @sections {
-    every j, start in @starts { @flows[i][j] == load(bookings, section.id, start) }
+    every j, stretch in @stretches {
+      @peaks[i][j] == peak(bookings, section, stretch.from, stretch.to)
+    }
   }
 }
 
-// None of the bookings is counted until it's added.
-fn Loads.at_starts(sections: [Section], bookings: [Booking]) -> Loads {
-  claim result.sections == sections and result.has_starts_of(bookings) and result.counts([])
+fn Loads.of(bookings: [Booking], sections: [Section], stretches: [Span]) -> Loads {
+  proved require are_in_order(stretches)
+  claim result.sections == sections and result.stretches == stretches and result.counts(bookings)
 
-  starts = bookings.map(booking => booking.run.span.from).sorted()
-  Loads { sections, starts, flows: List.filled(sections.size, List.filled(starts.size, 0)) }
+  changes = changes_of(bookings)
+  Loads {
+    sections,
+    stretches,
+    peaks: sections.map(section => peaks_in(section, changes, stretches)),
+  }
 }
 
-fn Loads.starts_before(self, second: Int) -> Size {
-  claim result <= @starts.size and every j, start in @starts { (j < result) == (start < second) }
+fn Loads.count_before(self, second: Int) -> Size {
+  claim result <= @stretches.size
+  claim every j, stretch in @stretches { (j < result) == (stretch.from < second) }
 
-  @starts.partition_point(start => start < second)
+  @stretches.partition_point(stretch => stretch.from < second)
 }
 
 fn Loads.add(edit self, booking: Booking) {
-  claim @sections == old @sections and @starts == old @starts
+  claim @sections == old @sections and @stretches == old @stretches
   claim every i, section in @sections {
-    every j, start in @starts {
-      @flows[i][j] == (old @flows)[i][j] + load([booking], section.id, start)
+    every j, stretch in @stretches {
+      @peaks[i][j] == (old @peaks)[i][j] + load([booking], section, stretch.from)
     }
   }
 
-  (first, end) = (@starts_before(booking.run.span.from), @starts_before(booking.run.span.to))
+  (first, end) = (@count_before(booking.run.span.from), @count_before(booking.run.span.to))
   for at, section in @sections {
-    invariant every i in at..@sections.size { @flows[i] == (old @flows)[i] }
+    invariant every i in at..@sections.size { @peaks[i] == (old @peaks)[i] }
 
-    if booking.section_ids.has(section.id) { raise(edit @flows[at], first, end, booking.run.flow) }
+    if booking.passes(section) { raise(edit @peaks[at], first, end, booking.run.flow) }
   }
 }
 
@@ -195,45 +188,22 @@ fn raise(edit flows: List<Int>, first: Size, end: Size, by: Flow) {
 
 fn Loads.can_carry(self, booking: Booking) -> Bool {
   claim result == every i, section in @sections {
-    every j, start in @starts {
-      if booking.section_ids.has(section.id) and booking.run.span.covers(start) {
-        @flows[i][j] + booking.run.flow <= section.capacity
+    every j, stretch in @stretches {
+      if booking.passes(section) and booking.run.span.covers(stretch.from) {
+        @peaks[i][j] + booking.run.flow <= section.capacity
       }
     }
   }
 
-  (first, end) = (@starts_before(booking.run.span.from), @starts_before(booking.run.span.to))
+  (first, end) = (@count_before(booking.run.span.from), @count_before(booking.run.span.to))
   for i, section in @sections {
-    if not booking.section_ids.has(section.id) { continue }
+    if not booking.passes(section) { continue }
 
     room = section.capacity - booking.run.flow
-    if @flows[i][first..end].any(flow => flow > room) { return false }
+    if @peaks[i][first..end].any(flow => flow > room) { return false }
   }
 
   true
-}
-
-// The load at this second is no more than it was at one of the `starts` since `from`.
-proof fn peaks_at_a_start(
-  bookings: [Booking],
-  section_id: Int,
-  starts: [Int],
-  from: Int,
-  second: Int,
-) {
-  decreases second - from
-  require from <= second and starts.has(from)
-  require every booking in bookings { starts.has(booking.run.span.from) }
-  claim any start in starts {
-    from <= start <= second
-      and load(bookings, section_id, second) <= load(bookings, section_id, start)
-  }
-
-  if not starts.has(second) {
-    // Whatever runs in this second was already running in the one before.
-    prove load(bookings, section_id, second) <= load(bookings, section_id, second - 1)
-    peaks_at_a_start(bookings, section_id, starts, from, second - 1)
-  }
 }
 
 // Whether `others` are all orders or `older` makeups, and at some time leave this one no room in a
@@ -246,10 +216,9 @@ spec fn crowds_out(
 ) -> Bool {
   (every other in others { other.makeup_id is none or older.has(other) })
     and any section in sections {
-      makeup.section_ids.has(section.id)
-        and any second in makeup.run.span.from..makeup.run.span.to {
-          load(others, section.id, second) + makeup.run.flow > section.capacity
-        }
+      makeup.passes(section) and any second in makeup.run.span.from..makeup.run.span.to {
+        load(others, section, second) + makeup.run.flow > section.capacity
+      }
     }
 }
 
@@ -257,9 +226,9 @@ spec fn crowds_out(
 spec fn is_safe_for_makeups(section: Section, bookings: [Booking]) -> Bool {
   every booking in bookings {
     booking.makeup_id is none
-      or not booking.section_ids.has(section.id)
+      or not booking.passes(section)
       or every second in booking.run.span.from..booking.run.span.to {
-        load(bookings, section.id, second) <= section.capacity
+        load(bookings, section, second) <= section.capacity
       }
   }
 }
@@ -301,9 +270,17 @@ fn busy_times(route: Route, bookings: [Booking], flow: PositiveFlow) -> List<Spa
     is_in(result, second) == not is_free(route, bookings, flow, second)
   }
 
-  var busy = times_open(route.gate_id, bookings)
+  (changes, stretches) = (changes_of(bookings), stretches_of(bookings))
+  var is_full = List.filled(stretches.size, false)
   for section in route.sections {
-    busy.append(times_above(changes_in(section.id, bookings), section.capacity - flow))
+    for j, most in peaks_in(section, changes, stretches) {
+      if most > section.capacity - flow { is_full[j] = true }
+    }
+  }
+
+  var busy = times_open(route.gate_id, bookings)
+  for j, stretch in stretches {
+    if is_full[j] { busy.push(stretch) }
   }
 
   busy
@@ -315,11 +292,42 @@ fn times_open(gate_id: Int, bookings: [Booking]) -> List<Span> {
   bookings.filter(booking => booking.gate_id == gate_id).map(booking => booking.run.span)
 }
 
-// A step up or down in a section's load.
-data Change { at: Int, by: Int }
+spec fn are_in_order(stretches: [Span]) -> Bool {
+  every i in 0..stretches.size {
+    every j in i + 1..stretches.size { stretches[i].to <= stretches[j].from }
+  }
+}
 
-spec fn level(changes: [Change], second: Int) -> Int {
-  changes.sum(change => if change.at <= second { change.by } else { 0 })
+// Whether `span` is made up of whole stretches.
+spec fn divides(stretches: [Span], span: Span) -> Bool {
+  (every second in span.from..span.to { is_in(stretches, second) }) and every stretch in stretches {
+    not (stretch.from < span.from < stretch.to) and not (stretch.from < span.to < stretch.to)
+  }
+}
+
+// Cuts up time wherever one of the bookings starts or ends.
+fn stretches_of(bookings: [Booking]) -> List<Span> {
+  claim are_in_order(result) and every booking in bookings { divides(result, booking.run.span) }
+
+  var cuts = bookings.map(each => each.run.span.from) + bookings.map(each => each.run.span.to)
+  cuts.sort()
+  var stretches = List<Span>()
+  for i in 1..cuts.size {
+    if cuts[i - 1] < cuts[i] { stretches.push(Span { from: cuts[i - 1], to: cuts[i] }) }
+  }
+
+  stretches
+}
+
+// A step up or down in the load of each section as far as `depth`.
+data Change { at: Int, depth: Int, by: Int }
+
+fn Change.by_in(self, section: Section) -> Int {
+  if section.depth <= @depth { @by } else { 0 }
+}
+
+spec fn level(changes: [Change], section: Section, second: Int) -> Int {
+  changes.sum(change => if change.at <= second { change.by_in(section) } else { 0 })
 }
 
 spec fn is_in_order(changes: [Change]) -> Bool {
@@ -328,41 +336,56 @@ spec fn is_in_order(changes: [Change]) -> Bool {
   }
 }
 
-fn changes_in(section_id: Int, bookings: [Booking]) -> List<Change> {
-  claim every second: Int { level(result, second) == load(bookings, section_id, second) }
-  claim is_in_order(result) and result.sum(change => change.by) == 0
+fn changes_of(bookings: [Booking]) -> List<Change> {
+  claim is_in_order(result)
+  claim every section: Section {
+    every second: Int {
+      level(result, section, second) == load(bookings, section, second)
+    }
+  }
 
   var changes = List<Change>()
+  changes.reserve(2 * bookings.size)
   for booking in bookings {
-    invariant changes.sum(change => change.by) == 0
-
-    if booking.section_ids.has(section_id) {
-      changes.push(Change { at: booking.run.span.from, by: booking.run.flow })
-      changes.push(Change { at: booking.run.span.to, by: -booking.run.flow })
-    }
+    Booking { depth, run, .. } = booking
+    changes.push(Change { at: run.span.from, depth, by: run.flow })
+    changes.push(Change { at: run.span.to, depth, by: -run.flow })
   }
 
   changes.sort_by_int(change => change.at)
   changes
 }
 
-fn times_above(changes: [Change], limit: Flow) -> List<Span> {
-  proved require is_in_order(changes) and changes.sum(change => change.by) == 0
-  claim every second: Int { is_in(result, second) == (level(changes, second) > limit) }
+spec fn peak(bookings: [Booking], section: Section, from: Int, to: Int) -> Int {
+  decreases max(to - from, 0)
 
-  var spans = List<Span>(), total = 0
-  for i, change in changes {
-    invariant total == changes[..i].sum(each => each.by)
-    invariant every second: Int {
-      is_in(spans, second)
-        == ((i == changes.size or second < changes[i].at) and level(changes, second) > limit)
+  if to <= from {
+    0
+  } else {
+    max(peak(bookings, section, from, to - 1), load(bookings, section, to - 1))
+  }
+}
+
+// The most that the section carries during each of the stretches.
+fn peaks_in(section: Section, changes: [Change], stretches: [Span]) -> List<Int> {
+  proved require is_in_order(changes) and are_in_order(stretches)
+
+  var peaks = List<Int>(), done = 0, total = 0
+  peaks.reserve(stretches.size)
+  for stretch in stretches {
+    var second = stretch.from, most = 0
+    while second < stretch.to {
+      while done < changes.size and changes[done].at <= second {
+        total += changes[done].by_in(section)
+        done += 1
+      }
+
+      most = max(most, total)
+      second = if done < changes.size { min(changes[done].at, stretch.to) } else { stretch.to }
     }
 
-    total += change.by
-    if total > limit and changes.get(i + 1) is some(next) and change.at < next.at {
-      spans.push(Span { from: change.at, to: next.at })
-    }
+    peaks.push(most)
   }
 
-  spans
+  peaks
 }

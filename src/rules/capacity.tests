@@ -4,12 +4,15 @@ fn run(from: Int, to: Int, flow: PositiveFlow) -> Run { Run { span: Span { from,
 fn route() -> Route {
   Route {
     gate_id: 1,
-    sections: [Section { id: 1, capacity: 150 }, Section { id: 2, capacity: 100 }],
+    sections: [
+      Section { id: 1, depth: 1, capacity: 150 },
+      Section { id: 2, depth: 2, capacity: 100 },
+    ],
   }
 }
 
 fn upstream(from: Int, to: Int, flow: PositiveFlow) -> Booking {
-  Booking { gate_id: 2, section_ids: [1], run: run(from, to, flow) }
+  Booking { gate_id: 2, depth: 1, run: run(from, to, flow) }
 }
 
 test "a section may be filled exactly, and no further" {
@@ -24,7 +27,7 @@ test "runs that only touch don't add up" {
 }
 
 test "a gate takes one run at a time, however small" {
-  own = Booking { gate_id: 1, section_ids: [1, 2], run: run(3, 8, 1) }
+  own = Booking { gate_id: 1, depth: 2, run: run(3, 8, 1) }
   expect first_opening(route(), [own], run(0, 4, 1)) == Span { from: 8, to: 12 }
 }
 
@@ -34,24 +37,24 @@ test "an opening passes over a gap that's too short" {
 }
 
 test "another branch's water doesn't count" {
-  elsewhere = Booking { gate_id: 3, section_ids: [7], run: run(0, 10, 500) }
+  elsewhere = Booking { gate_id: 3, depth: 0, run: run(0, 10, 500) }
   expect has_room(route(), [elsewhere], run(0, 10, 100))
 }
 
 test "a smaller section keeps every order, and the earliest makeups that still fit" {
   bookings = [
-    Booking { gate_id: 3, section_ids: [1], run: run(0, 10, 30), makeup_id: 1 },
-    Booking { gate_id: 4, section_ids: [1], run: run(9, 20, 30), makeup_id: 2 },
-    Booking { gate_id: 5, section_ids: [1], run: run(9, 20, 10), makeup_id: 3 },
+    Booking { gate_id: 3, depth: 1, run: run(0, 10, 30), makeup_id: 1 },
+    Booking { gate_id: 4, depth: 1, run: run(9, 20, 30), makeup_id: 2 },
+    Booking { gate_id: 5, depth: 1, run: run(9, 20, 10), makeup_id: 3 },
     upstream(5, 15, 60),
     upstream(20, 30, 150),
   ]
-  kept = still_standing([Section { id: 1, capacity: 100 }], bookings)
+  kept = still_standing([Section { id: 1, depth: 1, capacity: 100 }], bookings)
   expect kept.map(booking => booking.gate_id) == [2, 2, 3, 5]
 }
 
-fn makeup(id: Int, section_ids: [Int], flow: PositiveFlow) -> Booking {
-  Booking { gate_id: 10 + id, section_ids, run: run(0, 10, flow), makeup_id: id }
+fn makeup(id: Int, depth: Int, flow: PositiveFlow) -> Booking {
+  Booking { gate_id: 10 + id, depth, run: run(0, 10, flow), makeup_id: id }
 }
 
 fn makeups_kept(sections: [Section], bookings: [Booking]) -> List<Int> {
@@ -60,12 +63,11 @@ fn makeups_kept(sections: [Section], bookings: [Booking]) -> List<Int> {
 
 test "a makeup that one section can't carry takes no room in another" {
   sections = each(route().sections, route().sections.reversed())
-  expect makeups_kept(sections, [makeup(1, [1, 2], 101), makeup(2, [1], 150)]) == [2]
-  expect makeups_kept(sections, [makeup(1, [1], 100), makeup(2, [1, 2], 60), makeup(3, [1, 2], 50)])
-    == [1, 3]
+  expect makeups_kept(sections, [makeup(1, 2, 101), makeup(2, 1, 150)]) == [2]
+  expect makeups_kept(sections, [makeup(1, 1, 100), makeup(2, 2, 60), makeup(3, 2, 50)]) == [1, 3]
 }
 
 test "a makeup isn't dropped for a section that it doesn't pass through" {
-  too_large = Booking { gate_id: 1, section_ids: [1, 2], run: run(0, 10, 120) }
-  expect makeups_kept(route().sections, [too_large, makeup(1, [1], 30)]) == [1]
+  too_large = Booking { gate_id: 1, depth: 2, run: run(0, 10, 120) }
+  expect makeups_kept(route().sections, [too_large, makeup(1, 1, 30)]) == [1]
 }

@@ -26,7 +26,7 @@ pub fn plan(
   claim if result is some(run) {
     every section in route.sections {
       every second in run.span.from..run.span.to {
-        capacity.load(bookings, section.id, second) + run.flow <= section.capacity
+        capacity.load(bookings, section, second) + run.flow <= section.capacity
       }
     }
   }

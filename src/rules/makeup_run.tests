@@ -7,9 +7,9 @@ fn tally(delivered: Litres, turned_away: Litres, paid_off: Litres = 0) -> Tally 
 
 // The gate's one section carries 15 L/s, of which 10 are booked from second 50 to second 200.
 fn planned(owed: Tally, flow: PositiveFlow) -> Span? {
-  route = Route { gate_id: 1, sections: [Section { id: 1, capacity: 15 }] }
+  route = Route { gate_id: 1, sections: [Section { id: 1, depth: 1, capacity: 15 }] }
   run = Run { span: Span { from: 50, to: 200 }, flow: 10 }
-  plan(owed, flow, 0, route, [Booking { gate_id: 2, section_ids: [1], run }]).map(each => each.span)
+  plan(owed, flow, 0, route, [Booking { gate_id: 2, depth: 1, run }]).map(each => each.span)
 }
 
 test planned {
