@@ -638,6 +638,21 @@ pub Migrations is db.Schema {
             and (new.flow <> asked_flow or new.starts_at < asked_not_before))
         """,
     ),
+
+    db.step(
+      "index_order_times",
+      """
+        create index concurrently if not exists order_times on water_order
+          using gist (tstzrange(starts_at, ends_at))
+        """,
+    ),
+    db.step(
+      "index_makeup_times",
+      """
+        create index concurrently if not exists makeup_times on makeup
+          using gist (tstzrange(starts_at, ends_at))
+        """,
+    ),
   ]
 }
 

@@ -5,7 +5,6 @@ import server/db { Tx }
 import server/row
 import ./access
 import ./orders { Order }
-import ./rules/makeup_run
 import ./rules/water { Litres, PositiveFlow, Run, Span }
 import ./schedule
 import ./rules/capacity { Section }
@@ -53,9 +52,7 @@ pub fn usual_start(now: Moment) -> Moment { (now + 12h).round_up(1h) }
 pub fn offer(edit tx: Tx, order: Order, soonest: Moment) -> Makeup? {
   flow = order.asked_flow else order.flow
   not_before = max(soonest, order.asked_not_before else soonest)
-  route = schedule.route_to(edit tx, order.gate_id)
-  bookings = schedule.bookings_along(edit tx, route.sections, not_before, until: none)
-  run = try makeup_run.plan(order.tally(), flow, not_before.seconds(), route, bookings)
+  run = try schedule.plan_makeup(edit tx, order.gate_id, order.tally(), flow, not_before)
   tx.execute_one<Makeup>("""
     insert into {access.all_makeups()} (order_id, gate_id, flow, starts_at, ends_at)
     values ({order.id}, {order.gate_id}, {run.flow}, {run.span.starts_at()}, {run.span.ends_at()})
@@ -90,7 +87,7 @@ pub fn end_at(edit tx: Tx, makeup: Makeup, second: Int) -> ignorable Makeup {
 
 // Stops the makeups that the sections no longer have room for, and returns the ids of their orders.
 pub fn stop_over_capacity(edit tx: Tx, sections: [Section], now: Moment) -> List<Int> {
-  bookings = schedule.bookings_along(edit tx, sections, now, until: none)
+  bookings = schedule.bookings_during_makeups(edit tx, sections, now)
   kept = Set.of(capacity.still_standing(sections, bookings).filter_map(each => each.makeup_id))
   dropped = bookings.filter_map(each => each.makeup_id).filter(id => not kept.has(id))
 
