@@ -653,6 +653,63 @@ pub Migrations is db.Schema {
           using gist (tstzrange(starts_at, ends_at))
         """,
     ),
+
+    // These three say what they did, but no longer sort a row for each run in each of its sections.
+    // The last is `new_run_leaves_makeups_room`, for the sections that a moved gate has joined.
+    db_rules.on_insert("makeup_has_room_2", "makeup", new_run_leaves_makeups_room),
+    db_rules.on_insert("order_leaves_makeups_room_2", "water_order", new_run_leaves_makeups_room),
+    db_rules.on_update(
+      "move_leaves_makeups_room_2",
+      "gate",
+      """
+        new.section_id = old.section_id or not exists (
+          with judged as (
+            select id, cardinality(above) as depth, capacity from section
+            where id in (
+              select unnest(above || id) from section where id = new.section_id
+              except
+              select unnest(above || id) from section where id = old.section_id)),
+          reach as (
+            select section.id, max(judged.depth) as depth
+            from section, unnest(section.above || section.id) passed (id)
+              join judged on judged.id = passed.id
+            group by section.id),
+          step as materialized (
+            select edge.at, reach.depth, edge.sign * run.flow::int as flow, edge.sign * run.makeups as makeups
+            from (
+              select gate_id, flow, starts_at, ends_at, 0 as makeups from water_order
+              where status <> 'cancelled'
+              union all
+              select gate_id, flow, starts_at, ends_at, 1 from makeup
+              where status in ('offered', 'accepted')
+            ) run
+              join gate on gate.id = run.gate_id join reach on reach.id = gate.section_id,
+              lateral (values (run.starts_at, 1), (run.ends_at, -1)) edge (at, sign)
+            where tstzrange(run.starts_at, run.ends_at) && (
+              select range_agg(tstzrange(makeup.starts_at, makeup.ends_at) * during.span)
+              from makeup, tstzrange(now() + interval '5 minutes', null) during (span)
+              where makeup.status in ('offered', 'accepted')
+                and tstzrange(makeup.starts_at, makeup.ends_at) && during.span)),
+          narrow as materialized (
+            select judged.depth, judged.capacity from judged where judged.capacity < (
+              select max(level.flow) from (
+                select sum(step.flow) over (order by step.at) as flow,
+                  sum(step.makeups) over (order by step.at) as makeups
+                from step
+              ) level
+              where level.makeups > 0))
+          select from narrow where exists (
+            select from (
+              select sum(step.flow) over (order by step.at) as flow,
+                sum(step.makeups) over (order by step.at) as makeups
+              from step where step.depth >= narrow.depth
+            ) level
+            where level.makeups > 0 and level.flow > narrow.capacity))
+        """,
+    ),
+    db_rules.drop("makeup_has_room"),
+    db_rules.drop("order_leaves_makeups_room"),
+    db_rules.drop("move_leaves_makeups_room"),
   ]
 }
 
@@ -685,4 +742,55 @@ const makeups_fit_during_new_run: Literal = """
           where own_gate.id = new.gate_id)
     ) level join section on section.id = level.section_id
     where level.makeups > 0 and level.flow > section.capacity)
+  """
+
+// The same rule, which can't be edited either. Each run that's beside a makeup steps the load up
+// and down once, in the gate's sections as far as its `depth`. A section is then added up by
+// itself, and only if it's too narrow for the most that all of those runs come to.
+const new_run_leaves_makeups_room: Literal = """
+  not exists (
+    select from makeup
+    where status in ('offered', 'accepted') and ends_at > new.starts_at and starts_at < new.ends_at
+  ) or not exists (
+    with judged as (
+      select id, cardinality(above) as depth, capacity from section
+      where id in (
+        select unnest(own.above || own.id)
+        from gate join section own on own.id = gate.section_id where gate.id = new.gate_id)),
+    reach as (
+      select section.id, max(judged.depth) as depth
+      from section, unnest(section.above || section.id) passed (id)
+        join judged on judged.id = passed.id
+      group by section.id),
+    step as materialized (
+      select edge.at, reach.depth, edge.sign * run.flow::int as flow, edge.sign * run.makeups as makeups
+      from (
+        select gate_id, flow, starts_at, ends_at, 0 as makeups from water_order
+        where status <> 'cancelled'
+        union all
+        select gate_id, flow, starts_at, ends_at, 1 from makeup
+        where status in ('offered', 'accepted')
+      ) run
+        join gate on gate.id = run.gate_id join reach on reach.id = gate.section_id,
+        lateral (values (run.starts_at, 1), (run.ends_at, -1)) edge (at, sign)
+      where tstzrange(run.starts_at, run.ends_at) && (
+        select range_agg(tstzrange(makeup.starts_at, makeup.ends_at) * during.span)
+        from makeup, tstzrange(new.starts_at, new.ends_at) during (span)
+        where makeup.status in ('offered', 'accepted')
+          and tstzrange(makeup.starts_at, makeup.ends_at) && during.span)),
+    narrow as materialized (
+      select judged.depth, judged.capacity from judged where judged.capacity < (
+        select max(level.flow) from (
+          select sum(step.flow) over (order by step.at) as flow,
+            sum(step.makeups) over (order by step.at) as makeups
+          from step
+        ) level
+        where level.makeups > 0))
+    select from narrow where exists (
+      select from (
+        select sum(step.flow) over (order by step.at) as flow,
+          sum(step.makeups) over (order by step.at) as makeups
+        from step where step.depth >= narrow.depth
+      ) level
+      where level.makeups > 0 and level.flow > narrow.capacity))
   """

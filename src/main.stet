@@ -28,6 +28,9 @@ claim before db.Db.write() inside db.change, settlement.review_when_due, terms.s
   access.take_turn(_) returned _
 }
 
+// How long a change may work between two statements.
+const longest_compute = 10s
+
 fn add_routes(edit router: http.Router<Text>) {
   accounts.add_routes(edit router)
   canals.add_routes(edit router)
@@ -35,14 +38,18 @@ fn add_routes(edit router: http.Router<Text>) {
   payoffs.add_routes(edit router)
 
   // These work through all of a canal's bookings or debts, a gate's readings or a month's bills.
-  router.with(http.Options { cpu: 10s }, group => {
+  router.with(http.Options { cpu: longest_compute }, group => {
     orders.add_routes(edit group)
     readings.add_routes(edit group)
     makeups.add_routes(edit group)
-    capacities.add_routes(edit group)
-    moves.add_routes(edit group)
     terms.add_routes(edit group)
     bills.add_routes(edit group)
+  })
+
+  // These hold every order that runs beside a makeup. They take turns, so only one does at a time.
+  router.with(http.Options { cpu: longest_compute, memory: 2 << 30 }, group => {
+    capacities.add_routes(edit group)
+    moves.add_routes(edit group)
   })
 
   router.background(settlement.review_when_due)
@@ -67,6 +74,7 @@ fn main() {
 
   // Changes take turns (`access.take_turn`), and each has to see what was saved while it waited.
   var opened = db.open_from_settings(db.all_read_committed())
+  opened.idle_transaction_timeout = longest_compute
   opened.migrate<database.Migrations>()
 
   // Up to four cores serve requests. They share what's created above, and the database's

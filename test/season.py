@@ -73,21 +73,22 @@ def head_peak():
 
 
 def check_crowded_canal(depth, days):
-    """No order or section can be passed over here. Each section is smaller than the one above it,
+    """No order or section can be passed over here. Each section is sized for the gates that it feeds,
     and there are offers all through the season."""
     load_district(depth)
     load_makeups(f"""
         '{SEASON + 12 * HOUR}'::timestamptz
           + ((gate_id + week * {days // DRY_DAYS}) % {days} * 86400 + gate_id * 43) * interval '1 s'""")
     load_season(days)
+    narrowest = 100 * GATES // depth + 1000
     sql(f"""
         alter table section disable trigger user;
-        update section set capacity = 100000 - 400 * id where canal_id = 1;
+        update section set capacity = {narrowest} + 20 * {GATES // depth} * ({depth} - id) where canal_id = 1;
         alter table section enable trigger user""")
     start = SEASON + 24 * HOUR
 
     # This one needs all of the last section, so it has to wait for the end of the season.
-    widest = {"order_id": add_debt(add_gate(depth), 100000 - 400 * depth), "not_before": start}
+    widest = {"order_id": add_debt(add_gate(depth), narrowest), "not_before": start}
     offer = timed("an offer after the whole season", "POST", "/makeups", widest)
     assert sql(f"""
         select max(ends_at) = '{offer["starts_at"]}'
@@ -113,7 +114,8 @@ def check_crowded_canal(depth, days):
     timed("a move among the offers", "PUT", f"/gates/{flooded}/section", {"section_id": depth})
     assert sql("select id from makeup where status = 'withdrawn' order by 1") == in_the_way
 
-    timed("a cut that leaves room for some", "PUT", "/sections/1/capacity", {"capacity": 21000})
-    assert 20900 < head_peak() <= 21000
+    capacity = head_peak() - 200
+    timed("a cut that leaves room for some", "PUT", "/sections/1/capacity", {"capacity": capacity})
+    assert capacity - 100 < head_peak() <= capacity
     timed("a breach", "PUT", "/sections/1/capacity", {"capacity": 0})
     assert count_offers() == 0
