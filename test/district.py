@@ -71,6 +71,10 @@ def sql(statement):
     return subprocess.run(command, check=True, stdout=subprocess.PIPE, text=True).stdout.strip()
 
 
+def count_offers():
+    return int(sql("select count(*) from makeup where status = 'offered'"))
+
+
 def wait_for(what, seconds, is_done):
     began = time.monotonic()
     while not is_done():

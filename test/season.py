@@ -1,6 +1,6 @@
 """What the scripts about heavily booked canals share."""
 from district import DRY_DAYS, GATES, HOUR, NOW, OTHER_GATE
-from district import call, load_district, load_makeups, sql, timed, wait_for
+from district import call, count_offers, load_district, load_makeups, sql, timed, wait_for
 
 SEASON = NOW + 40 * 24 * HOUR
 
@@ -16,10 +16,6 @@ def load_season(days):
           where id <= {GATES};
         alter table water_order enable trigger user;
         analyze water_order""")
-
-
-def count_offers():
-    return int(sql("select count(*) from makeup where status = 'offered'"))
 
 
 def check_short_order_is_offered(gate_id):

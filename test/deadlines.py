@@ -1,0 +1,33 @@
+"""What the scripts about orders that reach their deadline share."""
+import datetime as dt
+import time
+
+from district import HOUR, call, sql
+
+
+def set_terms():
+    assert call("PUT", "/canals/1/terms", {"shortest_makeup": 30, "payoff_price": 50})[0] == 200
+
+
+def reach_deadline(first_gate, last_gate):
+    """These gates each have an order of 40 L/s for the same six hours. At gate 1 and every tenth
+    after it, all but ten minutes were read. This returns when riders' 24 hours are up."""
+    deadline = dt.datetime.now(dt.timezone.utc).replace(microsecond=0) + dt.timedelta(seconds=4)
+    ends_at = deadline - 24 * HOUR
+    sql(f"""
+        with placed as (
+          insert into water_order (gate_id, flow, starts_at, ends_at, ordered, delivered, review_at)
+          select id, 40, '{ends_at - 6 * HOUR}', '{ends_at}', 864000,
+            case when id % 10 = 1 then 840000 else 0 end, '{deadline}'
+          from gate where id between {first_gate} and {last_gate} order by id returning *),
+        recorded as (
+          insert into reading (gate_id, starts_at, ends_at, flow, turned_away_flow, measured, recorded_by)
+          select gate_id, starts_at, ends_at - interval '10 min', 40, 0, delivered, 1
+          from placed where delivered > 0 returning *)
+        insert into credit select recorded.id, placed.id, measured, 0
+          from placed join recorded using (gate_id)""")
+    time.sleep(max(deadline.timestamp() - time.time(), 0))
+
+
+def count_payoffs():
+    return int(sql("select count(*) from payoff where litres = 24000 and amount = 1.20"))

@@ -1,0 +1,17 @@
+#!/usr/bin/env python3
+"""Orders reach their deadlines while 6,000 makeups are being offered again."""
+from deadlines import count_payoffs, reach_deadline, set_terms
+from district import GATES
+from district import count_offers, load_district, load_makeups, running_server, timed, wait_for
+
+with running_server():
+    load_district()
+    set_terms()
+    load_makeups()
+    timed("a breach", "PUT", "/sections/1/capacity", {"capacity": 0})
+    timed("its repair", "PUT", "/sections/1/capacity", {"capacity": 100000})
+    wait_for("the first new offer", 30, lambda: count_offers() > 0)
+    reach_deadline(1, 1)
+    wait_for("the payoff", 30, lambda: count_payoffs() == 1)
+    reach_deadline(2, GATES)
+    wait_for("the payoffs among 1,999 more orders", 30, lambda: count_payoffs() == 200)
