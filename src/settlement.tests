@@ -1,7 +1,10 @@
 import keys
+import random
+import sql
 import server/scenarios { kill, start }
-import ./district { District, add_district, go_to_hour, litres }
-import ./main { with_server }
+import server/test_db
+import ./district { District, add_district, go_to_hour, litres, numbers }
+import ./main { with_server, with_server_after }
 
 with scenarios
 with Keys, keys.KeyChecks = district.server_keys()
@@ -62,5 +65,48 @@ test "an order that's filled early is settled when its hours end, and a cancelle
     expect verdict(world, id) == "nobody 0"
     go_to_hour(99)
     expect verdict(world, cancelled) == "cancelled"
+  })
+}
+
+// As each offer is made, this notes how many orders, makeups and small debts are behind the clock.
+const note_what_waits: Sql = """
+  create table held_up (count bigint);
+  create function note_held_up() returns trigger language plpgsql as $$ begin
+    insert into held_up select count(*) from (
+      select from water_order where status = 'booked' and ends_at + interval '24 hours' <= now()
+      union all
+      select from makeup where status = 'offered' and starts_at <= now()
+        or status = 'accepted' and ends_at + interval '24 hours' <= now()
+      union all
+      select from water_order, canal
+      where status = 'settled'
+        and ordered - delivered - turned_away - paid_off between 1 and flow * 60 * shortest_makeup - 1
+    ) waiting;
+    return null;
+  end $$;
+  create trigger note_held_up after insert on makeup for each row execute function note_held_up()
+  """
+
+test "no offer is made while anything else that has come due is waiting" {
+  seed = each(0..4)
+  with_server_after([note_what_waits], () => {
+    world = add_district()
+    var rng = random.new(u64(seed)), small = 0
+    for i in 0..12 {
+      (from, hours) = (rng.below(20), 1 + rng.below(2))
+      _ = district.add_farmer("farmer{i}", world.head).order(10, from, from + hours)
+      if hours == 1 { small += 1 }
+    }
+
+    // About half settle at first. Later, the rest do as these offers lapse, or their runs finish.
+    go_to_hour(35)
+    for n in numbers(test_db.rows("select id from makeup order by id")) {
+      if rng.below(3) > 0 { _ = district.manager().post("/makeups/{n[0]}/accept", "") }
+    }
+
+    _ = district.set_terms(world.main, 61, 50.00)
+    go_to_hour(100)
+    expect numbers(test_db.rows("select max(count) from held_up")) == [[0]]
+    expect numbers(test_db.rows("select count(*) from payoff")) == [[small]]
   })
 }
