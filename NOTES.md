@@ -64,6 +64,8 @@ Volumes are in litres, flows in litres a second, and months in UTC.
 - An order is settled once its hours are over and it's filled or wholly read, or else 24 hours
   later. A makeup is finished in the same way, and counts as filled once nothing is owed. Later
   readings still change what's owed.
+- Even when 2,000 orders reach their deadline together, within 30 seconds they're all settled, in the
+  reports, and paid off if they're small. Offers may take longer, and never hold any of that up.
 - An offer is at the order's flow, in the first opening from 12 hours ahead, rounded up to the hour.
   If a section is too small for that flow, it's tried again each hour. It doesn't drop its flow
   unless someone asks for a lower one.

@@ -74,8 +74,8 @@ fn main() {
 
   // Changes take turns (`access.take_turn`), and each has to see what was saved while it waited.
   var opened = db.open_from_settings(db.all_read_committed())
-  opened.idle_transaction_timeout = longest_compute
   opened.migrate<database.Migrations>()
+  opened.idle_transaction_timeout = longest_compute
 
   // Up to four cores serve requests. They share what's created above, and the database's
   // connections. Each has its own copy of anything that's created inside this call

@@ -44,6 +44,12 @@ pub fn latest(edit tx: Tx, order_id: Int) -> Makeup? {
   )
 }
 
+pub data OrderId is Row { order_id: Int }
+
+pub fn orders_with_open() -> sql.Rows<OrderId> {
+  "select order_id from {access.all_makeups()} where status in ('offered', 'accepted')"
+}
+
 // This leaves the farmer time to answer, and the riders time to plan.
 pub fn usual_start(now: Moment) -> Moment { (now + 12h).round_up(1h) }
 

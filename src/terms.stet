@@ -30,7 +30,7 @@ fn change_terms(manager: Manager, edit tx: Tx, id: Int, terms: Terms) -> Canal {
 
 // New terms can make years of debts small, and other changes mustn't wait for all of those. So this
 // many are looked at in each turn. They have a job of their own, since the one that reviews orders
-// takes them one by one, and behind any offers that it has yet to make.
+// would take them one by one, and behind any offers that it has yet to make.
 const debts_per_turn = 2000
 
 // Pays off the small debts of a gate that has just joined the canal. If it has more debts than a

@@ -2,7 +2,7 @@
 import datetime as dt
 import time
 
-from district import HOUR, call, sql
+from district import GATES, HOUR, call, load_district, sql, wait_for
 
 
 def set_terms():
@@ -31,3 +31,19 @@ def reach_deadline(first_gate, last_gate):
 
 def count_payoffs():
     return int(sql("select count(*) from payoff where litres = 24000 and amount = 1.20"))
+
+
+def is_all_settled():
+    reports = [call("GET", "/owed")[1]["items"][0], call("GET", "/canals/1/owed")[1]]
+    return (
+        all(report["owed"] == 1555200000 for report in reports)
+        and sql("select count(*) from water_order where status = 'settled'") == str(GATES)
+        and count_payoffs() == 200
+    )
+
+
+def settle_together():
+    load_district()
+    set_terms()
+    reach_deadline(1, GATES)
+    wait_for("2,000 orders to settle", 30, is_all_settled)
