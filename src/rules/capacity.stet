@@ -121,6 +121,23 @@ pub fn still_standing(sections: [Section], bookings: [Booking]) -> List<Booking>
 
     if booking.makeup_id is none or not loads.can_carry(booking) { continue }
 
+    prove every section in sections {
+      every second in booking.run.span.from..booking.run.span.to {
+        if booking.passes(section) {
+          load(kept, section, second) + booking.run.flow <= section.capacity
+        }
+      }
+    }
+
+    prove every section in sections {
+      every stretch in loads.stretches {
+        peak(kept + [booking], section, stretch.from, stretch.to)
+          == peak(kept, section, stretch.from, stretch.to) + load([booking], section, stretch.from)
+      }
+    } by {
+      raises_the_peak(kept, booking, section, stretch)
+    }
+
     kept.push(booking)
     loads.add(booking)
   }
@@ -270,20 +287,67 @@ fn busy_times(route: Route, bookings: [Booking], flow: PositiveFlow) -> List<Spa
     is_in(result, second) == not is_free(route, bookings, flow, second)
   }
 
+  times_open(route.gate_id, bookings) + times_full(route.sections, bookings, flow)
+}
+
+spec fn is_full(sections: [Section], bookings: [Booking], flow: Int, second: Int) -> Bool {
+  any section in sections { load(bookings, section, second) + flow > section.capacity }
+}
+
+fn times_full(sections: [Section], bookings: [Booking], flow: PositiveFlow) -> List<Span> {
+  proved require sections.all(section => section.capacity >= flow)
+  claim every second: Int {
+    is_in(result, second) == is_full(sections, bookings, flow, second)
+  }
+
   (changes, stretches) = (changes_of(bookings), stretches_of(bookings))
-  var is_full = List.filled(stretches.size, false)
-  for section in route.sections {
-    for j, most in peaks_in(section, changes, stretches) {
-      if most > section.capacity - flow { is_full[j] = true }
+  var lacks_room = List.filled(stretches.size, false)
+  for at, section in sections {
+    invariant lacks_room.size == stretches.size
+    invariant every j, stretch in stretches {
+      lacks_room[j] == is_full(sections[..at], bookings, flow, stretch.from)
+    }
+
+    peaks = peaks_in(section, changes, stretches)
+    prove every j, stretch in stretches { peaks[j] == load(bookings, section, stretch.from) } by {
+      is_steady_in_a_stretch(bookings, section, stretch)
+    }
+
+    lacks_room =
+      List.filled_by(peaks.size, j => lacks_room[j] or peaks[j] > section.capacity - flow)
+  }
+
+  prove every stretch in stretches {
+    every section in sections {
+      every second in stretch.from..stretch.to {
+        load(bookings, section, second) == load(bookings, section, stretch.from)
+      }
+    }
+  } by {
+    is_steady_in_a_stretch(bookings, section, stretch)
+  }
+
+  prove every j, stretch in stretches {
+    every second in stretch.from..stretch.to {
+      lacks_room[j] == is_full(sections, bookings, flow, second)
     }
   }
 
-  var busy = times_open(route.gate_id, bookings)
-  for j, stretch in stretches {
-    if is_full[j] { busy.push(stretch) }
+  prove every second: Int {
+    is_in(stretches, second) or every section in sections { load(bookings, section, second) == 0 }
   }
 
-  busy
+  var full = List<Span>()
+  for at, stretch in stretches {
+    invariant every second: Int {
+      is_in(full, second)
+        == (is_in(stretches[..at], second) and is_full(sections, bookings, flow, second))
+    }
+
+    if lacks_room[at] { full.push(stretch) }
+  }
+
+  full
 }
 
 fn times_open(gate_id: Int, bookings: [Booking]) -> List<Span> {
@@ -298,25 +362,43 @@ spec fn are_in_order(stretches: [Span]) -> Bool {
   }
 }
 
+spec fn splits(span: Span, stretch: Span) -> Bool {
+  stretch.from < span.from < stretch.to or stretch.from < span.to < stretch.to
+}
+
 // Whether `span` is made up of whole stretches.
 spec fn divides(stretches: [Span], span: Span) -> Bool {
-  (every second in span.from..span.to { is_in(stretches, second) }) and every stretch in stretches {
-    not (stretch.from < span.from < stretch.to) and not (stretch.from < span.to < stretch.to)
-  }
+  (every second in span.from..span.to { is_in(stretches, second) })
+    and every stretch in stretches { not splits(span, stretch) }
 }
 
 // Cuts up time wherever one of the bookings starts or ends.
 fn stretches_of(bookings: [Booking]) -> List<Span> {
   claim are_in_order(result) and every booking in bookings { divides(result, booking.run.span) }
 
-  var cuts = bookings.map(each => each.run.span.from) + bookings.map(each => each.run.span.to)
-  cuts.sort()
-  var stretches = List<Span>()
-  for i in 1..cuts.size {
-    if cuts[i - 1] < cuts[i] { stretches.push(Span { from: cuts[i - 1], to: cuts[i] }) }
+  ends = bookings.map(each => each.run.span.from) + bookings.map(each => each.run.span.to)
+  spans_between(ends.sorted())
+}
+
+fn spans_between(cuts: [Int]) -> List<Span> {
+  proved require cuts.is_sorted()
+  claim are_in_order(result)
+  claim every span in result {
+    every cut in cuts { not (span.from < cut < span.to) }
   }
 
-  stretches
+  claim cuts.is_empty() or every second in cuts[0]..cuts[cuts.size - 1] { is_in(result, second) }
+
+  var spans = List<Span>(), from = cuts.first() else return []
+  for at, to in cuts {
+    invariant from == cuts[max(at - 1, 0)] and every span in spans { span.to <= from }
+    invariant every second in cuts[0]..from { is_in(spans, second) }
+
+    if from < to { spans.push(Span { from, to }) }
+    from = to
+  }
+
+  spans
 }
 
 // A step up or down in the load of each section as far as `depth`.
@@ -357,6 +439,8 @@ fn changes_of(bookings: [Booking]) -> List<Change> {
 }
 
 spec fn peak(bookings: [Booking], section: Section, from: Int, to: Int) -> Int {
+  claim result >= 0 and every second in from..to { load(bookings, section, second) <= result }
+  claim to <= from or any second in from..to { load(bookings, section, second) == result }
   decreases max(to - from, 0)
 
   if to <= from {
@@ -366,26 +450,79 @@ spec fn peak(bookings: [Booking], section: Section, from: Int, to: Int) -> Int {
   }
 }
 
+spec fn is_peak(flow: Int, changes: [Change], section: Section, from: Int, to: Int) -> Bool {
+  (every second in from..to { level(changes, section, second) <= flow })
+    and (flow == 0 or any second in from..to { level(changes, section, second) == flow })
+}
+
 // The most that the section carries during each of the stretches.
 fn peaks_in(section: Section, changes: [Change], stretches: [Span]) -> List<Int> {
   proved require is_in_order(changes) and are_in_order(stretches)
+  claim result.size == stretches.size
+  claim every j, most in result {
+    is_peak(most, changes, section, stretches[j].from, stretches[j].to)
+  }
 
   var peaks = List<Int>(), done = 0, total = 0
   peaks.reserve(stretches.size)
-  for stretch in stretches {
+  for at, stretch in stretches {
+    invariant 0 <= done <= changes.size
+      and total == changes[..done].sum(each => each.by_in(section))
+    invariant at == stretches.size or every i in 0..done { changes[i].at <= stretches[at].from }
+
     var second = stretch.from, most = 0
     while second < stretch.to {
+      invariant 0 <= done <= changes.size
+        and total == changes[..done].sum(each => each.by_in(section))
+      invariant stretch.from <= second <= stretch.to
+        and every i in 0..done { changes[i].at <= second }
+      invariant is_peak(most, changes, section, stretch.from, second)
+
       while done < changes.size and changes[done].at <= second {
+        invariant 0 <= done <= changes.size
+          and total == changes[..done].sum(each => each.by_in(section))
+        invariant every i in 0..done { changes[i].at <= second }
+
         total += changes[done].by_in(section)
         done += 1
       }
 
+      next = if done < changes.size { min(changes[done].at, stretch.to) } else { stretch.to }
+      prove every later in second..next { level(changes, section, later) == total } by {
+        level_is_a_prefix_sum(changes, section, done, later)
+      }
+
+      prove level(changes, section, second) == total
       most = max(most, total)
-      second = if done < changes.size { min(changes[done].at, stretch.to) } else { stretch.to }
+      second = next
     }
 
     peaks.push(most)
   }
 
   peaks
+}
+
+proof fn level_is_a_prefix_sum(changes: [Change], section: Section, done: Int, second: Int) {
+  require 0 <= done <= changes.size
+  require every i, change in changes { (i < done) == (change.at <= second) }
+  claim level(changes, section, second) == changes[..done].sum(each => each.by_in(section))
+}
+
+proof fn is_steady_in_a_stretch(bookings: [Booking], section: Section, stretch: Span) {
+  require every booking in bookings { not splits(booking.run.span, stretch) }
+  claim every second in stretch.from..stretch.to {
+    load(bookings, section, second) == load(bookings, section, stretch.from)
+  }
+}
+
+proof fn raises_the_peak(bookings: [Booking], added: Booking, section: Section, stretch: Span) {
+  require not splits(added.run.span, stretch)
+  claim peak(bookings + [added], section, stretch.from, stretch.to)
+    == peak(bookings, section, stretch.from, stretch.to) + load([added], section, stretch.from)
+
+  prove every second in stretch.from..stretch.to {
+    load(bookings + [added], section, second)
+      == load(bookings, section, second) + load([added], section, stretch.from)
+  }
 }
