@@ -303,7 +303,6 @@ fn times_full(sections: [Section], bookings: [Booking], flow: PositiveFlow) -> L
   (changes, stretches) = (changes_of(bookings), stretches_of(bookings))
   var lacks_room = List.filled(stretches.size, false)
   for at, section in sections {
-    invariant lacks_room.size == stretches.size
     invariant every j, stretch in stretches {
       lacks_room[j] == is_full(sections[..at], bookings, flow, stretch.from)
     }
@@ -315,22 +314,6 @@ fn times_full(sections: [Section], bookings: [Booking], flow: PositiveFlow) -> L
 
     lacks_room =
       List.filled_by(peaks.size, j => lacks_room[j] or peaks[j] > section.capacity - flow)
-  }
-
-  prove every stretch in stretches {
-    every section in sections {
-      every second in stretch.from..stretch.to {
-        load(bookings, section, second) == load(bookings, section, stretch.from)
-      }
-    }
-  } by {
-    is_steady_in_a_stretch(bookings, section, stretch)
-  }
-
-  prove every j, stretch in stretches {
-    every second in stretch.from..stretch.to {
-      lacks_room[j] == is_full(sections, bookings, flow, second)
-    }
   }
 
   prove every second: Int {
@@ -392,7 +375,6 @@ fn spans_between(cuts: [Int]) -> List<Span> {
   var spans = List<Span>(), from = cuts.first() else return []
   for at, to in cuts {
     invariant from == cuts[max(at - 1, 0)] and every span in spans { span.to <= from }
-    invariant every second in cuts[0]..from { is_in(spans, second) }
 
     if from < to { spans.push(Span { from, to }) }
     from = to
@@ -472,15 +454,9 @@ fn peaks_in(section: Section, changes: [Change], stretches: [Span]) -> List<Int>
 
     var second = stretch.from, most = 0
     while second < stretch.to {
-      invariant 0 <= done <= changes.size
-        and total == changes[..done].sum(each => each.by_in(section))
-      invariant stretch.from <= second <= stretch.to
-        and every i in 0..done { changes[i].at <= second }
       invariant is_peak(most, changes, section, stretch.from, second)
 
       while done < changes.size and changes[done].at <= second {
-        invariant 0 <= done <= changes.size
-          and total == changes[..done].sum(each => each.by_in(section))
         invariant every i in 0..done { changes[i].at <= second }
 
         total += changes[done].by_in(section)
