@@ -1,6 +1,7 @@
 // An order's unasked offers follow its last request for a makeup.
 import keys
 import random { Rng }
+import tasks
 import time
 import server/scenarios
 import ./district { District, add_district, add_farmer, add_section, ask_for, at_hour, go_to_hour }
@@ -77,6 +78,20 @@ test "a refused request changes no choice, and a new one replaces both" {
     expect open_offer(id) == offer(100, hour_of_day(4, 10), 90m)
     close_and_open(world, 100)
     expect open_offer(id) == offer(100, hour_of_day(4, 11), 90m)
+  })
+}
+
+test "of requests that are sent at once, later offers follow the one that succeeded" {
+  with_server(() => {
+    world = add_district()
+    id = world.morning_order(0)
+    _ = world.ann.answer(id, "decline")
+    statuses = tasks.map_index(4, i => ask_for(manager(), id, 100 + i, flow: 10 + 10 * i).status())
+    expect statuses.sorted() == [201, 409, 409, 409]
+
+    asked = open_offer(id)
+    close_and_open(world, 100)
+    expect world.makeups(id).size == 3 and open_offer(id) == asked
   })
 }
 

@@ -40,7 +40,7 @@ test "nobody can ask for a makeup above the order's flow" {
 
 // Starts from a database of the time when a makeup could have any flow. Order 1 was for 100 L/s,
 // and is owed 2,160,000 L. It's at Ann's gate, and this makeup for it has been accepted.
-fn with_saved_makeup(flow: Int, from: Int, to: Int, scene: fn(District)) {
+fn with_saved_makeup(flow: Int, from: Int, to: Int, more: [Sql] = [], scene: fn(District)) {
   rows: Sql = """
     insert into account (name, role) values ('ann', 'farmer');
     insert into canal (name) values ('Old');
@@ -53,7 +53,8 @@ fn with_saved_makeup(flow: Int, from: Int, to: Int, scene: fn(District)) {
     insert into makeup (order_id, gate_id, flow, starts_at, ends_at)
     values (1, 1, {flow}, {at_hour(from)}, {at_hour(to)})
     """
-  with_server_from(59, [rows, offer, "update makeup set status = 'accepted'"], () => {
+  saved: List<Sql> = [rows, offer, "update makeup set status = 'accepted'"]
+  with_server_from(59, saved + more, () => {
     var world = add_district()
     world.ann.gate_id = 1
     scene(world)
@@ -76,6 +77,28 @@ test "a refusal in a larger makeup that was saved earlier counts as at the order
     expect world.read(world.ann, flow, 0, 3, turned_away: 200 - flow).int_at("unordered") == 0
     expect settled(world, 1) == right
     expect world.makeups(1).join("") == "finished 0-3{next}"
+  })
+}
+
+const flood_as_credited: Sql = """
+  update makeup set status = 'finished';
+  with recorded as (
+    insert into reading (gate_id, starts_at, ends_at, flow, turned_away_flow, measured, recorded_by)
+    select 1, starts_at, ends_at, 100, 100, 1080000, 1 from makeup
+  ), added_up as (update water_order set delivered = 1080000, turned_away = 1080000)
+  insert into credit values (1, 1, 1080000, 1080000)
+  """
+
+test "a flood that was credited earlier stays so, until its reading is matched again" {
+  with_saved_makeup(200, -40, -37, [flood_as_credited], world => {
+    go_to_hour(3)
+    _ = world.read(world.ann, 0, 0, 1)
+    expect settled(world, 1)
+      == Settled { delivered: 1_080_000, turned_away: 1_080_000, fault: "farmer" }
+
+    _ = world.read(world.ann, 0, -50, -49)
+    expect settled(world, 1) == Settled { delivered: 1_080_000, owed: 1_080_000, fault: "district" }
+    expect world.makeups(1) == ["finished -40--37", "offered 16-19"]
   })
 }
 

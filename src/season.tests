@@ -81,8 +81,9 @@ fn model_ledger() -> Ledger {
   runs = stretches(test_db.rows("""
     select id, gate_id, extract(epoch from starts_at)::int8, extract(epoch from ends_at)::int8, flow, 0
     from (select id, gate_id, starts_at, ends_at, flow from water_order where status <> 'cancelled'
-      union all select order_id, gate_id, starts_at, ends_at, flow from makeup
-      where status in ('accepted', 'finished')) run
+      union all select order_id, gate_id, starts_at, ends_at,
+        least(flow, (select flow from water_order where id = order_id))
+      from makeup where status in ('accepted', 'finished')) run
     """))
 
   var splits = List<Split>(), credits = List<List<Int>>()

@@ -55,6 +55,16 @@ def add_debt(gate_id, flow):
         returning id"""))
 
 
+def check_longest_unasked_offer(gate_id, flow, not_before, starts_at):
+    order_id = sql(f"""
+        insert into water_order (gate_id, flow, starts_at, ends_at, ordered, asked_not_before, review_at)
+        values ({gate_id}, {flow}, '{NOW - 774 * HOUR}', '{NOW - 30 * HOUR}', {flow * 744 * 3600},
+          '{not_before}', now())
+        returning id""")
+    offered = f"select litres from makeup where order_id = {order_id} and starts_at = '{starts_at}'"
+    wait_for("the longest unasked offer", 60, lambda: sql(offered) == str(flow * 744 * 3600))
+
+
 def head_peak():
     """The most that the head carries while a makeup runs."""
     return int(sql(f"""
@@ -95,6 +105,7 @@ def check_crowded_canal(depth, days):
 
     longest = {"order_id": add_debt(add_gate(depth), 100), "flow": 1, "not_before": start}
     assert timed("the longest makeup", "POST", "/makeups", longest)["litres"] == 744 * 3600
+    check_longest_unasked_offer(add_gate(depth), narrowest, start, offer["ends_at"])
     order = {"gate_id": add_gate(depth), "flow": 1, "starts_at": start, "hours": 744}
     timed("the longest order", "POST", "/orders", order)
 
