@@ -46,8 +46,9 @@ fn add_routes(edit router: http.Router<Text>) {
     bills.add_routes(edit group)
   })
 
-  // These hold every order that runs beside a makeup. They take turns, so only one does at a time.
-  router.with(http.Options { cpu: longest_compute, memory: 2 << 30 }, group => {
+  // These are never refused, and work through every order that runs beside a makeup. They take
+  // turns, so only one holds that much memory at a time.
+  router.with(http.Options { cpu: longest_compute, memory: 2 << 30, time_limit: 5m }, group => {
     capacities.add_routes(edit group)
     moves.add_routes(edit group)
   })
