@@ -74,12 +74,14 @@ Volumes are in litres, flows in litres a second, and months in UTC.
   new request replaces both choices, and one that it leaves out goes back to the usual. Requests from
   before choices were kept don't count.
 - Nobody may ask for a makeup above the order's flow. That gets 400, after 404 and before any 409.
+- A makeup is rounded up to a second, so running all of it can leave a little unordered water.
 - An order has one open makeup at a time, of at most 31 days. If that falls short, another follows.
 - An offer holds its room. It can be accepted or declined until it starts, and otherwise lapses.
   After a decline or a lapse, the farmer or a manager has to ask for the next.
 - Declining an offer isn't turning water away: it stays owed, with no expiry. Turning away a makeup
   run at the gate does forfeit it.
-- A makeup is shortened, stopped or withdrawn when a reading lowers what's owed.
+- A makeup is shortened, stopped or withdrawn when a reading lowers what's owed. Voiding that reading
+  doesn't restore the makeup, or undo a payoff that it set off.
 - A change of capacity is never refused. Orders stand. Makeups that no longer fit are stopped or
   withdrawn, with older ones kept first, and are offered again.
 - In the reports, `without_makeup` is what each settled order is owed, less what its open makeup

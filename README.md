@@ -59,7 +59,7 @@ refuses a query name that it doesn't take with 400, after any 401 or 403. A writ
 | `POST /readings` | Riders | `gate_id`, `starts_at`, `ends_at`, `flow`, `turned_away_flow?` |
 | `POST /readings/:id/void` | Riders | |
 | `GET /makeups` | Farmers, riders | `order_id?`, `gate_id?`, `status?` |
-| `POST /makeups` | Farmers | `order_id`, `not_before?`, `flow?`. It asks for a new offer |
+| `POST /makeups` | Farmers | `order_id`, `not_before?`, `flow?` (at most the order's). It asks for a new offer, and later ones follow it |
 | `POST /makeups/:id/accept`, `/decline` | Farmers | |
 | `POST /orders/:id/payoff` | Farmers | Nothing. It pays for all that the order is owed |
 | `GET /payoffs` | Farmers | `order_id?`, `gate_id?` |
@@ -79,7 +79,8 @@ A refusal has an `error`, and most have a `code`, such as `no_room`, or the `fie
 ## What's proved, and what isn't
 **Proved,** of the functions that make each decision. The proofs take the orders, readings, sections
 and prices as they're given. Finding the right ones, putting them oldest first, carrying what's due
-from one reading to the next, and acting on each answer aren't proved. Nor is how soon that happens.
+from one reading to the next, and acting on each answer aren't proved. Nor is how soon that happens,
+or how much memory it takes.
 - A reading's credits and its unordered water add up to exactly what was measured, and no order gets
   more than it's due. Water is only unordered if each order that the reading overlaps is full,
   counting what was turned away in its hours. Spare water goes to the oldest that isn't.
@@ -87,7 +88,8 @@ from one reading to the next, and acting on each answer aren't proved. Nor is ho
   turned away late, as NOTES.md says, but only in a reading that overlaps the run. Nothing else
   counts as turned away.
 - If a gate takes one run at a time, a reading never counts more as turned away than the rider
-  recorded, or any flow above that of the largest run.
+  recorded, or any flow above that of the largest run. That an old makeup counts as a run at no more
+  than its order's flow isn't proved.
 - What's owed is exactly what was ordered, less what was delivered, turned away or paid off. The
   `fault` is the same whether or not any was paid off.
 - A makeup is planned for no more than what's owed, rounded up to a whole second of flow. If a
@@ -100,7 +102,8 @@ from one reading to the next, and acting on each answer aren't proved. Nor is ho
   Otherwise it's ready 24 hours after its end, and no sooner.
 - An order or a makeup is found to fit just when it has its gate to itself, and keeps each section
   above the gate within capacity at every second. A makeup gets the earliest start that fits, from
-  the time that was asked for.
+  the time that the search is given. The server repeats that search on a stretch of the bookings at a
+  time, and that this comes to the same is only tested. So is which sections each booking shares.
 - After a change of capacity or a move, every order stands, and each makeup that stays fits in the
   sections that changed or that the gate joined. One is only dropped if it has no room in one of
   those, beside the orders and the older makeups that stay.
@@ -121,21 +124,25 @@ numbers are those of NOTES.md's rules.
 | Rule | What's checked | Where that stops |
 |-|-|-|
 | 1, 4 | Each reading and each order agrees with its credits, and no order is overfilled. A credit is for an order at the reading's gate, with a run that it overlaps, and has no more turned away than the reading does. A gate's readings don't overlap. Orders and readings are never deleted or moved, and a settled order stays settled | How a reading is split between those orders and unordered water isn't checked |
-| 2 | A new makeup is at a settled order's gate, and is for no more than it's owed, rounded up to a second. It never grows, moves or opens again. When less is owed, it has to be cut to match | It goes by the credits, so it wouldn't notice a refusal that was never credited. A makeup that ends within five minutes needn't be cut |
+| 2 | A new makeup is at a settled order's gate, and is for no more than it's owed, rounded up to a second. It never grows, moves or opens again. When less is owed, it has to be cut to match. A new credit has no more turned away than its reading lacked of the order's flow | It goes by the credits, so it wouldn't notice a refusal that was never credited. It doesn't check in which of a reading's seconds a refusal counted. A makeup that ends within five minutes needn't be cut |
 | 3 | No new makeup, new order, lower capacity or move of a gate leaves a section over capacity while an offered or accepted makeup runs through it | A lower capacity or a move isn't checked against runs that end within five minutes. It trusts each section's list of those above it, which can't change |
 | 5 | A farmer has one bill a month, whose volumes are their credits and unordered water in it, and whose charges follow from its prices. A month can't close with a reading unbilled. After that its prices, end, readings, credits and bills are final, and a gate never changes farmer | A bill with no readings is only checked to be for a farmer who has a payoff |
 | 7 | A new payoff is for all that a settled order is owed, at its canal's price, and leaves no makeup open. It keeps its order, price and `agreed`, and is never deleted. Its `litres` are its share of the shortfall, its `amount` follows from them, and the order's `paid_off` is their sum | It goes by the credits, like rule 2. It doesn't check that a small debt is paid off, or that a withdrawn makeup hadn't begun |
 | 8 | When a month closes, each payoff that it takes in is credited with its amount and no later one with anything, and each farmer's bills add up to what their payoffs were credited | If a payoff is marked as credited in between, that's only caught at the next closing |
+| 11 | A new makeup has any flow that's saved as its order's last request, and starts no sooner than any time that is. That flow is at most the order's | That the request is saved is only tested |
 
-The checks of new makeups and bills don't look back at rows that were saved before they were added.
+The checks of new makeups, credits and bills don't look back at rows that were saved before they were added.
 
 **Only tested:** loading the right rows for the proved functions, oldest first, and saving their
 answers; that a valid request is accepted and what's owed does get an offer, or a payoff if it's
 small; the life of an order or an offer; the reports of what's owed; who may do what (rules 6 and
-10); that a moved gate's debts go with it; and requests that race or are retried.
+10); that a moved gate's debts go with it; that offers follow the last request, and hold nothing up;
+which query names a list takes; and requests that race or are retried.
 - src/season.tests plays random weeks across two months, and compares each credit, each payoff, each
   bill and both reports with a plain model. In some weeks the gates move. It also sends random
   requests at the same time.
+- src/schedule.tests compares which orders fit, when each makeup that's asked for starts, and which
+  makeups stand with a plain model, on random branching canals.
 - src/access.tests tries every route as another farmer and as a rider. It also compares a farmer's
   replies in two worlds that differ only in a neighbour's reading or order.
 - test/large_district.py and test/breach.py run the built server with 2,000 gates and 10,000 orders,
@@ -143,4 +150,15 @@ small; the life of an order or an offer; the reports of what's owed; who may do 
 - test/small_debts.py gives that canal terms that pay off 20,000 debts, and bills them. That takes
   about ten seconds, and other changes get a turn after every 2,000.
 - test/moved_gate.py moves a gate with a year of hourly orders to the end of that canal, among 6,000
-  makeups. That takes about four seconds, and other changes wait for it.
+  makeups. That takes about a second, and other changes wait for it.
+- test/settling_together.py and test/settling_behind_offers.py have 2,000 orders reach their deadline
+  together. Settling them takes under five seconds, and their 1,800 offers under two minutes.
+- test/busy_canal.py and test/long_canal.py move a gate, offer makeups and record a breach, among
+  310,000 orders along 50 sections, and 90,000 along 200. Each takes about two seconds at most.
+- test/crowded_canal.py is the hard case, with offers all through the season, on a canal that narrows
+  at every section. A move then takes about five seconds. `slow/run` repeats it at larger sizes.
+
+**The largest size tried** is 2,000,000 orders along 50 sections, and 1,000,000 along 200, in that hard
+case and with 6,000 offers. A breach took about ten seconds, and a move 20 to 50. Other changes wait
+meanwhile, and get 503 after 30 seconds. There's no limit on orders, but a move or a change of
+capacity may use 2 GiB and five minutes.

@@ -1,4 +1,6 @@
 # Reviews
+The three bugs below have since been fixed, and so have gaps 1 and 5 of the second review. The owner
+has settled the other gaps as the rules stand.
 
 ## 2027-01-07, at f6f1d60
 One bug was found, which is a delay. No lost water, wrong bill or leak between farmers was found.
