@@ -154,7 +154,7 @@ which query names a list takes; and requests that race or are retried.
 - test/settling_together.py and test/settling_behind_offers.py have 2,000 orders reach their deadline
   together. Settling them takes under five seconds, and their 1,800 offers under two minutes.
 - test/busy_canal.py and test/long_canal.py move a gate, offer makeups and record a breach, among
-  310,000 orders along 50 sections, and 90,000 along 200. Each takes about two seconds at most.
+  310,000 orders along 50 sections, and 90,000 along 200. Each takes about three seconds at most.
 - test/crowded_canal.py is the hard case, with offers all through the season, on a canal that narrows
   at every section. A move then takes about five seconds. `slow/run` repeats it at larger sizes.
 

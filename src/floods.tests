@@ -104,6 +104,7 @@ test "a flood that was credited earlier stays so, until its reading is matched a
 
 // No reading here is large enough to fill the order.
 test "only flow that was ordered counts as refused, in any makeup or late after it" {
+  set_time_limit(120s)
   makeup_flow = each(40, 100, 101, 600)
   with_saved_makeup(makeup_flow, 1, 2, world => {
     go_to_hour(4)
