@@ -40,6 +40,7 @@ Flows are in litres a second, volumes in litres, and prices for a megalitre. Tim
 whole seconds. A list takes `limit`, and `after` with the last page's `next`. A list or a report
 refuses a query name that it doesn't take with 400, after any 401 or 403. A write may have an
 `Idempotency-Key` header. A manager may call every route, and a farmer reaches only their own gates.
+Changes are saved one at a time, in the order that they come, so a long one makes the rest wait.
 
 | Route | Who else | Takes (`?` is optional) |
 |-|-|-|
@@ -64,7 +65,7 @@ refuses a query name that it doesn't take with 400, after any 401 or 403. A writ
 | `POST /orders/:id/payoff` | Farmers | Nothing. It pays for all that the order is owed |
 | `GET /payoffs` | Farmers | `order_id?`, `gate_id?` |
 | `GET /owed`, `/canals/:id/owed` | | |
-| `POST /months/:month/close` | | `ordered_price`, `unordered_price`. A month is written 2027-03 |
+| `POST /months/:month/close` | | `ordered_price`, `unordered_price`. A month is written 2027-03, and can be closed from 24 hours after its end |
 | `GET /bills` | Farmers | `month?`, `farmer_id?` |
 
 An order is `booked`, and then `settled` or `cancelled`. It shows the litres `ordered`, `delivered`,
@@ -114,7 +115,7 @@ Two things are proved of the server itself:
 - No route or job saves anything before it has asked for its turn. That changes then run one at a
   time is only tested, by test/turns.py and the scenes that race.
 - A move calls none of the four functions that give access to write a reading, a credit or a bill
-  (rule 9). That it changes no shortfall rests on the database, which checks each order against its
+  (rule 8). That it changes no shortfall rests on the database, which checks each order against its
   credits.
 
 **Checked by the database at each commit,** whoever sent it. This isn't proved: a request that broke
@@ -127,16 +128,16 @@ numbers are those of NOTES.md's rules.
 | 2 | A new makeup is at a settled order's gate, and is for no more than it's owed, rounded up to a second. It never grows, moves or opens again. When less is owed, it has to be cut to match. A new credit has no more turned away than its reading lacked of the order's flow | It goes by the credits, so it wouldn't notice a refusal that was never credited. It doesn't check in which of a reading's seconds a refusal counted. A makeup that ends within five minutes needn't be cut |
 | 3 | No new makeup, new order, lower capacity or move of a gate leaves a section over capacity while an offered or accepted makeup runs through it | A lower capacity or a move isn't checked against runs that end within five minutes. It trusts each section's list of those above it, which can't change |
 | 5 | A farmer has one bill a month, whose volumes are their credits and unordered water in it, and whose charges follow from its prices. A month can't close with a reading unbilled. After that its prices, end, readings, credits and bills are final, and a gate never changes farmer | A bill with no readings is only checked to be for a farmer who has a payoff |
-| 7 | A new payoff is for all that a settled order is owed, at its canal's price, and leaves no makeup open. It keeps its order, price and `agreed`, and is never deleted. Its `litres` are its share of the shortfall, its `amount` follows from them, and the order's `paid_off` is their sum | It goes by the credits, like rule 2. It doesn't check that a small debt is paid off, or that a withdrawn makeup hadn't begun |
-| 8 | When a month closes, each payoff that it takes in is credited with its amount and no later one with anything, and each farmer's bills add up to what their payoffs were credited | If a payoff is marked as credited in between, that's only caught at the next closing |
-| 11 | A new makeup has any flow that's saved as its order's last request, and starts no sooner than any time that is. That flow is at most the order's | That the request is saved is only tested |
+| 4 | A new payoff is for all that a settled order is owed, at its canal's price, and leaves no makeup open. It keeps its order, price and `agreed`, and is never deleted. Its `litres` are its share of the shortfall, its `amount` follows from them, and the order's `paid_off` is their sum | It goes by the credits, like rule 2. It doesn't check that a small debt is paid off, or that a withdrawn makeup hadn't begun |
+| 7 | When a month closes, each payoff that it takes in is credited with its amount and no later one with anything, and each farmer's bills add up to what their payoffs were credited | If a payoff is marked as credited in between, that's only caught at the next closing |
+| 10 | A new makeup has any flow that's saved as its order's last request, and starts no sooner than any time that is. That flow is at most the order's | That the request is saved is only tested |
 
 The checks of new makeups, credits and bills don't look back at rows that were saved before they were added.
 
 **Only tested:** loading the right rows for the proved functions, oldest first, and saving their
 answers; that a valid request is accepted and what's owed does get an offer, or a payoff if it's
 small; the life of an order or an offer; the reports of what's owed; who may do what (rules 6 and
-10); that a moved gate's debts go with it; that offers follow the last request, and hold nothing up;
+9); that a moved gate's debts go with it; that offers follow the last request, and hold nothing up;
 which query names a list takes; and requests that race or are retried.
 - src/season.tests plays random weeks across two months, and compares each credit, each payoff, each
   bill and both reports with a plain model. In some weeks the gates move. It also sends random
