@@ -5,15 +5,11 @@ import server/access_test
 import server/scenarios { TestClient, anonymous }
 import server/two_worlds
 import ./district { Farmer, add_canal, add_farmer, add_person, add_section, at_hour, manager }
+import ./district { post_reading }
 import ./main { with_server_after }
 
 with scenarios
 with Keys, keys.KeyChecks = district.server_keys()
-
-fn record(rider: TestClient, farmer: Farmer, from: Moment, hours: Int) {
-  body = json.object().int("gate_id", farmer.gate_id).int("flow", 1).put("starts_at", from)
-  expect rider.post("/readings", body.put("ends_at", from + 1h * hours).finish()).status() == 201
-}
 
 fn set_up_farmer(name: Str) -> access_test.Customer {
   turn = manager().get("/canals").int_at("items.size")
@@ -23,7 +19,8 @@ fn set_up_farmer(name: Str) -> access_test.Customer {
 
   // Each farmer in turn has a bill for a later month of last year.
   month = time.YearMonth.parse("2026-0{turn + 5}") else panic("there are only a few turns")
-  record(rider, farmer, month.first_day().start_of_day(), 1 + turn)
+  first_day = month.first_day().start_of_day()
+  expect post_reading(rider, farmer, 1, first_day, 1h * (1 + turn)).status() == 201
 
   // Three orders fall short and are offered makeups, of which two are declined and one is moved.
   // The last falls short too, and is paid off.
@@ -32,7 +29,7 @@ fn set_up_farmer(name: Str) -> access_test.Customer {
     from => farmer.order(10, now + from, now + from + 1).int_at("id")
   )
   district.go_to_hour(now + 5)
-  record(rider, farmer, at_hour(now), 5)
+  expect post_reading(rider, farmer, 1, at_hour(now), 5h).status() == 201
   for id in ids[..2] { _ = farmer.answer(id, "decline") }
   moved = json.object().int("order_id", ids[0]).put("not_before", at_hour(now + 100))
   _ = farmer.client.post("/makeups", moved.finish())

@@ -1,19 +1,13 @@
 // The service pays off small debts unasked. With 100 L/s and 30 minutes, that's under 180,000 L.
-import json
 import keys
-import server/scenarios { Reply }
+import server/scenarios
 import server/test_db
 import ./district { District, add_district, add_farmer, add_with_terms, at_hour, go_to_hour }
-import ./district { manager, payoffs_of, set_terms }
+import ./district { manager, payoffs_of, post_reading, set_terms }
 import ./main { with_server }
 
 with scenarios
 with Keys, keys.KeyChecks = district.server_keys()
-
-fn read_for(world: District, gate_id: Int, flow: Int, from: Moment, length: Duration) -> Reply {
-  body = json.object().int("gate_id", gate_id).int("flow", flow).put("starts_at", from)
-  world.rider.post("/readings", body.put("ends_at", from + length).finish())
-}
 
 // Each of an order's makeups, as its status and length.
 fn makeup_seconds(order_id: Int) -> List<Text> {
@@ -59,7 +53,7 @@ test "a lateral's own terms pay off its small debts, except while a makeup is ac
       == ["", "43200 of 43200 L for 2.16", "43200 of 43200 L for 2.16"]
 
     go_to_hour(26)
-    _ = read_for(world, farmers[0].gate_id, 50, at_hour(25), 432s)
+    _ = post_reading(world.rider, farmers[0], 50, at_hour(25), 432s)
     expect makeup_seconds(ids[0]) == ["finished 432"]
     expect payoffs_of(ids[0]) == ["21600 of 21600 L for 1.08"]
   })
@@ -70,11 +64,11 @@ test "a debt of exactly the shortest makeup isn't small, but a litre less is" {
     world = add_with_terms()
     id = world.ann.order(100, 6, 12).int_at("id")
     go_to_hour(12)
-    _ = read_for(world, world.ann.gate_id, 100, at_hour(6), 330m)
+    _ = post_reading(world.rider, world.ann, 100, at_hour(6), 330m)
     go_to_hour(36)
     expect makeup_seconds(id) == ["offered 1800"] and payoffs_of(id) == []
 
-    _ = read_for(world, world.ann.gate_id, 1, at_hour(6) + 330m, 1s)
+    _ = post_reading(world.rider, world.ann, 1, at_hour(6) + 330m, 1s)
     expect makeup_seconds(id) == ["withdrawn 1800"]
     expect payoffs_of(id) == ["179999 of 179999 L for 9.00"]
   })
@@ -85,7 +79,7 @@ test "a debt isn't paid off until its order has settled" {
     world = add_with_terms()
     id = world.ann.order(100, 6, 12).int_at("id")
     go_to_hour(12)
-    _ = read_for(world, world.ann.gate_id, 100, at_hour(6), 340m)
+    _ = post_reading(world.rider, world.ann, 100, at_hour(6), 340m)
     _ = set_terms(world.main, 30, 0.00)
     go_to_hour(35)
     expect payoffs_of(id) == []
@@ -100,8 +94,8 @@ test "with no shortest makeup even a litre is offered one, until new terms make 
     _ = set_terms(world.main, 0, 50.00)
     id = world.ann.order(100, 6, 12).int_at("id")
     go_to_hour(12)
-    _ = read_for(world, world.ann.gate_id, 100, at_hour(6), 6h - 1s)
-    _ = read_for(world, world.ann.gate_id, 99, at_hour(12) - 1s, 1s)
+    _ = post_reading(world.rider, world.ann, 100, at_hour(6), 6h - 1s)
+    _ = post_reading(world.rider, world.ann, 99, at_hour(12) - 1s, 1s)
     expect makeup_seconds(id) == ["offered 1"]
 
     go_to_hour(25)

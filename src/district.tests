@@ -89,6 +89,23 @@ pub fn go_to_hour(hour: Int) {
 // The litres in so many hours at this flow.
 pub fn litres(flow: Int, hours: Int) -> Int { flow * hours * 3600 }
 
+pub fn post_reading(
+  rider: TestClient,
+  farmer: Farmer,
+  flow: Int,
+  starts_at: Moment,
+  length: Duration,
+  turned_away: Int? = none,
+) -> Reply {
+  var body = json.object().int("gate_id", farmer.gate_id).int("flow", flow)
+  if turned_away is some(refused) { body = body.int("turned_away_flow", refused) }
+  rider.post(
+    "/readings",
+    body.put("starts_at", starts_at).put("ends_at", starts_at + length).finish(),
+  )
+}
+
+// The district's own rider reads the farmer's gate, from one hour to another.
 pub fn District.read(
   self,
   farmer: Farmer,
@@ -97,13 +114,7 @@ pub fn District.read(
   to: Int,
   turned_away: Int = 0,
 ) -> Reply {
-  body = json.object()
-    .int("gate_id", farmer.gate_id)
-    .int("flow", flow)
-    .int("turned_away_flow", turned_away)
-    .put("starts_at", at_hour(from))
-    .put("ends_at", at_hour(to))
-  @rider.post("/readings", body.finish())
+  post_reading(@rider, farmer, flow, at_hour(from), at_hour(to) - at_hour(from), turned_away)
 }
 
 pub fn District.void(self, reading_id: Int) -> Reply {
