@@ -70,7 +70,7 @@ test "a refused request changes no choice, and a new one replaces both" {
     go_to_hour(to)
     scenarios.move_clock(30m)
     _ = world.read(world.ann, 30, from, to)
-    expect district.settled(world, id).owed == 540_000
+    expect world.settled(id).owed == 540_000
     expect open_offer(id) == offer(40, hour_of_day(4, 10), 225m)
 
     _ = world.ann.answer(id, "decline")

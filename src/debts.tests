@@ -2,7 +2,7 @@
 import keys
 import server/scenarios
 import server/test_db
-import ./district { District, add_district, add_farmer, add_with_terms, at_hour, go_to_hour }
+import ./district { Settled, add_district, add_farmer, add_with_terms, at_hour, go_to_hour }
 import ./district { manager, payoffs_of, post_reading, set_terms }
 import ./main { with_server }
 
@@ -24,7 +24,8 @@ test "a small debt is paid off, and no makeup is offered" {
     id = world.morning_order(98)
     expect world.makeups(id) == [] and payoffs_of(id) == ["43200 of 43200 L for 2.16"]
     expect world.ann.client.get("/payoffs").json_at("items.0.credited") == "0.00"
-    expect world.standing(id) == "district, 43200 paid off, 0 owed"
+    expect world.settled(id)
+      == Settled { delivered: 2_116_800, paid_off: 43_200, fault: "district" }
     expect manager().get("/owed").int_at("items.0.owed") == 0
     expect manager().get("/canals/{world.main}/owed").int_at("owed") == 0
   })
@@ -136,12 +137,14 @@ test "each payoff keeps its price, and the oldest has its share first" {
 
     _ = set_terms(world.main, 30, 80.00)
     _ = world.void(first)
-    expect world.standing(id) == "district, 10800 paid off, 1080000 owed"
+    expect world.settled(id)
+      == Settled { delivered: 1_069_200, paid_off: 10_800, owed: 1_080_000, fault: "district" }
     expect world.makeups(id) == ["offered 25-28"]
     expect world.ann.pay_off(id).json_at("amount") == "86.40"
 
     _ = world.read(world.ann, 90, 6, 9)
     expect payoffs_of(id) == ["10800 of 10800 L for 0.54", "108000 of 1080000 L for 8.64"]
-    expect world.standing(id) == "district, 118800 paid off, 0 owed"
+    expect world.settled(id)
+      == Settled { delivered: 2_041_200, paid_off: 118_800, fault: "district" }
   })
 }

@@ -201,20 +201,22 @@ pub fn payoffs_of(order_id: Int) -> List<Text> {
   })
 }
 
-// Whose fault a settled order's shortfall was, and how many of its litres are paid off or owed.
-pub fn District.standing(self, order_id: Int) -> Text {
-  order = @rider.get("/orders/{order_id}")
-  "{order.text_at("fault")}, {order.int_at("paid_off")} paid off, {order.int_at("owed")} owed"
+// What became of a settled order's litres, and whose fault any shortfall was.
+pub data Settled {
+  delivered: Int = 0,
+  turned_away: Int = 0,
+  paid_off: Int = 0,
+  owed: Int = 0,
+  fault: Text,
 }
 
-pub data Settled { delivered: Int = 0, turned_away: Int = 0, owed: Int = 0, fault: Text }
-
-pub fn settled(world: District, order_id: Int) -> Settled {
-  order = world.rider.get("/orders/{order_id}")
+pub fn District.settled(self, order_id: Int) -> Settled {
+  order = @rider.get("/orders/{order_id}")
   expect order.text_at("status") == "settled"
   Settled {
     delivered: order.int_at("delivered"),
     turned_away: order.int_at("turned_away"),
+    paid_off: order.int_at("paid_off"),
     owed: order.int_at("owed"),
     fault: order.text_at("fault"),
   }

@@ -4,7 +4,7 @@ import random
 import sql
 import server/scenarios
 import ./district { District, Settled, add_district, ask_for, at_hour }
-import ./district { go_to_hour, litres, manager, settled }
+import ./district { go_to_hour, litres, manager }
 import ./main { with_server, with_server_from }
 
 with scenarios
@@ -75,7 +75,7 @@ test "a refusal in a larger makeup that was saved earlier counts as at the order
     go_to_hour(3)
     expect world.makeups(1) == ["accepted 0-3"]
     expect world.read(world.ann, flow, 0, 3, turned_away: 200 - flow).int_at("unordered") == 0
-    expect settled(world, 1) == right
+    expect world.settled(1) == right
     expect world.makeups(1).join("") == "finished 0-3{next}"
   })
 }
@@ -93,11 +93,11 @@ test "a flood that was credited earlier stays so, until its reading is matched a
   with_saved_makeup(200, -40, -37, [flood_as_credited], world => {
     go_to_hour(3)
     _ = world.read(world.ann, 0, 0, 1)
-    expect settled(world, 1)
+    expect world.settled(1)
       == Settled { delivered: 1_080_000, turned_away: 1_080_000, fault: "farmer" }
 
     _ = world.read(world.ann, 0, -50, -49)
-    expect settled(world, 1) == Settled { delivered: 1_080_000, owed: 1_080_000, fault: "district" }
+    expect world.settled(1) == Settled { delivered: 1_080_000, owed: 1_080_000, fault: "district" }
     expect world.makeups(1) == ["finished -40--37", "offered 16-19"]
   })
 }
@@ -115,7 +115,7 @@ test "only flow that was ordered counts as refused, in any makeup or late after 
       id = world.read(world.ann, taken, from, to, turned_away: refused).int_at("id")
 
       lacked = max(min(makeup_flow, 100) - taken, 0)
-      order = settled(world, 1)
+      order = world.settled(1)
       expect order.delivered == litres(taken, to - from)
       expect order.turned_away == litres(min(refused, lacked), to - 1)
       expect world.void(id).status() == 200

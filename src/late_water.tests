@@ -1,7 +1,7 @@
 // A rider offers an order's water late, and the farmer turns it away.
 import keys
 import server/scenarios
-import ./district { District, Settled, add_district, go_to_hour, litres, settled }
+import ./district { District, Settled, add_district, go_to_hour, litres }
 import ./main { with_server }
 
 with scenarios
@@ -19,7 +19,7 @@ test "an order that's offered an hour late and refused is owed nothing" {
     expect world.read(world.ann, flow, 7, 13, turned_away: 100 - flow).int_at("unordered") == 0
 
     go_to_hour(36)
-    expect settled(world, id)
+    expect world.settled(id)
       == Settled { delivered: litres(flow, 6), turned_away: litres(100 - flow, 6), fault: "farmer" }
     expect world.makeups(id) == []
   })
@@ -32,8 +32,8 @@ test "a late refusal counts against the oldest order that's due, even after anot
     second = world.ann.order(50, 12, 18).int_at("id")
     go_to_hour(36)
     _ = world.read(world.ann, 0, 7, 19, turned_away: 100)
-    expect settled(world, first) == Settled { turned_away: 2_160_000, fault: "farmer" }
-    expect settled(world, second) == Settled { turned_away: 1_080_000, fault: "farmer" }
+    expect world.settled(first) == Settled { turned_away: 2_160_000, fault: "farmer" }
+    expect world.settled(second) == Settled { turned_away: 1_080_000, fault: "farmer" }
     expect world.makeups(first) == ["withdrawn 49-55"]
   })
 }
@@ -46,7 +46,7 @@ test "a late flood that's refused only counts at the order's flow" {
     _ = world.read(world.ann, 0, 11, 13, turned_away: 600)
 
     go_to_hour(36)
-    expect settled(world, id) == Settled { turned_away: 720_000, owed: 1_440_000, fault: "both" }
+    expect world.settled(id) == Settled { turned_away: 720_000, owed: 1_440_000, fault: "both" }
     expect world.makeups(id) == ["offered 49-53"]
   })
 }
@@ -58,7 +58,7 @@ test "nobody has to take water early" {
     go_to_hour(13)
     expect world.read(world.ann, 0, 5, 7, turned_away: 100).int_at("unordered") == 0
     expect world.read(world.ann, 100, 7, 12).int_at("unordered") == 0
-    expect settled(world, id)
+    expect world.settled(id)
       == Settled { delivered: 1_800_000, turned_away: 360_000, fault: "farmer" }
   })
 }
@@ -72,7 +72,7 @@ test "a refusal in a reading that overlaps no run counts against no order" {
     expect world.read(world.ann, 0, 12, 13, turned_away: 100).int_at("credits.size") == 0
 
     go_to_hour(36)
-    expect settled(world, id) == Settled { delivered: 1_800_000, owed: 360_000, fault: "district" }
+    expect world.settled(id) == Settled { delivered: 1_800_000, owed: 360_000, fault: "district" }
   })
 }
 
@@ -86,7 +86,7 @@ test "a makeup that's offered an hour late and refused earns no other" {
     _ = world.read(world.ann, 0, 50, 56, turned_away: 100)
 
     go_to_hour(80)
-    expect settled(world, id) == Settled { turned_away: 2_160_000, fault: "farmer" }
+    expect world.settled(id) == Settled { turned_away: 2_160_000, fault: "farmer" }
     expect world.makeups(id) == ["finished 49-55"]
   })
 }

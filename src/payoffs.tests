@@ -2,7 +2,8 @@ import json
 import keys
 import tasks
 import server/scenarios
-import ./district { Farmer, add_district, go_to_hour, litres, manager, payoffs_of, set_terms }
+import ./district { Farmer, Settled, add_district, go_to_hour, litres, manager, payoffs_of }
+import ./district { set_terms }
 import ./main { with_server }
 
 with scenarios
@@ -22,7 +23,8 @@ test "a payoff covers all that's owed, and frees the room of a makeup that hasn'
         + `"litres":648000,"amount":32.40,"credited":0.00}`
     expect world.makeups(id) == ["withdrawn 25-26"]
     expect world.bo.order(100, 25, 26).status() == 201
-    expect world.standing(id) == "both, 648000 paid off, 0 owed"
+    expect world.settled(id)
+      == Settled { delivered: 1_080_000, turned_away: 432_000, paid_off: 648_000, fault: "both" }
 
     expect world.ann.pay_off(id).text_at("code") == "nothing_owed"
     again = world.ann.client.post("/makeups", json.object().int("order_id", id).finish())
@@ -40,7 +42,8 @@ test "a payoff is refused from when an accepted makeup starts until it's finishe
       reply = world.ann.pay_off(id)
       expect reply.status() == 409 and reply.text_at("code") == "already_begun"
       expect world.makeups(id) == ["accepted 25-26"] and payoffs_of(id) == []
-      expect world.standing(id) == "both, 0 paid off, 648000 owed"
+      expect world.settled(id)
+        == Settled { delivered: 1_080_000, turned_away: 432_000, owed: 648_000, fault: "both" }
     }
 
     go_to_hour(51)
@@ -79,7 +82,8 @@ test "a payoff shrinks with a late reading, and grows back when that's voided" {
     expect late.int_at("unordered") == 0
     order = world.ann.client.get("/orders/{id}")
     expect order.int_at("delivered") == 1_296_000 and order.int_at("turned_away") == 648_000
-    expect world.standing(id) == "both, 216000 paid off, 0 owed"
+    expect world.settled(id)
+      == Settled { delivered: 1_296_000, turned_away: 648_000, paid_off: 216_000, fault: "both" }
     expect payoffs_of(id) == ["216000 of 2160000 L for 10.80"]
 
     _ = world.void(late.int_at("id"))
@@ -89,7 +93,7 @@ test "a payoff shrinks with a late reading, and grows back when that's voided" {
     // A refusal that's late earns no money either.
     _ = world.read(world.ann, 0, 7, 13, turned_away: 100)
     expect payoffs_of(id) == ["0 of 2160000 L for 0.00"]
-    expect world.standing(id) == "farmer, 0 paid off, 0 owed"
+    expect world.settled(id) == Settled { turned_away: 2_160_000, fault: "farmer" }
   })
 }
 
@@ -117,7 +121,8 @@ test "water that's paid off is in neither report, nor in any makeup" {
     go_to_hour(25)
     _ = world.read(world.ann, 200, 23, 24)
     expect world.makeups(id) == ["withdrawn 23-27", "finished 23-25"]
-    expect world.standing(id) == "district, {litres(100, 4)} paid off, 0 owed"
+    expect world.settled(id)
+      == Settled { delivered: litres(100, 6), paid_off: litres(100, 4), fault: "district" }
   })
 }
 

@@ -3,18 +3,13 @@ import random
 import sql
 import server/scenarios { kill, start }
 import server/test_db
-import ./district { District, add_district, go_to_hour, litres, numbers }
+import ./district { Settled, add_district, go_to_hour, litres, manager, numbers }
 import ./main { with_server, with_server_after }
 
 with scenarios
 with Keys, keys.KeyChecks = district.server_keys()
 
-// An order's status, whose fault its shortfall was, and what's owed in hours of one litre a second.
-fn verdict(world: District, order_id: Int) -> Text {
-  order = world.rider.get("/orders/{order_id}")
-  if order.text_at("status") != "settled" { return order.text_at("status") }
-  "{order.text_at("fault")} {order.int_at("owed") / litres(1, 1)}"
-}
+fn status_of(order_id: Int) -> Text { manager().get("/orders/{order_id}").text_at("status") }
 
 test "a shortfall is the farmer's as far as they turned water away, and otherwise the district's" {
   with_server(() => {
@@ -26,7 +21,12 @@ test "a shortfall is the farmer's as far as they turned water away, and otherwis
     _ = world.read(world.ann, 40, 15, 20)
     _ = world.read(world.ann, 30, 20, 35, turned_away: 70)
     _ = world.read(world.ann, 0, 35, 40)
-    expect ids.map(id => verdict(world, id)) == ["nobody 0", "district 300", "farmer 0", "both 500"]
+    expect ids.map(id => world.settled(id)) == [
+      Settled { delivered: 3_600_000, fault: "nobody" },
+      Settled { delivered: 2_520_000, owed: 1_080_000, fault: "district" },
+      Settled { delivered: 1_080_000, turned_away: 2_520_000, fault: "farmer" },
+      Settled { delivered: 540_000, turned_away: 1_260_000, owed: 1_800_000, fault: "both" },
+    ]
   })
 }
 
@@ -38,16 +38,18 @@ test "hours that nobody read count as dry after a day, even if the server was of
     _ = world.read(world.ann, 100, 0, 8)
 
     go_to_hour(33)
-    expect verdict(world, id) == "booked" and world.rider.get("/orders/{id}").int_at("owed") == 0
+    expect status_of(id) == "booked" and world.rider.get("/orders/{id}").int_at("owed") == 0
 
     kill()
     go_to_hour(34)
     start([])
     district.let_jobs_run()
-    expect verdict(world, id) == "district 200"
+    expect world.settled(id)
+      == Settled { delivered: litres(100, 8), owed: litres(100, 2), fault: "district" }
 
     _ = world.read(world.ann, 0, 8, 10, turned_away: 100)
-    expect verdict(world, id) == "farmer 0"
+    expect world.settled(id)
+      == Settled { delivered: litres(100, 8), turned_away: litres(100, 2), fault: "farmer" }
   })
 }
 
@@ -60,11 +62,11 @@ test "an order that's filled early is settled when its hours end, and a cancelle
 
     go_to_hour(6)
     _ = world.read(world.ann, 100, 0, 5)
-    expect verdict(world, id) == "booked"
+    expect status_of(id) == "booked"
     go_to_hour(10)
-    expect verdict(world, id) == "nobody 0"
+    expect world.settled(id) == Settled { delivered: litres(50, 10), fault: "nobody" }
     go_to_hour(99)
-    expect verdict(world, cancelled) == "cancelled"
+    expect status_of(cancelled) == "cancelled"
   })
 }
 
@@ -101,7 +103,7 @@ test "no offer is made while anything else that has come due is waiting" {
     // About half settle at first. Later, the rest do as these offers lapse, or their runs finish.
     go_to_hour(35)
     for n in numbers(test_db.rows("select id from makeup order by id")) {
-      if rng.below(3) > 0 { _ = district.manager().post("/makeups/{n[0]}/accept", "") }
+      if rng.below(3) > 0 { _ = manager().post("/makeups/{n[0]}/accept", "") }
     }
 
     _ = district.set_terms(world.main, 61, 50.00)
