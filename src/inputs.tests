@@ -6,6 +6,24 @@ import ./main { with_server }
 with scenarios
 with Keys, keys.KeyChecks = district.server_keys()
 
+test "a name has 1 to 100 characters, however many bytes they take" {
+  with_server(() => {
+    _ = add_district()
+    for (path, body) in [
+      ("/accounts", `{"name":"NAME","role":"farmer"}`),
+      ("/canals", `{"name":"NAME"}`),
+      ("/sections", `{"name":"NAME","canal_id":1,"capacity":1}`),
+      ("/gates", `{"name":"NAME","section_id":1,"farmer_id":2}`),
+    ] {
+      expect manager().post(path, body.replace("NAME", "é".repeat(100))).status() == 201
+      for length in [0, 101] {
+        reply = manager().post(path, body.replace("NAME", "a".repeat(length)))
+        expect reply.status() == 400 and reply.text_at("field") == "name"
+      }
+    }
+  })
+}
+
 fn refused_field(path: Str) -> Text {
   reply = manager().get(path)
   expect reply.status() == 400
@@ -40,6 +58,16 @@ test "a list takes its filters and its paging together" {
     expect first.int_at("items.size") == 1 and first.int_at("items.0.id") == ids[0]
     expect second.int_at("items.size") == 1 and second.int_at("items.0.id") == ids[1]
     expect manager().get("/bills?farmer_id=999").int_at("items.size") == 0
+  })
+}
+
+test "a single order or reading ignores a query" {
+  with_server(() => {
+    _ = add_district().short_order()
+    for path in ["/orders/1", "/readings/1"] {
+      reply = manager().get("{path}?x=1")
+      expect reply.status() == 200 and reply.body == manager().get(path).body
+    }
   })
 }
 

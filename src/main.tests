@@ -37,6 +37,30 @@ test "only managers list the accounts, and no token is shown" {
   })
 }
 
+test "the admin's token still works once that account has one of its own" {
+  with_server(() => {
+    token = manager().post("/accounts/1/token", "").text_at("token")
+    expect district.with_token("admin", token).get("/accounts").status() == 200
+    expect manager().get("/accounts").status() == 200
+    expect manager().post("/accounts/999/token", "").status() == 404
+  })
+}
+
+test "the health check needs no token" {
+  with_server(() => { expect anonymous().get("/healthz").status() == 200 })
+}
+
+test "the server doesn't start without an admin's token of 16 bytes" {
+  var given = keys.FakeKeys.new()
+  if each(false, true) { given.put("ADMIN_TOKEN", "a".repeat(15)) }
+  with Keys, KeyChecks = edit given {
+    scenarios.run(main, autostart: false, () => {
+      run = scenarios.run_command("")
+      expect run.exit_code == 2 and run.stderr.contains("ADMIN_TOKEN")
+    })
+  }
+}
+
 // Ann's one order in January was read 43,200 L short, and she has been billed for it. Each `with`
 // is one statement, so that the database's rules see its rows together.
 const rows_before_payoffs: Sql = """

@@ -1,7 +1,7 @@
 import keys
 import tasks
 import server/scenarios
-import ./district { add_district, ask_for, go_to_hour, litres }
+import ./district { Settled, add_district, ask_for, at_hour, go_to_hour, litres, post_reading }
 import ./main { with_server }
 
 with scenarios
@@ -49,6 +49,40 @@ test "a makeup that falls short is followed by another" {
   })
 }
 
+test "a makeup is rounded up to a second, and what that adds is unordered" {
+  with_server(() => {
+    world = add_district()
+    id = world.ann.order(70, 0, 1).int_at("id")
+    go_to_hour(1)
+    _ = world.read(world.ann, 69, 0, 1)
+    expect world.settled(id).owed == 3600
+    makeup = world.ann.answer(id, "accept")
+    expect makeup.int_at("flow") == 70 and makeup.int_at("litres") == 70 * 52
+
+    go_to_hour(15)
+    expect post_reading(world.rider, world.ann, 70, at_hour(14), 52s).int_at("unordered") == 40
+    expect world.settled(id) == Settled { delivered: 252_000, fault: "nobody" }
+  })
+}
+
+test "a makeup lasts at most 31 days, and the rest is offered after it" {
+  with_server(() => {
+    world = add_district()
+    id = world.ann.order(100, 0, 12).int_at("id")
+    go_to_hour(12)
+    _ = world.read(world.ann, 0, 0, 12)
+    _ = world.ann.answer(id, "decline")
+    expect ask_for(world.ann.client, id, flow: 1).int_at("litres") == litres(1, 31 * 24)
+    _ = world.ann.answer(id, "accept")
+
+    go_to_hour(769)
+    _ = world.read(world.ann, 1, 25, 769)
+    expect world.settled(id).owed == 1_641_600
+    expect world.makeups(id) == ["declined 25-37", "finished 25-769", "offered 782-{782 + 19 * 24}"]
+    expect world.rider.get("/makeups?status=offered").int_at("items.0.flow") == 1
+  })
+}
+
 test "a makeup waits for room upstream, and then holds it" {
   with_server(() => {
     world = add_district()
@@ -90,6 +124,24 @@ test "an offer that's declined or ignored is still owed, and the farmer asks for
     expect world.makeups(id) == ["declined 23-27", "lapsed 30-38"]
     expect world.read(world.ann, 50, 30, 38).int_at("unordered") == litres(50, 8)
     expect world.ann.client.get("/orders/{id}").int_at("owed") == litres(100, 4)
+  })
+}
+
+test "a request's flow is checked first, then its time, and then whether any is owed" {
+  with_server(() => {
+    ann = add_district().ann
+    id = ann.order(100, 6, 12).int_at("id")
+    go_to_hour(0)
+    too_early = ask_for(ann.client, id)
+    expect too_early.status() == 409 and too_early.text_at("code") == "nothing_owed"
+
+    for (from, code) in [(367 * 24, "too_far_ahead"), (-1, "in_the_past")] {
+      reply = ask_for(ann.client, id, from)
+      expect reply.status() == 400 and reply.text_at("code") == code
+    }
+
+    too_large = ask_for(ann.client, id, -1, flow: 101)
+    expect too_large.status() == 400 and too_large.text_at("field") == "flow"
   })
 }
 

@@ -2,7 +2,7 @@ import keys
 import tasks
 import server/scenarios
 import ./district { District, add_canal, add_farmer, add_person, add_section, go_to_hour }
-import ./district { litres, manager, payoffs_of, set_terms }
+import ./district { Settled, litres, manager, payoffs_of, set_terms }
 import ./main { with_server }
 
 with scenarios
@@ -254,6 +254,23 @@ test "a debt that a move makes small is paid off, unless its accepted makeup sti
     expect payoffs_of(id).join("")
       == if makeup == "accepted" { "" } else { "43200 of 43200 L for 2.16" }
     expect world.makeups(id) == ["{makeup} 25-25"]
+  })
+}
+
+test "a debt that a move writes off stays so when the gate moves back" {
+  with_server(() => {
+    Fork { world, west_canal, west } = add_fork()
+    _ = set_terms(west_canal, 1440, 0.00)
+    id = world.morning_order(50)
+    expect world.makeups(id) == ["offered 25-28"]
+
+    _ = world.ann.move_to(west)
+    _ = world.ann.move_to(world.tail)
+    go_to_hour(14)
+    expect world.makeups(id) == ["withdrawn 25-28"]
+    expect world.settled(id)
+      == Settled { delivered: 1_080_000, paid_off: 1_080_000, fault: "district" }
+    expect payoffs_of(id) == ["1080000 of 1080000 L for 0.00"]
   })
 }
 

@@ -42,6 +42,19 @@ test "cancelling frees the room, but only before the order begins" {
   })
 }
 
+test "a cancelled order can be cancelled again, even after its start" {
+  with_server(() => {
+    ann = add_district().ann
+    id = ann.order(100, 6, 12).int_at("id")
+    for hour in [0, 1, 7] {
+      district.go_to_hour(hour)
+      reply = ann.client.post("/orders/{id}/cancel", "")
+      expect reply.status() == 200 and reply.text_at("status") == "cancelled"
+      expect reply.int_at("owed") == 0 and not reply.body.contains("fault")
+    }
+  })
+}
+
 test "only a gate's farmer or a manager orders for it" {
   with_server(() => {
     world = add_district()

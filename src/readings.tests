@@ -27,6 +27,22 @@ test "a reading that runs across two orders is split between them, and the rest 
   })
 }
 
+test "late water only fills an order in a reading that overlaps it" {
+  with_server(() => {
+    world = add_district()
+    _ = district.set_capacity(world.head, 200)
+    (anns, bos) =
+      (world.ann.order(100, 6, 12).int_at("id"), world.bo.order(100, 6, 12).int_at("id"))
+    go_to_hour(14)
+    expect world.read(world.ann, 100, 8, 14).int_at("unordered") == 0
+    expect world.read(world.bo, 100, 8, 12).int_at("unordered") == 0
+    expect world.read(world.bo, 100, 12, 14).int_at("unordered") == 720_000
+
+    go_to_hour(36)
+    expect world.settled(anns).owed == 0 and world.settled(bos).owed == 720_000
+  })
+}
+
 test "water for a cancelled order, or at another gate, is unordered" {
   with_server(() => {
     world = add_district()
