@@ -92,6 +92,10 @@ pub Job is owned.Worker<Text> {
   }
 }
 
+// When a job should come back to a row that it hasn't finished with. The library counts a turn as
+// failed unless it changes the row's due time, and that may be `now` already.
+pub fn next_job_turn(now: Moment) -> Moment { now + 1ms }
+
 // Changes run one at a time, in the order that they come, across all copies of the server. So what
 // a handler has checked is still true when it commits, and a long change isn't crowded out by
 // quick ones. Each waits here before it reads anything. A route that only reads doesn't wait.

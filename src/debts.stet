@@ -99,19 +99,19 @@ pub fn pay_off(edit tx: Tx, debts: [Debt]) {
     """)
 }
 
-// Pays off those of the orders whose debts are small, and returns how many that was.
-pub fn pay_off_small(edit tx: Tx, order_ids: [Int]) -> ignorable Int {
+// Pays off those of the orders whose debts are small, and returns their ids.
+pub fn pay_off_small(edit tx: Tx, order_ids: [Int]) -> ignorable Set<Int> {
   small = with_terms(edit tx, order_ids).filter(debt => {
     debt.accepted_start is none
       and payoff.is_small(debt.order.owed(), debt.order.flow, debt.shortest_makeup)
   })
 
   if not small.is_empty() { pay_off(edit tx, small) }
-  small.size
+  Set.of(small.map(debt => debt.order.id))
 }
 
 // Shrinks or grows the orders' payoffs to fit their new shortfalls, which are given by order id.
-pub fn follow(edit tx: Tx, shortfalls: Map<Int, Litres>) {
+pub fn resize_payoffs(edit tx: Tx, shortfalls: Map<Int, Litres>) {
   all = tx.all<Payoff>("""
     select * from {access.all_payoffs()} where order_id = any({shortfalls.keys()}) order by id
     """)

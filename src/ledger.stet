@@ -46,7 +46,7 @@ pub fn rematch(edit tx: Tx, gate_id: Int, changed: Span, now: Moment) {
   _ = tx.insert_all(access.all_credits(), credits)
 
   // Matching ignores payoffs, so what an order is still due is its shortfall.
-  debts.follow(edit tx, Map.of_pairs(orders.map((id, order) => (id, order.due))))
+  debts.resize_payoffs(edit tx, Map.of_pairs(orders.map((id, order) => (id, order.due))))
   add_up(edit tx, orders.keys())
   settlement.review(edit tx, orders.keys(), now)
 }

@@ -28,9 +28,8 @@ fn change_terms(manager: Manager, edit tx: Tx, id: Int, terms: Terms) -> Canal {
   canal
 }
 
-// New terms can make years of debts small, and other changes mustn't wait for all of those. So this
-// many are looked at in each turn. They have a job of their own, since the one that reviews orders
-// would take them one by one, and behind any offers that it has yet to make.
+// New terms can make years of debts small, and other changes mustn't wait for all of those. So a
+// turn looks at this many, and leaves the rest to the canal's job, `sweep_when_due`.
 const debts_per_turn = 2000
 
 // Pays off the small debts of a gate that has just joined the canal. If it has more debts than a
@@ -60,8 +59,8 @@ fn sweep(edit tx: Tx, canal_id: Int, after: Int) {
   order_ids = debts.along_canal(edit tx, canal_id, after, limit: debts_per_turn)
   debts.pay_off_small(edit tx, order_ids)
 
-  // The job takes a step that leaves its time as it was to have failed.
-  sweep_at: Moment? = if order_ids.size == debts_per_turn { Clock.now() + 1ms } else { none }
+  may_have_more = order_ids.size == debts_per_turn
+  sweep_at: Moment? = if may_have_more { access.next_job_turn(Clock.now()) } else { none }
   tx.execute("""
     update {access.all_canals()} set sweep_at = {sweep_at}, swept_to = {order_ids.last() else after}
     where id = {canal_id}
