@@ -29,8 +29,7 @@ pub fn along_canal(edit tx: Tx, canal_id: Int, after: Int, limit: Int) -> List<I
     from {access.all_orders()}
       join {access.all_gates()} on gate.id = water_order.gate_id
       join {access.sections()} on section.id = gate.section_id
-    where section.canal_id = {canal_id} and water_order.id > {after}
-      and water_order.status = 'settled' and delivered + turned_away + paid_off < ordered
+    where section.canal_id = {canal_id} and water_order.id > {after} and {orders.is_owed}
     order by water_order.id limit {limit}
     """)
 }
@@ -39,7 +38,7 @@ pub fn along_canal(edit tx: Tx, canal_id: Int, after: Int, limit: Int) -> List<I
 pub fn newest_at_gate(edit tx: Tx, gate_id: Int, limit: Int) -> List<Int> {
   tx.all<Int>("""
     select id from {access.all_orders()}
-    where gate_id = {gate_id} and status = 'settled' and delivered + turned_away + paid_off < ordered
+    where gate_id = {gate_id} and {orders.is_owed}
     order by id desc limit {limit}
     """)
 }
@@ -94,7 +93,7 @@ pub fn pay_off(edit tx: Tx, debts: [Debt]) {
   offers.withdraw_open(edit tx, order_ids)
   _ = tx.insert_all(access.all_payoffs(), debts.map(debt => NewPayoff.of(debt)))
   tx.execute("""
-    update {access.all_orders()} set paid_off = ordered - delivered - turned_away, review_at = null
+    update {access.all_orders()} set paid_off = paid_off + {orders.litres_owed}, review_at = null
     where id = any({order_ids})
     """)
 }

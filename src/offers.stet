@@ -22,6 +22,15 @@ pub table Status | is_open: Bool | was_passed_up: Bool {
 pub Status is Json
 pub Status is Row
 
+// `Status.is_open`, as a condition on a makeup's row. Postgres can only use its index of open
+// makeups if the statuses are written out, so a test checks that the two agree.
+pub const is_open: Sql = "makeup.status in ('offered', 'accepted')"
+
+test "the statuses that are open in SQL are those in the table" {
+  names = Status.all.filter(status => status.is_open).map(status => "'{status.name}'")
+  expect is_open.with_placeholders() == "makeup.status in ({names.join(", ")})"
+}
+
 pub data Makeup is Json, Row {
   id: Int,
   order_id: Int,
@@ -47,7 +56,7 @@ pub fn latest(edit tx: Tx, order_id: Int) -> Makeup? {
 pub data OrderId is Row { order_id: Int }
 
 pub fn orders_with_open() -> sql.Rows<OrderId> {
-  "select order_id from {access.all_makeups()} where status in ('offered', 'accepted')"
+  "select order_id from {access.all_makeups()} where {is_open}"
 }
 
 // This leaves the farmer time to answer, and the riders time to plan.
@@ -75,7 +84,7 @@ pub fn set_status(edit tx: Tx, makeup: Makeup, status: Status) -> ignorable Make
 pub fn withdraw_open(edit tx: Tx, order_ids: [Int]) {
   tx.execute("""
     update {access.all_makeups()} set status = 'withdrawn'
-    where order_id = any({order_ids}) and status in ('offered', 'accepted')
+    where order_id = any({order_ids}) and {is_open}
     """)
 }
 

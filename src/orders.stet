@@ -53,6 +53,13 @@ pub fn Order.owed(self) -> Litres {
   if @status == :settled { @tally().owed() } else { 0 }
 }
 
+// `Order.owed` in SQL: which orders are owed any, and how much each of those is. The condition is
+// worded like that of the index of owed orders, so that Postgres can use it.
+pub const is_owed: Sql =
+  "water_order.status = 'settled' and delivered + turned_away + paid_off < ordered"
+
+pub const litres_owed: Sql = "(ordered - delivered - turned_away - paid_off)"
+
 data OrderView is Json {
   id: Int,
   gate_id: Int,

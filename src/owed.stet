@@ -8,6 +8,8 @@ import server/verbs { Verbs }
 import ./access { Manager }
 import ./canals { Canal }
 import ./inputs { NoQuery, Paging, QueryOnly }
+import ./offers
+import ./orders
 import ./rules/water { Litres }
 
 pub fn add_routes(edit router: http.Router<Text>) {
@@ -30,8 +32,8 @@ fn owed_at_gates(manager: Manager) -> sql.Rows<AtGate> {
   me = manager.user
   """
     select section.canal_id, gate.section_id, gate.id as gate_id, gate.farmer_id,
-      sum(ordered - delivered - turned_away - paid_off)::bigint as owed,
-      sum(greatest(ordered - delivered - turned_away - paid_off - coalesce(to_bring.litres, 0), 0))::bigint
+      sum({orders.litres_owed})::bigint as owed,
+      sum(greatest({orders.litres_owed} - coalesce(to_bring.litres, 0), 0))::bigint
         as without_makeup
     from {access.orders(me)}
       join {access.gates(me)} on gate.id = water_order.gate_id
@@ -43,9 +45,9 @@ fn owed_at_gates(manager: Manager) -> sql.Rows<AtGate> {
           from {access.readings(me)}
           where reading.gate_id = makeup.gate_id and reading.voided_by is null
             and reading.ends_at > makeup.starts_at and reading.starts_at < makeup.ends_at) as litres
-        from {access.makeups(me)} where makeup.status in ('offered', 'accepted')
+        from {access.makeups(me)} where {offers.is_open}
       ) to_bring on to_bring.order_id = water_order.id
-    where water_order.status = 'settled' and delivered + turned_away + paid_off < ordered
+    where {orders.is_owed}
     group by section.canal_id, gate.section_id, gate.id, gate.farmer_id
     """
 }

@@ -2,6 +2,7 @@
 import sql { Row }
 import server/db { Tx }
 import ./access
+import ./offers
 import ./rules/capacity { Booking, Route, Section }
 import ./rules/makeup_run
 import ./rules/shortfall { Tally }
@@ -44,7 +45,7 @@ fn bookings_along(edit tx: Tx, sections: [Section], times: [Span]) -> List<Booki
       where status <> 'cancelled'
       union all
       select gate_id, flow, starts_at, ends_at, id from {access.all_makeups()}
-      where status in ('offered', 'accepted')
+      where {offers.is_open}
     ) run
       join {access.all_gates()} on gate.id = gate_id
       join (
@@ -71,7 +72,7 @@ data SpanRow is Row { starts_at: Moment, ends_at: Moment }
 pub fn bookings_during_makeups(edit tx: Tx, sections: [Section], now: Moment) -> List<Booking> {
   to_run = tx.all<SpanRow>("""
     select greatest(starts_at, {now}) as starts_at, ends_at from {access.all_makeups()}
-    where status in ('offered', 'accepted') and ends_at > {now}
+    where {offers.is_open} and ends_at > {now}
     """)
   bookings_along(edit tx, sections, to_run.map(row => Span.between(row.starts_at, row.ends_at)))
 }
