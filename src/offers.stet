@@ -4,6 +4,7 @@ import sql { Row }
 import server/db { Tx }
 import server/row
 import ./access
+import ./coverage { RunRow }
 import ./orders { Order }
 import ./rules/water { Litres, PositiveFlow, Run, Span }
 import ./schedule
@@ -53,10 +54,10 @@ pub fn latest(edit tx: Tx, order_id: Int) -> Makeup? {
   )
 }
 
-pub data OrderId is Row { order_id: Int }
+pub fn all_open_runs() -> sql.Rows<RunRow> { open_runs(access.all_makeups().read_only()) }
 
-pub fn orders_with_open() -> sql.Rows<OrderId> {
-  "select order_id from {access.all_makeups()} where {is_open}"
+pub fn open_runs(makeups: sql.Rows<access.Makeups>) -> sql.Rows<RunRow> {
+  "select order_id, gate_id, flow, litres, starts_at, ends_at from {makeups} where {is_open}"
 }
 
 // This leaves the farmer time to answer, and the riders time to plan.

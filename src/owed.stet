@@ -7,6 +7,7 @@ import server/http
 import server/verbs { Verbs }
 import ./access { Manager }
 import ./canals { Canal }
+import ./coverage
 import ./inputs { NoQuery, Paging, QueryOnly }
 import ./offers
 import ./orders
@@ -30,6 +31,7 @@ data AtGate is Json, Row {
 
 fn owed_at_gates(manager: Manager) -> sql.Rows<AtGate> {
   me = manager.user
+  open_makeups = coverage.of(offers.open_runs(access.makeups(me)), access.readings(me))
   """
     select section.canal_id, gate.section_id, gate.id as gate_id, gate.farmer_id,
       sum({orders.litres_owed})::bigint as owed,
@@ -39,13 +41,7 @@ fn owed_at_gates(manager: Manager) -> sql.Rows<AtGate> {
       join {access.gates(me)} on gate.id = water_order.gate_id
       join {access.sections()} on section.id = gate.section_id
       left join (
-        select makeup.order_id, makeup.litres - makeup.flow * (
-          select coalesce(sum(extract(epoch from
-            least(reading.ends_at, makeup.ends_at) - greatest(reading.starts_at, makeup.starts_at))), 0)
-          from {access.readings(me)}
-          where reading.gate_id = makeup.gate_id and reading.voided_by is null
-            and reading.ends_at > makeup.starts_at and reading.starts_at < makeup.ends_at) as litres
-        from {access.makeups(me)} where {offers.is_open}
+        select order_id, litres - flow * seconds_read as litres from {open_makeups} open
       ) to_bring on to_bring.order_id = water_order.id
     where {orders.is_owed}
     group by section.canal_id, gate.section_id, gate.id, gate.farmer_id

@@ -1,12 +1,13 @@
 // Decides each order's shortfall once its readings are in, and offers makeup runs for what's owed,
 // unless that's small enough to pay off.
+import sql
 import server/db { Tx }
 import server/jobs_sql
 import ./access
+import ./coverage
 import ./debts
 import ./orders { Order }
 import ./rules/shortfall
-import ./rules/water { Span }
 import ./offers { Makeup }
 import ./rules/makeup_run
 
@@ -41,7 +42,7 @@ fn review_urgent_batch(edit tx: Tx, now: Moment) -> Progress {
   urgent = tx.all<Int>("""
     select id from {access.all_orders()}
     where review_at <= {now} and (status = 'booked' or exists (
-      select from {offers.orders_with_open()} open where open.order_id = water_order.id))
+      select from {offers.all_open_runs()} open where open.order_id = water_order.id))
     order by review_at, id limit {reviews_per_turn}
     """)
   review(edit tx, urgent, now)
@@ -69,10 +70,21 @@ pub fn review_soon(edit tx: Tx, order_ids: [Int], at: Moment) {
 // Brings orders up to date with their readings and the clock, and tells the job when to look at
 // them again. It's safe to call this at any time. Returns those that are left waiting for an offer.
 pub fn review(edit tx: Tx, order_ids: [Int], now: Moment) -> ignorable List<Order> {
+  found =
+    tx.all<Order>("select * from {access.all_orders()} where id = any({order_ids}) order by id")
+  seconds_read = seconds_read_of_awaited_runs(edit tx, order_ids)
+
   var to_offer = List<Order>()
-  for found in with_seconds_read(edit tx, order_ids) {
-    (order, need) = bring_up_to_date(edit tx, found, now)
-    if need is :offer { to_offer.push(order) }
+  for order in found {
+    (status, need) = match order.status {
+      :booked => review_booked(order, seconds_read[order.id], now)
+      :settled => (order.status, review_settled(edit tx, order, seconds_read, now))
+      :cancelled => (order.status, Need.nothing)
+    }
+
+    reviewed = Order { ..order, status, review_at: next_review(order, need, now) }
+    tx.save(access.all_orders(), order, reviewed)
+    if need is :offer { to_offer.push(reviewed) }
   }
 
   // This comes last, since an order may only now have settled, or its makeup have finished.
@@ -80,95 +92,76 @@ pub fn review(edit tx: Tx, order_ids: [Int], now: Moment) -> ignorable List<Orde
   to_offer.filter(order => not paid_off.has(order.id))
 }
 
-// An order, and how much of its own hours the gate's readings cover.
-data ReadOrder { order: Order, seconds_read: Int }
-
-fn with_seconds_read(edit tx: Tx, order_ids: [Int]) -> List<ReadOrder> {
-  found =
-    tx.all<Order>("select * from {access.all_orders()} where id = any({order_ids}) order by id")
-  seconds = seconds_read(edit tx, found.map(order => (order.gate_id, order.span())))
-  List.filled_by(found.size, i => ReadOrder { order: found[i], seconds_read: seconds[i] })
+// A booked order awaits the readings of its own hours, and a settled one those of its open makeup.
+// This has an entry for each of those, by order id.
+fn seconds_read_of_awaited_runs(edit tx: Tx, order_ids: [Int]) -> Map<Int, Size> {
+  awaited: sql.Rows<coverage.RunRow> = """
+    select id as order_id, gate_id, flow, ordered as litres, starts_at, ends_at
+    from {access.all_orders()} where status = 'booked' and id = any({order_ids})
+    union all
+    select * from {offers.all_open_runs()} open where order_id = any({order_ids})
+    """
+  runs = coverage.of(awaited, access.all_readings().read_only())
+  found = tx.all<coverage.ReadRun>("select * from {runs} run")
+  Map.of(found, each => (each.run.order_id, each.seconds_read))
 }
 
 // What an order needs next from the job, unless it's paid off.
 type Need = nothing | review_at(Moment) | offer
 
-fn bring_up_to_date(edit tx: Tx, found: ReadOrder, now: Moment) -> (Order, Need) {
-  order = found.order
-  (status, need) = match order.status {
-    :cancelled => (order.status, Need.nothing)
-    :settled => (order.status, review_settled(edit tx, order, now))
-    :booked => match shortfall.wait_for_readings(
-      order.span(),
-      found.seconds_read,
-      order.tally(),
-      now,
-    ) {
-      some(later) => (order.status, Need.review_at(later))
-      none => (orders.Status.settled, offer_if_owed(order))
-    }
-  }
-
-  review_at: Moment? = match need {
+fn next_review(order: Order, need: Need, now: Moment) -> Moment? {
+  match need {
     :nothing => none
     :review_at(later) => later
     :offer => min(order.review_at else now, now)  // If it's due already, it keeps its place.
   }
-
-  reviewed = Order { ..order, status, review_at }
-  tx.save(access.all_orders(), order, reviewed)
-  (reviewed, need)
 }
 
 fn offer_if_owed(order: Order) -> Need {
   if order.tally().owed() > 0 { :offer } else { :nothing }
 }
 
-fn review_settled(edit tx: Tx, order: Order, now: Moment) -> Need {
+fn review_booked(order: Order, seconds_read: Size, now: Moment) -> (orders.Status, Need) {
+  match shortfall.wait_for_readings(order.span(), seconds_read, order.tally(), now) {
+    some(later) => (:booked, :review_at(later))
+    none => (:settled, offer_if_owed(order))
+  }
+}
+
+fn review_settled(edit tx: Tx, order: Order, seconds_read: Map<Int, Size>, now: Moment) -> Need {
   last = offers.latest(edit tx, order.id) else return offer_if_owed(order)
-  if last.status.is_open { return review_open_makeup(edit tx, order, last, now) }
+  if last.status.is_open {
+    return review_open_makeup(edit tx, order, last, seconds_read[order.id], now)
+  }
 
   // The same time would only be offered again, so it's for the farmer to ask for another.
   if last.status.was_passed_up { :nothing } else { offer_if_owed(order) }
 }
 
-fn review_open_makeup(edit tx: Tx, order: Order, open: Makeup, now: Moment) -> Need {
+fn review_open_makeup(
+  edit tx: Tx,
+  order: Order,
+  open: Makeup,
+  seconds_read: Size,
+  now: Moment,
+) -> Need {
   if open.status == :offered and now >= open.starts_at {
     offers.set_status(edit tx, open, :lapsed)
     return :nothing
   }
 
   // A late reading may show that the water was delivered after all, or was turned away.
-  seconds = seconds_read(edit tx, [(order.gate_id, open.run().span)])[0]
-  end = makeup_run.earned_end(open.run(), seconds, order.tally(), now.seconds())
+  end = makeup_run.earned_end(open.run(), seconds_read, order.tally(), now.seconds())
   makeup = offers.end_at(edit tx, open, end)
   if makeup.status == :withdrawn { return :nothing }
   if makeup.status == :offered { return :review_at(makeup.starts_at) }
 
+  // Cutting it short only took seconds that are still to come, so none of those were read.
   span = makeup.run().span
-  covered = seconds_read(edit tx, [(order.gate_id, span)])[0]
-  if shortfall.wait_for_readings(span, covered, order.tally(), now) is some(later) {
+  if shortfall.wait_for_readings(span, seconds_read, order.tally(), now) is some(later) {
     return :review_at(later)
   }
 
   offers.set_status(edit tx, makeup, :finished)
   offer_if_owed(order)
-}
-
-// How much of each span its gate's readings cover.
-fn seconds_read(edit tx: Tx, at_gates: [(Int, Span)]) -> List<Int> {
-  gate_ids = at_gates.map(((gate_id, _)) => gate_id)
-  starts = at_gates.map(((_, span)) => span.starts_at())
-  ends = at_gates.map(((_, span)) => span.ends_at())
-  tx.all<Int>("""
-    select (
-      select coalesce(sum(extract(epoch from
-        least(reading.ends_at, span.ends_at) - greatest(reading.starts_at, span.starts_at))), 0)::bigint
-      from {access.all_readings()}
-      where reading.gate_id = span.gate_id and reading.voided_by is null
-        and reading.ends_at > span.starts_at and reading.starts_at < span.ends_at)
-    from unnest({gate_ids}::bigint[], {starts}::timestamptz[], {ends}::timestamptz[])
-      with ordinality span (gate_id, starts_at, ends_at, place)
-    order by span.place
-    """)
 }
