@@ -10,6 +10,7 @@ import ./debts
 import ./offers
 import ./rules/capacity
 import ./rules/water { Flow }
+import ./schedule
 import ./settlement
 
 pub fn add_routes(edit router: http.Router<Text>) {
@@ -20,13 +21,12 @@ data NewCapacity is Json { capacity: Flow }
 
 // This states a fact about the canal, so it's never refused.
 fn change_capacity(manager: Manager, edit tx: Tx, id: Int, new: NewCapacity) -> Section {
-  sections = access.managed_sections(manager)
-  before = error.found(tx.find<Section>(sections, id))
-  after = Section { ..copy before, capacity: new.capacity }
-  tx.save(sections, before, after)
-
-  make_room(edit tx, [capacity.Section { id, depth: after.above.size + 1, capacity: new.capacity }])
-  after
+  section = error.found(tx.execute_one<Section>("""
+    update {access.managed_sections(manager)} set capacity = {new.capacity}
+    where id = {id} returning *
+    """))
+  make_room(edit tx, [schedule.section(edit tx, id)])
+  section
 }
 
 // Call this when sections may be overloaded. Orders stand, and are owed whatever can't be

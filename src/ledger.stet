@@ -1,5 +1,6 @@
 // Keeps the stored credits in step with a gate's readings. Readings are matched in order of time,
 // so the result doesn't depend on the order in which riders sent them in.
+import json { Json }
 import sql { Row }
 import server/db { Tx }
 import ./access
@@ -19,7 +20,12 @@ data ReadingRow is Row {
 
 fn ReadingRow.span(self) -> Span { Span.between(@starts_at, @ends_at) }
 
-data CreditRow is Row { reading_id: Int, order_id: Int, delivered: Litres, turned_away: Litres }
+pub data Credit is Json, Row {
+  reading_id: Int,
+  order_id: Int,
+  delivered: Litres,
+  turned_away: Litres,
+}
 
 // Call this after adding or voiding the gate's reading for `changed`. That can alter what each
 // later reading finds due, so those are matched again too.
@@ -37,7 +43,7 @@ pub fn rematch(edit tx: Tx, gate_id: Int, changed: Span, now: Moment) {
 
   until = max(changed.to, readings.last().map(last => last.span().to) else changed.to)
   var orders = orders_during(edit tx, gate_id, Span { from: changed.from, to: until })
-  var credits = List<CreditRow>()
+  var credits = List<Credit>()
   for reading in readings {
     unordered = credit(reading, edit orders, edit credits)
     tx.save(access.all_readings(), reading, ReadingRow { ..reading, unordered })
@@ -52,7 +58,7 @@ pub fn rematch(edit tx: Tx, gate_id: Int, changed: Span, now: Moment) {
 }
 
 // Takes the reading's water off what the orders are due, and returns how much of it is unordered.
-fn credit(row: ReadingRow, edit orders: Map<Int, Order>, edit credits: List<CreditRow>) -> Litres {
+fn credit(row: ReadingRow, edit orders: Map<Int, Order>, edit credits: List<Credit>) -> Litres {
   reading = Reading { span: row.span(), flow: row.flow, turned_away_flow: row.turned_away_flow }
   overlapped = orders.filter_map((_, order) => {
     if order.runs.any(run => run.span.seconds_shared(reading.span) > 0) { copy order } else { none }
@@ -65,7 +71,7 @@ fn credit(row: ReadingRow, edit orders: Map<Int, Order>, edit credits: List<Cred
 
     edit order = orders.get(order_id) else panic("each credit is for one of these orders")
     order.due -= delivered + turned_away
-    credits.push(CreditRow { reading_id: row.id, order_id, delivered, turned_away })
+    credits.push(Credit { reading_id: row.id, order_id, delivered, turned_away })
   }
 
   matched.unordered

@@ -10,7 +10,7 @@ import server/verbs { Verbs }
 import ./access { Rider, User }
 import ./canals { Gate }
 import ./inputs { Paging, QueryOnly }
-import ./ledger
+import ./ledger { Credit }
 import ./rules/water { Flow, Litres, Span, WholeSecond }
 import ./bills
 
@@ -34,7 +34,6 @@ data Reading is Json, Row {
   voided_by: Int?,
 }
 
-data Credit is Json, Row { reading_id: Int, order_id: Int, delivered: Litres, turned_away: Litres }
 data Credited is Json { reading: format.Flat<Reading>, credits: List<Credit> }
 
 fn with_credits(edit tx: Tx, user: User, readings: [Reading]) -> List<Credited> {

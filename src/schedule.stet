@@ -10,18 +10,23 @@ import ./rules/water { Flow, PositiveFlow, Run, Span }
 
 data SectionRow is Row { id: Int, depth: Int, capacity: Flow }
 
+fn with_depths(edit tx: Tx, sections: sql.Rows<access.Sections>) -> List<Section> {
+  rows = tx.all<SectionRow>("select id, cardinality(above) + 1 as depth, capacity from {sections}")
+  rows.map(row => Section { id: row.id, depth: row.depth, capacity: row.capacity })
+}
+
+pub fn section(edit tx: Tx, id: Int) -> Section {
+  with_depths(edit tx, access.sections().where("id = {id}"))[0]
+}
+
 pub fn route_to(edit tx: Tx, gate_id: Int) -> Route {
-  rows = tx.all<SectionRow>("""
-    select id, cardinality(above) + 1 as depth, capacity from {access.sections()}
-    where id in (
+  passed = access.sections().where("""
+    id in (
       select unnest(section.above || section.id)
       from {access.all_gates()} join {access.sections()} on section.id = gate.section_id
       where gate.id = {gate_id})
     """)
-  Route {
-    gate_id,
-    sections: rows.map(row => Section { id: row.id, depth: row.depth, capacity: row.capacity }),
-  }
+  Route { gate_id, sections: with_depths(edit tx, passed) }
 }
 
 data BookingRow is Row {
