@@ -1,7 +1,8 @@
 // Finds the most that a section carries in each stretch of time, in one pass over the bookings.
 part of capacity
 
-spec fn are_in_order(stretches: [Span]) -> Bool {
+// Whether each stretch has ended by the time that the next one starts.
+spec fn follow_one_another(stretches: [Span]) -> Bool {
   every i in 0..stretches.size {
     every j in i + 1..stretches.size { stretches[i].to <= stretches[j].from }
   }
@@ -19,7 +20,8 @@ spec fn divides(stretches: [Span], span: Span) -> Bool {
 
 // Cuts up time wherever one of the bookings starts or ends.
 fn stretches_of(bookings: [Booking]) -> List<Span> {
-  claim are_in_order(result) and every booking in bookings { divides(result, booking.run.span) }
+  claim follow_one_another(result)
+    and every booking in bookings { divides(result, booking.run.span) }
 
   ends = bookings.map(each => each.run.span.from) + bookings.map(each => each.run.span.to)
   spans_between(ends.sorted())
@@ -27,7 +29,7 @@ fn stretches_of(bookings: [Booking]) -> List<Span> {
 
 fn spans_between(cuts: [Int]) -> List<Span> {
   proved require cuts.is_sorted()
-  claim are_in_order(result)
+  claim follow_one_another(result)
   claim every span in result {
     every cut in cuts { not (span.from < cut < span.to) }
   }
@@ -56,14 +58,14 @@ spec fn level(changes: [Change], section: Section, second: Int) -> Int {
   changes.sum(change => if change.at <= second { change.by_in(section) } else { 0 })
 }
 
-spec fn is_in_order(changes: [Change]) -> Bool {
+spec fn is_sorted_by_time(changes: [Change]) -> Bool {
   every i in 0..changes.size {
     every j in i..changes.size { changes[i].at <= changes[j].at }
   }
 }
 
 fn changes_of(bookings: [Booking]) -> List<Change> {
-  claim is_in_order(result)
+  claim is_sorted_by_time(result)
   claim every section: Section {
     every second: Int {
       level(result, section, second) == load(bookings, section, second)
@@ -101,7 +103,7 @@ spec fn is_peak(flow: Int, changes: [Change], section: Section, from: Int, to: I
 
 // The most that the section carries during each of the stretches.
 fn peaks_in(section: Section, changes: [Change], stretches: [Span]) -> List<Int> {
-  proved require is_in_order(changes) and are_in_order(stretches)
+  proved require is_sorted_by_time(changes) and follow_one_another(stretches)
   claim result.size == stretches.size
   claim every j, most in result {
     is_peak(most, changes, section, stretches[j].from, stretches[j].to)
@@ -139,6 +141,84 @@ fn peaks_in(section: Section, changes: [Change], stretches: [Span]) -> List<Int>
   }
 
   peaks
+}
+
+// The peak flow through each section, in each stretch of time in which no makeup starts or ends. A
+// makeup adds the same flow to all of a stretch, so this doesn't grow with the number of orders.
+type Loads { sections: List<Section>, stretches: List<Span>, peaks: List<List<Int>> }
+  claim follow_one_another(@stretches) and @peaks.size == @sections.size
+  claim every row in @peaks { row.size == @stretches.size }
+
+spec fn Loads.counts(self, bookings: [Booking]) -> Bool {
+  every i, section in @sections {
+    every j, stretch in @stretches {
+      @peaks[i][j] == peak(bookings, section, stretch.from, stretch.to)
+    }
+  }
+}
+
+fn Loads.of(bookings: [Booking], sections: [Section], stretches: [Span]) -> Loads {
+  proved require follow_one_another(stretches)
+  claim result.sections == sections and result.stretches == stretches and result.counts(bookings)
+
+  changes = changes_of(bookings)
+  Loads {
+    sections,
+    stretches,
+    peaks: sections.map(section => peaks_in(section, changes, stretches)),
+  }
+}
+
+fn Loads.count_before(self, second: Int) -> Size {
+  claim result <= @stretches.size
+  claim every j, stretch in @stretches { (j < result) == (stretch.from < second) }
+
+  @stretches.partition_point(stretch => stretch.from < second)
+}
+
+fn Loads.add(edit self, booking: Booking) {
+  claim @sections == old @sections and @stretches == old @stretches
+  claim every i, section in @sections {
+    every j, stretch in @stretches {
+      @peaks[i][j] == (old @peaks)[i][j] + load([booking], section, stretch.from)
+    }
+  }
+
+  (first, end) = (@count_before(booking.run.span.from), @count_before(booking.run.span.to))
+  for at, section in @sections {
+    invariant every i in at..@sections.size { @peaks[i] == (old @peaks)[i] }
+
+    if booking.passes(section) { raise(edit @peaks[at], first, end, booking.run.flow) }
+  }
+}
+
+fn raise(edit flows: List<Int>, first: Size, end: Size, by: Flow) {
+  claim flows.size == (old flows).size
+  claim every j, flow in flows {
+    flow == (old flows)[j] + if first <= j < end { by } else { 0 }
+  }
+
+  for j in first..end { flows[j] += by }
+}
+
+fn Loads.can_carry(self, booking: Booking) -> Bool {
+  claim result == every i, section in @sections {
+    every j, stretch in @stretches {
+      if booking.passes(section) and booking.run.span.covers(stretch.from) {
+        @peaks[i][j] + booking.run.flow <= section.capacity
+      }
+    }
+  }
+
+  (first, end) = (@count_before(booking.run.span.from), @count_before(booking.run.span.to))
+  for i, section in @sections {
+    if not booking.passes(section) { continue }
+
+    room = section.capacity - booking.run.flow
+    if @peaks[i][first..end].any(flow => flow > room) { return false }
+  }
+
+  true
 }
 
 proof fn level_is_a_prefix_sum(changes: [Change], section: Section, done: Int, second: Int) {
