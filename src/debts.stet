@@ -1,4 +1,5 @@
-// The stored payoffs. This is the only module that adds one, or changes what it's worth.
+// Finds the orders that are owed water, and pays off those debts in money. This is the only module
+// that adds a payoff, or changes what it's worth.
 import json { Json }
 import sql { Row }
 import server/db { Tx }

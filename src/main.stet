@@ -13,7 +13,7 @@ import ./accounts
 import ./database
 import ./bills
 import ./owed
-import ./capacities
+import ./capacity_changes
 import ./makeups
 import ./moves
 import ./readings
@@ -49,7 +49,7 @@ fn add_routes(edit router: http.Router<Text>) {
   // These are never refused, and work through every order that runs beside a makeup. They take
   // turns, so only one holds that much memory at a time.
   router.with(http.Options { cpu: longest_compute, memory: 2 << 30, time_limit: 5m }, group => {
-    capacities.add_routes(edit group)
+    capacity_changes.add_routes(edit group)
     moves.add_routes(edit group)
   })
 

@@ -7,7 +7,7 @@ import server/http
 import server/verbs { Verbs }
 import ./access { Manager }
 import ./canals { Gate, Section }
-import ./capacities
+import ./capacity_changes
 import ./schedule
 import ./terms
 
@@ -39,6 +39,6 @@ fn move_gate(manager: Manager, edit tx: Tx, id: Int, new: NewPlace) -> Gate {
 
   // A section that fed the gate before carries no more than it did.
   joined = schedule.route_to(edit tx, id).sections.filter(each => not old_route.sections.has(each))
-  capacities.make_room(edit tx, joined)
+  capacity_changes.make_room(edit tx, joined)
   after
 }
