@@ -1,4 +1,3 @@
-import json
 import keys
 import time
 import server/access_test
@@ -31,8 +30,7 @@ fn set_up_farmer(name: Str) -> access_test.Customer {
   district.go_to_hour(now + 5)
   expect post_reading(rider, farmer, 1, at_hour(now), 5h).status() == 201
   for id in ids[..2] { _ = farmer.answer(id, "decline") }
-  moved = json.object().int("order_id", ids[0]).put("not_before", at_hour(now + 100))
-  _ = farmer.client.post("/makeups", moved.finish())
+  _ = district.ask_for(farmer.client, ids[0], from: now + 100)
   _ = farmer.client.post("/orders/{ids[3]}/cancel", "")
   _ = farmer.order(10, now + 400, now + 401)
   _ = district.set_terms(canal_id, 0, 50.00)
@@ -41,7 +39,7 @@ fn set_up_farmer(name: Str) -> access_test.Customer {
 
   // A month only closes once, and the rider is tried on it first. So it comes after the rider's
   // work.
-  _ = manager().post("/months/{month}/close", `{"ordered_price":1,"unordered_price":1}`)
+  _ = district.close_month("{month}", 1.00, 1.00)
   _ = farmer.client.get("/bills?month={month}")
 
   access_test.Customer {
@@ -89,7 +87,7 @@ fn probe_order(id: Int, outsiders: [TestClient]) {
   for client in outsiders {
     _ = client.post("/orders/{id}/cancel", "")
     _ = client.post("/orders/{id}/payoff", "")
-    _ = client.post("/makeups", json.object().int("order_id", id).finish())
+    _ = district.ask_for(client, id)
   }
 }
 
@@ -114,7 +112,7 @@ test "a farmer can't tell how much water another took, turned away, is owed or w
     probe_order(anns, [bo.client, anonymous()])
     district.go_to_hour(31 * 24)
     expect ann.pay_off(anns).status() == 201
-    _ = manager().post("/months/2027-03/close", `{"ordered_price":10,"unordered_price":20}`)
+    _ = district.close_month("2027-03", 10.00, 20.00)
     worlds.also_get([
       "/bills?farmer_id={ann.id}",
       "/readings?gate_id={ann.gate_id}",

@@ -1,9 +1,9 @@
-import json
 import keys
 import tasks
 import server/scenarios { Reply, TestClient }
 import server/test_db
 import ./district { Farmer, add_district, add_with_terms, go_to_hour, litres, manager, payoffs_of }
+import ./district { close_month }
 import ./main { with_server }
 
 with scenarios
@@ -13,10 +13,6 @@ with Keys, keys.KeyChecks = district.server_keys()
 const april = 30 * 24
 const may = april + 30 * 24
 const june = may + 31 * 24
-
-fn close_month(month: Str, client: TestClient = manager()) -> Reply {
-  client.post("/months/{month}/close", `{"ordered_price":42.50,"unordered_price":100}`)
-}
 
 test "a farmer pays for ordered, made-up and unordered water, and not for what they turned away" {
   with_server(() => {
@@ -65,7 +61,7 @@ test "a month is closed once, by a manager, and not before the riders' day is up
     expect close_month("9999-12").text_at("code") == "too_early"
 
     go_to_hour(april + 24)
-    expect close_month("2027-03", world.rider).status() == 403
+    expect close_month("2027-03", client: world.rider).status() == 403
     expect tasks.map_index(2, _ => close_month("2027-03").status()).sorted() == [201, 409]
     expect close_month("2027-02").text_at("code") == "month_closed"
     expect manager().get("/bills").int_at("items.size") == 1
@@ -84,8 +80,7 @@ test "the database agrees about when each month ends, and about half a cent" {
     _ = world.read(world.ann, 125, -2000, -1999)  // This is 0.45 ML, in December.
     for month in ["0000-01", "2024-02"] { expect close_month(month).status() == 201 }
 
-    prices = `{"ordered_price":0,"unordered_price":0.10}`
-    expect manager().post("/months/2026-12/close", prices).status() == 201
+    expect close_month("2026-12", ordered_price: 0.00, unordered_price: 0.10).status() == 201
     expect world.ann.client.get("/bills").json_at("items.0.total") == "0.05"
   })
 }
@@ -99,7 +94,7 @@ test "a closed month's readings are final, but what it left owed can still be ma
     expect world.void(2).text_at("code") == "month_closed"
     expect world.read(world.ann, 10, april - 1, april).text_at("code") == "month_closed"
 
-    _ = world.ann.client.post("/makeups", json.object().int("order_id", id).finish())
+    _ = district.ask_for(world.ann.client, id)
     _ = world.ann.answer(id, "accept")
     go_to_hour(may + 24)
     expect world.read(world.ann, 100, april + 37, april + 41).int_at("unordered") == 0
@@ -124,11 +119,9 @@ test "a reading that arrives as its month is closed is either billed or refused"
 
 // ## Payoffs
 
-// Ordered water costs 20.00 in these.
 fn close_at(hour: Int, month: Str) {
   go_to_hour(hour)
-  prices = `{"ordered_price":20,"unordered_price":100}`
-  expect manager().post("/months/{month}/close", prices).status() == 201
+  expect close_month(month, ordered_price: 20.00).status() == 201
 }
 
 // Each of a farmer's bills, as its month and how its total comes about.
@@ -151,7 +144,7 @@ test "a bill credits the payoffs of the orders that had ended by the month's end
   with_server(() => {
     world = add_with_terms()
     _ = world.ann.order(100, april - 5, april + 1)
-    _ = world.morning_order(98)
+    _ = world.book_and_read_morning(98)
     go_to_hour(april + 1)
     _ = world.read(world.ann, 99, april - 5, april + 1)
 
@@ -235,7 +228,7 @@ test "a farmer whose payoffs cancel out still gets a bill" {
 test "a payoff that's made as its month is closed is credited once" {
   with_server(() => {
     world = add_with_terms()
-    id = world.ann.order(100, 6, 12).int_at("id")
+    id = world.book_morning()
     go_to_hour(april + 24)
     statuses = tasks.map_index(2, i => {
       if i == 0 { world.ann.pay_off(id).status() } else { close_month("2027-03").status() }

@@ -1,4 +1,3 @@
-import json
 import keys
 import tasks
 import server/scenarios
@@ -35,8 +34,7 @@ test "when only one of two makeups still fits, it's the one that was offered fir
     expect world.makeups(bos) == ["offered 23-31"]
 
     // Hers is for the older order, and it starts first and is accepted, but it's the newer offer.
-    sooner = json.object().int("order_id", anns).put("not_before", district.at_hour(20))
-    _ = world.ann.client.post("/makeups", sooner.finish())
+    _ = district.ask_for(world.ann.client, anns, from: 20)
     _ = world.ann.answer(anns, "accept")
 
     _ = set_capacity(world.head, 99)

@@ -40,7 +40,7 @@ fn close_and_open(world: District, capacity: Int) {
 test "the date and flow that were asked for outlast a breach and a move" {
   with_server(() => {
     world = add_district()
-    id = world.morning_order(0)
+    id = world.book_and_read_morning(0)
     _ = world.ann.answer(id, "decline")
     wanted = hour_of_day(90, 6)
     _ = ask_for(world.ann.client, id, wanted, flow: 40)
@@ -60,7 +60,7 @@ test "the date and flow that were asked for outlast a breach and a move" {
 test "a refused request changes no choice, and a new one replaces both" {
   with_server(() => {
     world = add_district()
-    id = world.morning_order(0)
+    id = world.book_and_read_morning(0)
     _ = world.ann.answer(id, "decline")
     (from, to) = (hour_of_day(3, 6), hour_of_day(3, 21))
     _ = ask_for(world.ann.client, id, from, flow: 40)
@@ -84,7 +84,7 @@ test "a refused request changes no choice, and a new one replaces both" {
 test "of requests that are sent at once, later offers follow the one that succeeded" {
   with_server(() => {
     world = add_district()
-    id = world.morning_order(0)
+    id = world.book_and_read_morning(0)
     _ = world.ann.answer(id, "decline")
     statuses = tasks.map_index(4, i => ask_for(manager(), id, 100 + i, flow: 10 + 10 * i).status())
     expect statuses.sorted() == [201, 409, 409, 409]
@@ -131,7 +131,7 @@ test "every unasked offer follows the last request that succeeded" {
   seed = each(0..4)
   with_server(() => {
     world = add_district()
-    id = world.ann.order(100, 6, 12).int_at("id")
+    id = world.book_morning()
     go_to_hour(36)
 
     var rng = random.new(u64(seed)), last = Choices {}

@@ -16,7 +16,7 @@ test "the database refuses to lose water, count it twice or change a bill" {
     world = add_district()
     _ = world.short_order()
     go_to_hour(31 * 24)
-    _ = manager().post("/months/2027-03/close", `{"ordered_price":1,"unordered_price":1}`)
+    _ = district.close_month("2027-03", 1.00, 1.00)
     _ = world.read(world.ann, 10, 730, 731)
 
     expect refusal("update reading set unordered = 0 where id = 3").contains("reading_adds_up")
@@ -115,7 +115,7 @@ test "a closed month keeps its prices, its end, its readings and their credits" 
     go_to_hour(31 * 24)
     _ = world.read(world.ann, 10, 0, 2)
     _ = world.read(world.ann, 10, 5, 6)  // This one has no credits.
-    _ = manager().post("/months/2027-03/close", `{"ordered_price":1,"unordered_price":1}`)
+    _ = district.close_month("2027-03", 1.00, 1.00)
 
     expect refusal("delete from reading where id = 2").contains("reading_is_kept")
     expect refusal("update closed_month set ordered_price = 0").contains("closed_month_is_final")
@@ -137,7 +137,7 @@ test "a closed month keeps its prices, its end, its readings and their credits" 
 test "a billed refusal can't be erased, and a month with no bills can't be opened again" {
   with_server(() => {
     world = add_district()
-    _ = manager().post("/months/2027-01/close", `{"ordered_price":1,"unordered_price":1}`)
+    _ = district.close_month("2027-01", 1.00, 1.00)
     expect refusal("delete from closed_month").contains("closed_month_is_kept")
     expect refusal("update closed_month set month = '2026-12', ends_at = '2027-01-01Z'")
       .contains("closed_month_is_final")
@@ -145,7 +145,7 @@ test "a billed refusal can't be erased, and a month with no bills can't be opene
     _ = world.ann.order(50, 0, 1)
     go_to_hour(31 * 24)
     _ = world.read(world.ann, 0, 0, 1, turned_away: 50)
-    _ = manager().post("/months/2027-03/close", `{"ordered_price":1,"unordered_price":1}`)
+    _ = district.close_month("2027-03", 1.00, 1.00)
     expect refusal_of_all(["delete from credit", add_up_orders()]).contains("billed_credit_is_kept")
   })
 }
@@ -340,7 +340,7 @@ test "a payoff can only be made for all that's owed, at the canal's price, in pl
   with_server(() => {
     world = district.add_with_terms()
     to_come = world.ann.order(100, 100, 101).int_at("id")
-    id = world.morning_order(50, turned_away: 20)  // It's owed 648,000 L.
+    id = world.book_and_read_morning(50, turned_away: 20)  // It's owed 648,000 L.
     district.let_jobs_run()
 
     (ann, bo) = (world.ann.gate_id, world.bo.gate_id)

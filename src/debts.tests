@@ -21,7 +21,7 @@ fn makeup_seconds(order_id: Int) -> List<Text> {
 test "a small debt is paid off, and no makeup is offered" {
   with_server(() => {
     world = add_with_terms()
-    id = world.morning_order(98)
+    id = world.book_and_read_morning(98)
     expect world.makeups(id) == [] and payoffs_of(id) == ["43200 of 43200 L for 2.16"]
     expect world.ann.client.get("/payoffs").json_at("items.0.credited") == "0.00"
     expect world.settled(id)
@@ -63,7 +63,7 @@ test "a lateral's own terms pay off its small debts, except while a makeup is ac
 test "a debt of exactly the shortest makeup isn't small, but a litre less is" {
   with_server(() => {
     world = add_with_terms()
-    id = world.ann.order(100, 6, 12).int_at("id")
+    id = world.book_morning()
     go_to_hour(12)
     _ = post_reading(world.rider, world.ann, 100, at_hour(6), 330m)
     go_to_hour(36)
@@ -78,7 +78,7 @@ test "a debt of exactly the shortest makeup isn't small, but a litre less is" {
 test "a debt isn't paid off until its order has settled" {
   with_server(() => {
     world = add_with_terms()
-    id = world.ann.order(100, 6, 12).int_at("id")
+    id = world.book_morning()
     go_to_hour(12)
     _ = post_reading(world.rider, world.ann, 100, at_hour(6), 340m)
     _ = set_terms(world.main, 30, 0.00)
@@ -93,7 +93,7 @@ test "with no shortest makeup even a litre is offered one, until new terms make 
   with_server(() => {
     world = add_district()
     _ = set_terms(world.main, 0, 50.00)
-    id = world.ann.order(100, 6, 12).int_at("id")
+    id = world.book_morning()
     go_to_hour(12)
     _ = post_reading(world.rider, world.ann, 100, at_hour(6), 6h - 1s)
     _ = post_reading(world.rider, world.ann, 99, at_hour(12) - 1s, 1s)
@@ -110,7 +110,7 @@ test "a small debt is paid off however its accepted makeup ends" {
   ending = each("declined", "withdrawn", "finished")
   with_server(() => {
     world = add_district()
-    id = world.morning_order(98)
+    id = world.book_and_read_morning(98)
     _ = world.ann.answer(id, "accept")
     _ = set_terms(world.main, 30, 50.00)
     expect payoffs_of(id) == []
@@ -129,7 +129,7 @@ test "a small debt is paid off however its accepted makeup ends" {
 test "each payoff keeps its price, and the oldest has its share first" {
   with_server(() => {
     world = add_with_terms()
-    id = world.ann.order(100, 6, 12).int_at("id")
+    id = world.book_morning()
     go_to_hour(12)
     first = world.read(world.ann, 100, 6, 9).int_at("id")
     _ = world.read(world.ann, 99, 9, 12)

@@ -180,9 +180,12 @@ pub fn add_with_terms() -> District {
   world
 }
 
-// Ann orders 100 L/s from 06:00 to 12:00, which is 2,160,000 L. One reading then covers all of it.
-pub fn District.morning_order(self, flow: Int, turned_away: Int = 0) -> Int {
-  id = @ann.order(100, 6, 12).int_at("id")
+// Ann orders 100 L/s from 06:00 to 12:00, which is 2,160,000 L.
+pub fn District.book_morning(self) -> Int { @ann.order(100, 6, 12).int_at("id") }
+
+// Books that morning, moves the clock to its end, and covers all of it with one reading.
+pub fn District.book_and_read_morning(self, flow: Int, turned_away: Int = 0) -> Int {
+  id = @book_morning()
   go_to_hour(12)
   _ = @read(@ann, flow, 6, 12, turned_away)
   id
@@ -199,6 +202,16 @@ pub fn payoffs_of(order_id: Int) -> List<Text> {
     (share, agreed) = (page.int_at("items.{i}.litres"), page.int_at("items.{i}.agreed"))
     "{share} of {agreed} L for {page.json_at("items.{i}.amount")}"
   })
+}
+
+pub fn close_month(
+  month: Str,
+  ordered_price: Money = 42.50,
+  unordered_price: Money = 100.00,
+  client: TestClient = manager(),
+) -> Reply {
+  prices = json.object().put("ordered_price", ordered_price).put("unordered_price", unordered_price)
+  client.post("/months/{month}/close", prices.finish())
 }
 
 // What became of a settled order's litres, and whose fault any shortfall was.

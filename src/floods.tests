@@ -3,6 +3,7 @@ import keys
 import random
 import sql
 import server/scenarios
+import ./database
 import ./district { District, Settled, add_district, ask_for, at_hour }
 import ./district { go_to_hour, litres, manager }
 import ./main { with_server, with_server_from }
@@ -15,7 +16,7 @@ test "nobody can ask for a makeup above the order's flow" {
     world = add_district()
     for section in [world.head, world.tail] { _ = district.set_capacity(section, 100_000) }
     to_come = world.ann.order(100, 200, 201).int_at("id")
-    id = world.morning_order(0)
+    id = world.book_and_read_morning(0)
     _ = world.ann.answer(id, "decline")
 
     for flow in [100_000, 101] {
@@ -54,7 +55,7 @@ fn with_saved_makeup(flow: Int, from: Int, to: Int, more: [Sql] = [], scene: fn(
     values (1, 1, {flow}, {at_hour(from)}, {at_hour(to)})
     """
   saved: List<Sql> = [rows, offer, "update makeup set status = 'accepted'"]
-  with_server_from(59, saved + more, () => {
+  with_server_from(database.before_flood_check, saved + more, () => {
     var world = add_district()
     world.ann.gate_id = 1
     scene(world)

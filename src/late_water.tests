@@ -1,20 +1,17 @@
 // A rider offers an order's water late, and the farmer turns it away.
 import keys
 import server/scenarios
-import ./district { District, Settled, add_district, go_to_hour, litres }
+import ./district { Settled, add_district, go_to_hour, litres }
 import ./main { with_server }
 
 with scenarios
 with Keys, keys.KeyChecks = district.server_keys()
 
-// Ann orders 100 L/s from 06:00 to 12:00, which is 2,160,000 L.
-fn morning_order(world: District) -> Int { world.ann.order(100, 6, 12).int_at("id") }
-
 test "an order that's offered an hour late and refused is owed nothing" {
   flow = each(0, 60)
   with_server(() => {
     world = add_district()
-    id = morning_order(world)
+    id = world.book_morning()
     go_to_hour(13)
     expect world.read(world.ann, flow, 7, 13, turned_away: 100 - flow).int_at("unordered") == 0
 
@@ -28,7 +25,7 @@ test "an order that's offered an hour late and refused is owed nothing" {
 test "a late refusal counts against the oldest order that's due, even after another's hours" {
   with_server(() => {
     world = add_district()
-    first = morning_order(world)
+    first = world.book_morning()
     second = world.ann.order(50, 12, 18).int_at("id")
     go_to_hour(36)
     _ = world.read(world.ann, 0, 7, 19, turned_away: 100)
@@ -41,7 +38,7 @@ test "a late refusal counts against the oldest order that's due, even after anot
 test "a late flood that's refused only counts at the order's flow" {
   with_server(() => {
     world = add_district()
-    id = morning_order(world)
+    id = world.book_morning()
     go_to_hour(13)
     _ = world.read(world.ann, 0, 11, 13, turned_away: 600)
 
@@ -54,7 +51,7 @@ test "a late flood that's refused only counts at the order's flow" {
 test "nobody has to take water early" {
   with_server(() => {
     world = add_district()
-    id = morning_order(world)
+    id = world.book_morning()
     go_to_hour(13)
     expect world.read(world.ann, 0, 5, 7, turned_away: 100).int_at("unordered") == 0
     expect world.read(world.ann, 100, 7, 12).int_at("unordered") == 0
@@ -66,7 +63,7 @@ test "nobody has to take water early" {
 test "a refusal in a reading that overlaps no run counts against no order" {
   with_server(() => {
     world = add_district()
-    id = morning_order(world)
+    id = world.book_morning()
     go_to_hour(13)
     _ = world.read(world.ann, 100, 7, 12)
     expect world.read(world.ann, 0, 12, 13, turned_away: 100).int_at("credits.size") == 0
@@ -79,7 +76,7 @@ test "a refusal in a reading that overlaps no run counts against no order" {
 test "a makeup that's offered an hour late and refused earns no other" {
   with_server(() => {
     world = add_district()
-    id = morning_order(world)
+    id = world.book_morning()
     go_to_hour(36)
     _ = world.ann.answer(id, "accept")
     go_to_hour(56)

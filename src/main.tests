@@ -10,12 +10,12 @@ with Keys, KeyChecks = district.server_keys()
 pub fn with_server(scene: fn()) { with_server_after([], scene) }
 
 pub fn with_server_after(statements: [Sql], scene: fn()) {
-  test_db.run(main, database.Migrations.steps, inserts: statements, scene)
+  with_server_from(database.Migrations.steps, statements, scene)
 }
 
-// Saves the rows after only so many migrations, as an older build would have.
-pub fn with_server_from(migrations: Size, statements: [Sql], scene: fn()) {
-  test_db.run(main, database.Migrations.steps[..migrations], inserts: statements, scene)
+// Saves the rows after only these migrations, as an older build would have.
+pub fn with_server_from(migrations: [db.Step], statements: [Sql], scene: fn()) {
+  test_db.run(main, migrations, inserts: statements, scene)
 }
 
 test "only managers hand out tokens, and a new token ends the last one" {
@@ -81,10 +81,10 @@ const rows_before_payoffs: Sql = """
   """
 
 test "a bill from before there were payoffs shows none, and a debt from then can be paid off" {
-  with_server_from(39, [rows_before_payoffs], () => {
+  with_server_from(database.before_payoffs, [rows_before_payoffs], () => {
     expect district.set_terms(1, 30, 50.00).status() == 200
     go_to_hour(0)
-    _ = manager().post("/months/2027-02/close", `{"ordered_price":20,"unordered_price":20}`)
+    _ = district.close_month("2027-02", 20.00, 20.00)
 
     bills = manager().get("/bills")
     expect [0, 1].map(i => bills.json_at("items.{i}.payoffs")) == ["0.00", "2.16"]

@@ -64,7 +64,7 @@ test "an order runs on through a move, even into a section that's too small for 
   west_capacity = each(1000, 0)
   with_server(() => {
     Fork { world, west, .. } = add_fork(west_capacity: west_capacity)
-    id = world.ann.order(100, 6, 12).int_at("id")
+    id = world.book_morning()
     go_to_hour(9)
     expect world.ann.move_to(west).status() == 200
 
@@ -102,7 +102,7 @@ test "only a manager moves a gate, and only one that exists to a section that ex
 test "what's owed moves to the new canal, and a makeup that fits there stays as it was" {
   with_server(() => {
     Fork { world, west_canal, west } = add_fork()
-    id = world.morning_order(50)
+    id = world.book_and_read_morning(50)
     _ = world.ann.answer(id, "accept")
     makeups = shown("/makeups")
     _ = world.ann.move_to(west)
@@ -122,7 +122,7 @@ test "a makeup that has no room above the gate's new section is offered again" {
   with_server(() => {
     Fork { world, west_canal, west } = add_fork(west_capacity: 150)
     _ = world.bo.order(51, 27, 30)
-    id = world.morning_order(50)
+    id = world.book_and_read_morning(50)
     _ = world.ann.answer(id, "accept")
     _ = world.ann.move_to(add_section(west_canal, 1000, fed_by: west))
     expect world.makeups(id) == ["withdrawn 25-28", "offered 30-33"]
@@ -166,7 +166,7 @@ test "of two makeups that a move brings together, the one that was offered first
 test "a running makeup that no longer fits is stopped, and keeps the water that it brought" {
   with_server(() => {
     Fork { world, west, .. } = add_fork(west_capacity: 99)
-    id = world.morning_order(50)
+    id = world.book_and_read_morning(50)
     _ = world.ann.answer(id, "accept")
     go_to_hour(26)
     _ = world.read(world.ann, 100, 25, 26)
@@ -188,7 +188,7 @@ test "a running makeup that no longer fits is stopped, and keeps the water that 
 test "a gate that's moved to a closed section just as a makeup is offered is left with none" {
   with_server(() => {
     Fork { world, west, .. } = add_fork(west_capacity: 0)
-    id = world.ann.order(100, 6, 12).int_at("id")
+    id = world.book_morning()
     go_to_hour(12)
     statuses = tasks.map_index(2, i => {
       if i == 0 {
@@ -210,7 +210,7 @@ test "a debt goes by its new canal's terms, and a payoff keeps its price" {
     Fork { world, west_canal, west } = add_fork()
     _ = set_terms(west_canal, 30, 50.00)
     _ = set_terms(world.main, 30, 80.00)
-    id = world.morning_order(98)
+    id = world.book_and_read_morning(98)
     district.let_jobs_run()
     expect world.rider.get("/makeups").int_at("items.0.litres") == 100 * 432
 
@@ -229,9 +229,9 @@ test "a move leaves a bill and its reading as they were, and the old canal's ter
   with_server(() => {
     Fork { world, west, .. } = add_fork()
     _ = set_terms(world.lateral, 30, 50.00)
-    id = world.morning_order(50)
+    id = world.book_and_read_morning(50)
     go_to_hour(31 * 24)
-    _ = manager().post("/months/2027-03/close", `{"ordered_price":20,"unordered_price":20}`)
+    _ = district.close_month("2027-03", 20.00, 20.00)
     expect manager().get("/bills").json_at("items.0.total") == "21.60"
     (bills, readings) = (shown("/bills"), shown("/readings"))
 
@@ -247,7 +247,7 @@ test "a debt that a move makes small is paid off, unless its accepted makeup sti
   with_server(() => {
     Fork { world, west_canal, west } = add_fork(west_capacity: west_capacity)
     _ = set_terms(west_canal, 30, 50.00)
-    id = world.morning_order(98)
+    id = world.book_and_read_morning(98)
     _ = world.ann.answer(id, answer)
 
     _ = world.ann.move_to(west)
@@ -261,7 +261,7 @@ test "a debt that a move writes off stays so when the gate moves back" {
   with_server(() => {
     Fork { world, west_canal, west } = add_fork()
     _ = set_terms(west_canal, 1440, 0.00)
-    id = world.morning_order(50)
+    id = world.book_and_read_morning(50)
     expect world.makeups(id) == ["offered 25-28"]
 
     _ = world.ann.move_to(west)
@@ -279,7 +279,7 @@ test "an offer that a move pays off doesn't push out a newer makeup" {
     Fork { world, west_canal, west } = add_fork(west_capacity: 100)
     _ = set_terms(west_canal, 30, 50.00)
     bos = world.bo.order(100, 6, 12).int_at("id")
-    anns = world.morning_order(98)
+    anns = world.book_and_read_morning(98)
     expect world.makeups(anns) == ["offered 25-25"]
     _ = world.read(world.bo, 50, 6, 12)
     expect world.makeups(bos) == ["offered 25-28"]

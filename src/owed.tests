@@ -47,7 +47,7 @@ fn expect_reported(world: District, owed: Int, without_makeup: Int) {
 test "what an offer leaves uncovered is without a makeup" {
   with_server(() => {
     world = add_district()
-    id = world.ann.order(100, 6, 12).int_at("id")
+    id = world.book_morning()
     go_to_hour(12)
     first = world.read(world.ann, 100, 6, 9).int_at("id")
     _ = world.read(world.ann, 50, 9, 12)
@@ -64,7 +64,7 @@ test "what an offer leaves uncovered is without a makeup" {
 test "a running makeup has yet to bring the seconds that nobody has read" {
   with_server(() => {
     world = add_district()
-    id = world.ann.order(100, 6, 12).int_at("id")
+    id = world.book_morning()
     go_to_hour(36)
     _ = world.ann.answer(id, "accept")
     expect world.makeups(id) == ["accepted 49-55"]

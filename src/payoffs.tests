@@ -1,4 +1,3 @@
-import json
 import keys
 import tasks
 import server/scenarios
@@ -12,7 +11,7 @@ with Keys, keys.KeyChecks = district.server_keys()
 test "a payoff covers all that's owed, and frees the room of a makeup that hasn't begun" {
   with_server(() => {
     world = district.add_with_terms()
-    id = world.morning_order(50, turned_away: 20)
+    id = world.book_and_read_morning(50, turned_away: 20)
     expect world.ann.answer(id, "accept").int_at("litres") == 648_000
     expect world.bo.order(100, 25, 26).text_at("code") == "no_room"
 
@@ -27,7 +26,7 @@ test "a payoff covers all that's owed, and frees the room of a makeup that hasn'
       == Settled { delivered: 1_080_000, turned_away: 432_000, paid_off: 648_000, fault: "both" }
 
     expect world.ann.pay_off(id).text_at("code") == "nothing_owed"
-    again = world.ann.client.post("/makeups", json.object().int("order_id", id).finish())
+    again = district.ask_for(world.ann.client, id)
     expect again.status() == 409 and again.text_at("code") == "nothing_owed"
   })
 }
@@ -35,7 +34,7 @@ test "a payoff covers all that's owed, and frees the room of a makeup that hasn'
 test "a payoff is refused from when an accepted makeup starts until it's finished" {
   with_server(() => {
     world = district.add_with_terms()
-    id = world.morning_order(50, turned_away: 20)
+    id = world.book_and_read_morning(50, turned_away: 20)
     _ = world.ann.answer(id, "accept")
     for hour in [25, 50] {
       go_to_hour(hour)
@@ -74,7 +73,7 @@ test "nothing_owed comes before no_terms, and that before already_begun" {
 test "a payoff shrinks with a late reading, and grows back when that's voided" {
   with_server(() => {
     world = district.add_with_terms()
-    id = world.ann.order(100, 6, 12).int_at("id")
+    id = world.book_morning()
     go_to_hour(36)
     expect world.ann.pay_off(id).json_at("amount") == "108.00"
 

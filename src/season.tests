@@ -1,6 +1,5 @@
 // Plays random days in a small district, and after each step checks the stored rows against a plain
 // model and NOTES.md's rules. Nothing here calls the server's own rules.
-import json
 import keys
 import random { Rng }
 import tasks
@@ -239,9 +238,8 @@ fn money(cents: Int) -> Text {
 
 // Returns the payoffs that it takes in, as they then are.
 fn Month.close(self) -> List<Payoff> {
-  prices =
-    "\{\"ordered_price\":{money(@ordered_price)},\"unordered_price\":{money(@unordered_price)}}"
-  expect manager().post("/months/{@name}/close", prices).status() == 201
+  closed = district.close_month(@name, Money.units(@ordered_price), Money.units(@unordered_price))
+  expect closed.status() == 201
 
   taken_in = model_payoffs().filter(each => each.ends <= district.at_hour(@to).seconds())
   for n in numbers(test_db.rows("select id, (credited * 100)::int8 from payoff")) {
@@ -375,7 +373,7 @@ fn act(world: District, farmer: Farmer, hour: Int, edit rng: Rng) {
     8 => set_capacity([world.head, world.tail][rng.below(2)], [0, 60, 100, 150, 150][rng.below(5)])
     9 => manager().post("/orders/{1 + rng.below(36)}/cancel", "")
     10 => manager().post("/makeups/{1 + rng.below(24)}/decline", "")
-    else => manager().post("/makeups", json.object().int("order_id", 1 + rng.below(24)).finish())
+    else => district.ask_for(manager(), 1 + rng.below(24))
   }
 
   expect reply.status() is 200 | 201 | 404 | 409
