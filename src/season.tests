@@ -2,6 +2,7 @@
 // model and NOTES.md's rules. Nothing here calls the server's own rules.
 import keys
 import random { Rng }
+import sql
 import tasks
 import server/scenarios { Reply }
 import server/test_db
@@ -15,19 +16,37 @@ with Keys, keys.KeyChecks = district.server_keys()
 
 // ## The model, which matches every reading from scratch
 
-data Stretch { id: Int, gate_id: Int, from: Int, to: Int, flow: Int, refused: Int }
+// A reading or a run, with its times in seconds. A run has its order's `id`, and nothing `refused`.
+pub data Stretch { id: Int, gate_id: Int, from: Int, to: Int, flow: Int, refused: Int }
 
-fn stretches(rows: [List<Text?>]) -> List<Stretch> {
-  numbers(rows)
+// `id` and `refused` are columns of `rows`.
+fn stretches(rows: Sql, id: Sql, refused: Sql = "0") -> List<Stretch> {
+  numbers(test_db.rows("""
+    select {id}, gate_id, extract(epoch from starts_at)::int8, extract(epoch from ends_at)::int8,
+      flow, {refused}
+    from {rows}
+    """))
     .map(n => Stretch { id: n[0], gate_id: n[1], from: n[2], to: n[3], flow: n[4], refused: n[5] })
 }
 
-fn standing_readings() -> List<Stretch> {
-  stretches(test_db.rows("""
-    select id, gate_id, extract(epoch from starts_at)::int8, extract(epoch from ends_at)::int8,
-      flow, turned_away_flow
-    from reading where voided_by is null order by starts_at, id
-    """))
+pub fn standing_readings() -> List<Stretch> {
+  stretches("reading where voided_by is null order by starts_at, id", "id", "turned_away_flow")
+}
+
+pub fn orders_where(condition: Sql) -> List<Stretch> {
+  stretches("water_order where {condition} order by id", "id")
+}
+
+pub fn makeups_where(condition: Sql) -> List<Stretch> {
+  stretches("makeup where {condition} order by id", "order_id")
+}
+
+// The runs that water can be credited to. A makeup counts at no more than its order's flow.
+fn creditable_runs() -> List<Stretch> {
+  orders = orders_where("status <> 'cancelled'")
+  flows = Map.of(orders, order => (order.id, order.flow))
+  makeups = makeups_where("status in ('accepted', 'finished')")
+  orders + makeups.map(run => Stretch { ..run, flow: min(run.flow, flows[run.id]) })
 }
 
 fn shared_seconds(a: Stretch, b: Stretch) -> Int {
@@ -77,13 +96,7 @@ data Ledger { accounts: List<Account>, splits: List<Split>, credits: List<List<I
 fn model_ledger() -> Ledger {
   var accounts = numbers(test_db.rows("select id, ordered from water_order order by starts_at, id"))
     .map(n => Account { id: n[0], left: n[1] })
-  runs = stretches(test_db.rows("""
-    select id, gate_id, extract(epoch from starts_at)::int8, extract(epoch from ends_at)::int8, flow, 0
-    from (select id, gate_id, starts_at, ends_at, flow from water_order where status <> 'cancelled'
-      union all select order_id, gate_id, starts_at, ends_at,
-        least(flow, (select flow from water_order where id = order_id))
-      from makeup where status in ('accepted', 'finished')) run
-    """))
+  runs = creditable_runs()
 
   var splits = List<Split>(), credits = List<List<Int>>()
   for reading in standing_readings() {
@@ -170,10 +183,7 @@ data Debt { canal_id: Int, gate_id: Int, owed: Int, without_makeup: Int }
 // One for each settled order that's owed any, by section and then by gate.
 fn model_debts() -> List<Debt> {
   readings = standing_readings()
-  open = stretches(test_db.rows("""
-    select order_id, gate_id, extract(epoch from starts_at)::int8, extract(epoch from ends_at)::int8, flow, 0
-    from makeup where status in ('offered', 'accepted')
-    """))
+  open = makeups_where("status in ('offered', 'accepted')")
   numbers(test_db.rows("""
     select water_order.id, canal_id, gate_id, ordered - delivered - turned_away - paid_off
     from water_order join gate on gate.id = gate_id join section on section.id = section_id
@@ -406,14 +416,15 @@ fn ask_for_payoff(edit rng: Rng) -> Int? {
   reply.int_at("id")
 }
 
+fn farmer_of(run: Stretch, farmers: [Farmer]) -> Farmer {
+  farmers.first_where(each => each.gate_id == run.gate_id) else panic("it's one of these")
+}
+
 // Random readings seldom change an order that's been paid off, so this reads one again.
 fn correct_paid_order(world: District, farmers: [Farmer], hour: Int, edit rng: Rng) {
-  paid = stretches(test_db.rows("""
-    select id, gate_id, extract(epoch from starts_at)::int8, extract(epoch from ends_at)::int8, flow, 0
-    from water_order where id in (select order_id from payoff) order by id
-    """))
+  paid = orders_where("id in (select order_id from payoff)")
   run = rng.choice(paid) else return
-  farmer = farmers.first_where(each => each.gate_id == run.gate_id) else panic("it's one of these")
+  farmer = farmer_of(run, farmers)
   midnight = district.at_hour(0).seconds()
   (from, to) = ((run.from - midnight) / 3600, min((run.to - midnight) / 3600 + 3, hour))
   wanted = Stretch { ..run, to: district.at_hour(to).seconds() }
@@ -475,12 +486,8 @@ fn accept_most_offers(edit rng: Rng) {
 
 // Random readings seldom land on a makeup, so these aim at the ones that have just run.
 fn read_makeups(world: District, farmers: [Farmer], edit rng: Rng) {
-  for run in stretches(test_db.rows("""
-    select id, gate_id, extract(epoch from starts_at)::int8, extract(epoch from ends_at)::int8, flow, 0
-    from makeup where status = 'accepted' and starts_at < now() - interval '1 hour' order by id
-    """)) {
-    farmer =
-      farmers.first_where(each => each.gate_id == run.gate_id) else panic("it's one of these")
+  for run in makeups_where("status = 'accepted' and starts_at < now() - interval '1 hour'") {
+    farmer = farmer_of(run, farmers)
     midnight = district.at_hour(0).seconds()
     (from, to) = ((run.from - midnight) / 3600, (run.to - midnight).ceil_div(3600))
     flow = [run.flow, run.flow / 2][rng.below(2)]
@@ -491,16 +498,12 @@ fn read_makeups(world: District, farmers: [Farmer], edit rng: Rng) {
 
 // They often miss the orders too. These begin or end up to two hours out, at about the right flow.
 fn read_orders(world: District, farmers: [Farmer], edit rng: Rng) {
-  for run in stretches(test_db.rows("""
-    select id, gate_id, extract(epoch from starts_at)::int8, extract(epoch from ends_at)::int8, flow, 0
-    from water_order
-    where status = 'booked' and ends_at between now() - interval '9 hours' and now() - interval '2 hours'
-    order by id
-    """)) {
+  for run in orders_where("""
+    status = 'booked' and ends_at between now() - interval '9 hours' and now() - interval '2 hours'
+    """) {
     if rng.below(4) == 0 { continue }
 
-    farmer =
-      farmers.first_where(each => each.gate_id == run.gate_id) else panic("it's one of these")
+    farmer = farmer_of(run, farmers)
     midnight = district.at_hour(0).seconds()
     (from, to) = ((run.from - midnight) / 3600, (run.to - midnight) / 3600)
     flow = [run.flow, run.flow / 2, run.flow + 15][rng.below(3)]
