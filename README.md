@@ -154,9 +154,9 @@ which query names a list takes; and requests that race or are retried.
   makeups. That takes about a second, and other changes wait for it.
 - test/settling_together.py and test/settling_behind_offers.py have 2,000 orders reach their deadline
   together. Settling them takes under five seconds, and their 1,800 offers under two minutes.
-- test/busy_canal.py and test/long_canal.py move a gate, offer makeups and record a breach, among
+- The scripts test/wide_canal_*.py move a gate, offer makeups and record a breach, among
   310,000 orders along 50 sections, and 90,000 along 200. Each takes about three seconds at most.
-- test/crowded_canal.py is the hard case, with offers all through the season, on a canal that narrows
+- test/narrowing_canal_*.py is the hard case, with offers all through the season, on a canal that narrows
   at every section. A move then takes about five seconds. `slow/run` repeats it at larger sizes.
 
 **The largest size tried** is 2,000,000 orders along 50 sections, and 1,000,000 along 200, in that hard

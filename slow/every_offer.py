@@ -1,6 +1,6 @@
 """Once 2,000 orders have settled together, each that wasn't paid off gets one offer."""
-from deadlines import settle_together
-from district import count_offers, running_server, sql, wait_for
+from support.deadlines import settle_together
+from support.district import count_offers, running_server, sql, wait_for
 
 with running_server():
     settle_together()

@@ -1,6 +1,6 @@
 #!/usr/bin/env python3
 """Changes the capacity of a large canal on which every gate has been offered makeups."""
-from district import DRY_DAYS, GATES, load_district, load_makeups, running_server, sql, timed
+from support.district import DRY_DAYS, GATES, load_district, load_makeups, running_server, sql, timed
 
 
 def set_capacity(what, capacity):

@@ -3,8 +3,8 @@
 import datetime as dt
 from concurrent.futures import ThreadPoolExecutor
 
-from district import DEPTH, GATES, HOUR, NOW
-from district import call, load_district, running_server, sql, timed, wait_for
+from support.district import DEPTH, GATES, HOUR, NOW
+from support.district import call, load_district, running_server, sql, timed, wait_for
 
 SHORT_GATES = 100
 MONTH = (NOW.replace(day=1, hour=0) - dt.timedelta(days=70)).replace(day=1)

@@ -1,7 +1,7 @@
 #!/usr/bin/env python3
 """Moves a fully booked gate to the end of a large canal, on which every gate has makeups."""
-from district import DEPTH, DRY_DAYS, GATES, NOW
-from district import call, load_district, load_makeups, running_server, sql, timed, wait_for
+from support.district import DEPTH, DRY_DAYS, GATES, NOW
+from support.district import call, load_district, load_makeups, running_server, sql, timed, wait_for
 
 DEBTS = 20000
 SPUR = DEPTH + 2

@@ -1,8 +1,8 @@
 #!/usr/bin/env python3
 """Orders reach their deadlines while 6,000 makeups are being offered again."""
-from deadlines import count_payoffs, reach_deadline, set_terms
-from district import GATES
-from district import count_offers, load_district, load_makeups, running_server, timed, wait_for
+from support.deadlines import count_payoffs, reach_deadline, set_terms
+from support.district import GATES
+from support.district import count_offers, load_district, load_makeups, running_server, timed, wait_for
 
 with running_server():
     load_district()

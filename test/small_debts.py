@@ -2,7 +2,7 @@
 """Gives terms to a large canal with a season of small debts, and bills their payoffs."""
 import datetime as dt
 
-from district import GATES, HOUR, NOW, call, load_district, running_server, sql, timed, wait_for
+from support.district import GATES, HOUR, NOW, call, load_district, running_server, sql, timed, wait_for
 
 DAYS = 10
 MONTH = (NOW.replace(day=1, hour=0) - dt.timedelta(days=70)).replace(day=1)

@@ -1,7 +1,7 @@
 #!/usr/bin/env python3
 """Moves a gate, offers makeups and records a breach, among 90,000 orders along 200 sections."""
-from district import running_server
-from season import check_booked_canal
+from support.district import running_server
+from support.wide_canal import check_wide_canal
 
 with running_server():
-    check_booked_canal(depth=200, days=40)
+    check_wide_canal(depth=200, days=40)

@@ -19,6 +19,7 @@ GATES, DEPTH, DRY_DAYS = 2000, 50, 3
 OTHER_GATE = GATES + 1
 HOUR = dt.timedelta(hours=1)
 NOW = dt.datetime.now(dt.timezone.utc).replace(minute=0, second=0, microsecond=0)
+SEASON = NOW + 40 * 24 * HOUR
 
 turns = itertools.count()
 
@@ -148,3 +149,20 @@ def load_makeups(starts_at=AFTER_EACH_ORDER):
         alter table water_order enable trigger user;
         alter table makeup enable trigger user;
         analyze water_order, makeup""")
+
+
+def load_season(days):
+    """Each gate books 20 L/s for 12 hours a day. No two of those start in the same second."""
+    sql(f"""
+        alter table water_order disable trigger user;
+        insert into water_order (gate_id, flow, starts_at, ends_at, ordered, review_at)
+          select id, 20, at, at + interval '12 hours', 864000, at + interval '12 hours'
+          from generate_series(0, {days - 1}) day, gate, lateral (
+            select '{SEASON}'::timestamptz + (day * 86400 + id * 43) * interval '1 s') as start (at)
+          where id <= {GATES};
+        alter table water_order enable trigger user;
+        analyze water_order""")
+
+
+def add_gate(section_id):
+    return call("POST", "/gates", {"section_id": section_id, "farmer_id": 2, "name": "new"})[1]["id"]

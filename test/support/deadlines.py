@@ -2,7 +2,7 @@
 import datetime as dt
 import time
 
-from district import GATES, HOUR, call, load_district, sql, wait_for
+from support.district import GATES, HOUR, call, load_district, sql, wait_for
 
 
 def set_terms():
