@@ -1,6 +1,7 @@
 """Once 2,000 orders have settled together, each that wasn't paid off gets one offer."""
 from support.deadlines import settle_together
-from support.district import count_offers, running_server, sql, wait_for
+from support.district import count_offers
+from support.server import running_server, sql, wait_for
 
 with running_server():
     settle_together()

@@ -1,6 +1,6 @@
 """Sends each request that looks for room, among 1,000,000 orders that all bear on its answer."""
-from support.district import running_server
 from support.narrowing_canal import check_narrowing_canal
+from support.server import running_server
 
 with running_server():
     check_narrowing_canal(depth=50, days=495)

@@ -1,12 +1,13 @@
 #!/usr/bin/env python3
 """Changes the capacity of a large canal on which every gate has been offered makeups."""
-from support.district import DRY_DAYS, GATES, load_district, load_makeups, running_server, sql, timed
+from support.district import DRY_DAYS, GATES, count_offers, load_district, load_makeups, timed
+from support.server import running_server
 
 
 def set_capacity(what, capacity):
     """Returns how many makeups are then on offer."""
     timed(what, "PUT", "/sections/1/capacity", {"capacity": capacity})
-    return int(sql("select count(*) from makeup where status = 'offered'"))
+    return count_offers()
 
 
 def check_reports():

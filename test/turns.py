@@ -4,7 +4,7 @@ import os
 import subprocess
 from concurrent.futures import ThreadPoolExecutor
 
-from support.district import call, running_server, sql, wait_for
+from support.server import call, running_server, sql, wait_for
 
 
 def locks(condition):

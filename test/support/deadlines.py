@@ -2,24 +2,21 @@
 import datetime as dt
 import time
 
-from support.district import GATES, HOUR, call, load_district, sql, wait_for
+from support.district import GATES, MAIN_GATES, load_district, set_terms
+from support.rows import HOUR, SECOND, insert_orders
+from support.server import call, sql, wait_for
 
 
-def set_terms():
-    assert call("PUT", "/canals/1/terms", {"shortest_makeup": 30, "payoff_price": 50})[0] == 200
-
-
-def reach_deadline(first_gate, last_gate):
+def reach_deadline(gates):
     """These gates each have an order of 40 L/s for the same six hours. At gate 1 and every tenth
     after it, all but ten minutes were read. This returns when riders' 24 hours are up."""
-    deadline = dt.datetime.now(dt.timezone.utc).replace(microsecond=0) + dt.timedelta(seconds=4)
-    ends_at = deadline - 24 * HOUR
+    deadline = dt.datetime.now(dt.timezone.utc).replace(microsecond=0) + 4 * SECOND
+    orders = insert_orders(
+        gates, deadline - 30 * HOUR, 6 * HOUR, flow=40, review_at=f"'{deadline}'",
+        delivered="case when gate_id % 10 = 1 then 840000 else 0 end",
+    )
     sql(f"""
-        with placed as (
-          insert into water_order (gate_id, flow, starts_at, ends_at, ordered, delivered, review_at)
-          select id, 40, '{ends_at - 6 * HOUR}', '{ends_at}', 864000,
-            case when id % 10 = 1 then 840000 else 0 end, '{deadline}'
-          from gate where id between {first_gate} and {last_gate} order by id returning *),
+        with placed as ({orders} returning *),
         recorded as (
           insert into reading (gate_id, starts_at, ends_at, flow, turned_away_flow, measured, recorded_by)
           select gate_id, starts_at, ends_at - interval '10 min', 40, 0, delivered, 1
@@ -44,6 +41,6 @@ def is_all_settled():
 
 def settle_together():
     load_district()
-    set_terms()
-    reach_deadline(1, GATES)
+    set_terms("terms", shortest_makeup=30, payoff_price=50)
+    reach_deadline(MAIN_GATES)
     wait_for("2,000 orders to settle", 30, is_all_settled)

@@ -1,41 +1,23 @@
-"""What the scripts share: the built server, and a large district for it to serve.
-
-The bulk of the rows are loaded by SQL, since orders can't be placed in the past through the API.
-"""
-import contextlib
+"""A large district for the built server to serve, and what the scripts ask of it."""
 import datetime as dt
 import itertools
-import json
-import os
-import subprocess
 import threading
 import time
-import urllib.error
-import urllib.request
 from concurrent.futures import ThreadPoolExecutor
 
-TOKEN = "the-admin-token-for-this-script"
+from support.rows import DAY, HOUR, MINUTE, SECOND, WEEK, insert_debts, insert_offers, insert_orders
+from support.rows import load_unchecked
+from support.server import call, sql, wait_for
+
 GATES, DEPTH, DRY_DAYS = 2000, 50, 3
-OTHER_GATE = GATES + 1
-HOUR = dt.timedelta(hours=1)
+MAIN_GATES, OTHER_GATE = range(1, GATES + 1), GATES + 1
 NOW = dt.datetime.now(dt.timezone.utc).replace(minute=0, second=0, microsecond=0)
-SEASON = NOW + 40 * 24 * HOUR
+SEASON = NOW + 40 * DAY
+
+# The start of a month that can be closed, and that ended before the scripts' other readings.
+MONTH = (NOW.replace(day=1, hour=0) - 70 * DAY).replace(day=1)
 
 turns = itertools.count()
-
-
-def call(method, path, body=None):
-    request = urllib.request.Request(
-        os.environ["URL"] + path,
-        data=None if body is None else json.dumps(body, default=dt.datetime.isoformat).encode(),
-        headers={"authorization": f"Bearer {TOKEN}", "content-type": "application/json"},
-        method=method,
-    )
-    try:
-        with urllib.request.urlopen(request, timeout=90) as reply:
-            return reply.status, json.loads(reply.read())
-    except urllib.error.HTTPError as refusal:
-        return refusal.code, json.loads(refusal.read())
 
 
 def write_elsewhere(is_done):
@@ -67,43 +49,11 @@ def timed(what, method, path, body=None):
     return reply
 
 
-def sql(statement):
-    command = ["psql", os.environ["DATABASE_URL"], "-qAt", "-v", "ON_ERROR_STOP=1", "-c", statement]
-    return subprocess.run(command, check=True, stdout=subprocess.PIPE, text=True).stdout.strip()
-
-
-def count_offers():
-    return int(sql("select count(*) from makeup where status = 'offered'"))
-
-
-def wait_for(what, seconds, is_done):
-    began = time.monotonic()
-    while not is_done():
-        assert time.monotonic() - began < seconds, f"gave up waiting for {what}"
-        time.sleep(0.2)
-    print(f"{time.monotonic() - began:6.2f} s  {what}", flush=True)
-
-
-def is_up():
-    try:
-        return call("GET", "/canals")[0] == 200
-    except OSError:
-        return False
-
-
-@contextlib.contextmanager
-def running_server():
-    server = subprocess.Popen([os.environ["PROGRAM"]], env={**os.environ, "ADMIN_TOKEN": TOKEN})
-    try:
-        wait_for("the server", 60, is_up)
-        yield
-    finally:
-        server.terminate()
-        server.wait()
-
-
 def load_district(depth=DEPTH):
     """One long canal, where each gate has five orders to come, and another with one idle gate."""
+    orders = insert_orders(
+        MAIN_GATES, NOW + DAY, 12 * HOUR, count=5, every=WEEK, stagger=4 * MINUTE, review_at="ends_at"
+    )
     sql(f"""
         insert into account (name, role) select 'farmer', 'farmer' from generate_series(1, {GATES});
         insert into canal (name) values ('Main');
@@ -112,11 +62,7 @@ def load_district(depth=DEPTH):
           from generate_series(1, {depth}) n;
         insert into gate (section_id, farmer_id, name)
           select {depth} - (n - 1) % {depth}, n + 1, 'gate' from generate_series(1, {GATES}) n;
-        insert into water_order (gate_id, flow, starts_at, ends_at, ordered, review_at)
-          select id, 100, at, at + interval '12 hours', 4320000, at + interval '12 hours'
-          from gate, generate_series(0, 4) week, lateral (
-            select '{NOW}'::timestamptz + (24 + week * 168) * interval '1 hour' + id * interval '4 min'
-          ) as start (at);
+        {orders};
         insert into canal (name) values ('Other');
         insert into section (canal_id, name, capacity, above) values (2, 'reach', 1, '{{}}');
         insert into gate (section_id, farmer_id, name) values ({depth + 1}, 2, 'gate');
@@ -124,45 +70,55 @@ def load_district(depth=DEPTH):
 
 
 AFTER_EACH_ORDER = f"""
-    '{NOW}'::timestamptz + (36 + week * 168) * interval '1 hour' + gate_id * interval '4 min'"""
+    '{NOW}'::timestamptz + (36 + nth * 168) * interval '1 hour' + gate_id * interval '4 min'"""
 
 
 def load_makeups(starts_at=AFTER_EACH_ORDER):
-    """Each gate's last orders were dry, and a makeup is to follow each of its next ones.
-
-    The database's rules are off meanwhile, since they'd take minutes to check each row in turn.
-    """
-    sql(f"""
-        alter table water_order disable trigger user;
-        alter table makeup disable trigger user;
-        with dry as (
-          insert into water_order (gate_id, flow, starts_at, ends_at, ordered, status)
-          select id, 100, at, at + interval '10 hours', 3600000, 'settled'
-          from gate, generate_series(1, {DRY_DAYS}) n,
-            lateral (select '{NOW}'::timestamptz - (24 + n * 24) * interval '1 hour') as start (at)
-          where id <= {GATES}
-          returning *)
-        insert into makeup (order_id, gate_id, flow, starts_at, ends_at)
-          select id, gate_id, flow, at, at + interval '10 hours'
-          from (select *, rank() over (partition by gate_id order by id) - 1 as week from dry) dry,
-            lateral (select {starts_at}) as start (at);
-        alter table water_order enable trigger user;
-        alter table makeup enable trigger user;
-        analyze water_order, makeup""")
+    """Each gate's last orders were dry, and a makeup is to follow each of its next ones."""
+    debts = insert_debts(MAIN_GATES, NOW - 2 * DAY, 10 * HOUR, count=DRY_DAYS, every=-DAY)
+    load_unchecked(["water_order", "makeup"], debts, insert_offers(starts_at))
 
 
 def load_season(days):
     """Each gate books 20 L/s for 12 hours a day. No two of those start in the same second."""
-    sql(f"""
-        alter table water_order disable trigger user;
-        insert into water_order (gate_id, flow, starts_at, ends_at, ordered, review_at)
-          select id, 20, at, at + interval '12 hours', 864000, at + interval '12 hours'
-          from generate_series(0, {days - 1}) day, gate, lateral (
-            select '{SEASON}'::timestamptz + (day * 86400 + id * 43) * interval '1 s') as start (at)
-          where id <= {GATES};
-        alter table water_order enable trigger user;
-        analyze water_order""")
+    orders = insert_orders(
+        MAIN_GATES, SEASON, 12 * HOUR, flow=20, count=days, every=DAY, stagger=43 * SECOND,
+        review_at="ends_at",
+    )
+    load_unchecked(["water_order"], orders)
 
 
 def add_gate(section_id):
     return call("POST", "/gates", {"section_id": section_id, "farmer_id": 2, "name": "new"})[1]["id"]
+
+
+def set_terms(what, shortest_makeup, payoff_price):
+    terms = {"shortest_makeup": shortest_makeup, "payoff_price": payoff_price}
+    timed(what, "PUT", "/canals/1/terms", terms)
+    wait_for_sweep()
+
+
+def wait_for_sweep():
+    wait_for("the rest of its debts", 240, lambda: sql("select count(sweep_at) from canal") == "0")
+
+
+def close_month(what, price):
+    prices = {"ordered_price": price, "unordered_price": price}
+    timed(what, "POST", f"/months/{MONTH:%Y-%m}/close", prices)
+
+
+def count_offers():
+    return int(sql("select count(*) from makeup where status = 'offered'"))
+
+
+def head_peak():
+    """The most that the head carries while a makeup runs."""
+    return int(sql(f"""
+        select max(flow) from (
+          select sum(sign * flow) over (order by at) as flow,
+            sum(sign * makeups) over (order by at) as makeups
+          from (
+            select starts_at, ends_at, flow, 0 as makeups from water_order where gate_id <> {OTHER_GATE}
+            union all select starts_at, ends_at, flow, 1 from makeup where status = 'offered') run,
+            lateral (values (starts_at, 1), (ends_at, -1)) step (at, sign)) level
+        where makeups > 0"""))

@@ -1,37 +1,20 @@
 """The hard case of a heavily booked canal, in which no order or section can be passed over."""
-from support.district import DRY_DAYS, GATES, HOUR, NOW, OTHER_GATE, SEASON
-from support.district import add_gate, count_offers, load_district, load_makeups, load_season, timed
-from support.district import sql, wait_for
+from support.district import DRY_DAYS, GATES, NOW, OTHER_GATE, SEASON, add_gate, count_offers
+from support.district import head_peak, load_district, load_makeups, load_season, timed
+from support.rows import HOUR, WEEK, add_one, insert_debts, insert_orders, load_unchecked
+from support.server import sql, wait_for
 
 
 def add_debt(gate_id, flow):
-    return int(sql(f"""
-        insert into water_order (gate_id, flow, starts_at, ends_at, ordered, status)
-        values ({gate_id}, {flow}, '{NOW - 40 * HOUR}', '{NOW - 30 * HOUR}', {flow * 36000}, 'settled')
-        returning id"""))
+    return add_one(insert_debts(gate_id, NOW - 40 * HOUR, 10 * HOUR, flow=flow))
 
 
 def check_longest_unasked_offer(gate_id, flow, not_before, starts_at):
-    order_id = sql(f"""
-        insert into water_order (gate_id, flow, starts_at, ends_at, ordered, asked_not_before, review_at)
-        values ({gate_id}, {flow}, '{NOW - 774 * HOUR}', '{NOW - 30 * HOUR}', {flow * 744 * 3600},
-          '{not_before}', now())
-        returning id""")
+    order_id = add_one(insert_orders(
+        gate_id, NOW - 774 * HOUR, 744 * HOUR, flow, asked_not_before=f"'{not_before}'", review_at="now()"
+    ))
     offered = f"select litres from makeup where order_id = {order_id} and starts_at = '{starts_at}'"
     wait_for("the longest unasked offer", 60, lambda: sql(offered) == str(flow * 744 * 3600))
-
-
-def head_peak():
-    """The most that the head carries while a makeup runs."""
-    return int(sql(f"""
-        select max(flow) from (
-          select sum(sign * flow) over (order by at) as flow,
-            sum(sign * makeups) over (order by at) as makeups
-          from (
-            select starts_at, ends_at, flow, 0 as makeups from water_order where gate_id <> {OTHER_GATE}
-            union all select starts_at, ends_at, flow, 1 from makeup where status = 'offered') run,
-            lateral (values (starts_at, 1), (ends_at, -1)) step (at, sign)) level
-        where makeups > 0"""))
 
 
 def check_narrowing_canal(depth, days):
@@ -40,13 +23,12 @@ def check_narrowing_canal(depth, days):
     load_district(depth)
     load_makeups(f"""
         '{SEASON + 12 * HOUR}'::timestamptz
-          + ((gate_id + week * {days // DRY_DAYS}) % {days} * 86400 + gate_id * 43) * interval '1 s'""")
+          + ((gate_id + nth * {days // DRY_DAYS}) % {days} * 86400 + gate_id * 43) * interval '1 s'""")
     load_season(days)
     narrowest = 100 * GATES // depth + 1000
-    sql(f"""
-        alter table section disable trigger user;
-        update section set capacity = {narrowest} + 20 * {GATES // depth} * ({depth} - id) where canal_id = 1;
-        alter table section enable trigger user""")
+    load_unchecked(["section"], f"""
+        update section set capacity = {narrowest} + 20 * {GATES // depth} * ({depth} - id)
+        where canal_id = 1""")
     start = SEASON + 24 * HOUR
 
     # This one needs all of the last section, so it has to wait for the end of the season.
@@ -67,10 +49,7 @@ def check_narrowing_canal(depth, days):
 
     # This gate fills the canal for an hour in each week.
     flooded = add_gate(depth + 1)
-    sql(f"""
-        insert into water_order (gate_id, flow, starts_at, ends_at, ordered)
-        select {flooded}, 100000, at, at + interval '1 hour', 360000000
-        from generate_series('{start}'::timestamptz, '{SEASON + (days - 1) * 24 * HOUR}', '168 h') at""")
+    sql(insert_orders(flooded, start, HOUR, flow=100000, count=len(range(1, days, 7)), every=WEEK))
     in_the_way = sql(f"""
         select distinct makeup.id from makeup join water_order flood on flood.gate_id = {flooded}
         where makeup.starts_at < flood.ends_at and flood.starts_at < makeup.ends_at order by 1""")

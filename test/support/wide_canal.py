@@ -1,13 +1,12 @@
 """A heavily booked canal whose sections have room to spare, with its offers before the season."""
-from support.district import DRY_DAYS, GATES, HOUR, NOW
-from support.district import add_gate, count_offers, load_district, load_makeups, load_season, timed
-from support.district import sql, wait_for
+from support.district import DRY_DAYS, GATES, NOW, add_gate, count_offers, load_district
+from support.district import load_makeups, load_season, timed
+from support.rows import HOUR, add_one, insert_orders
+from support.server import sql, wait_for
 
 
 def check_short_order_is_offered(gate_id):
-    order_id = sql(f"""
-        insert into water_order (gate_id, flow, starts_at, ends_at, ordered, review_at)
-        values ({gate_id}, 100, '{NOW - 31 * HOUR}', '{NOW - 25 * HOUR}', 2160000, now()) returning id""")
+    order_id = add_one(insert_orders(gate_id, NOW - 31 * HOUR, 6 * HOUR, review_at="now()"))
     offered = f"select litres from makeup where order_id = {order_id}"
     wait_for("an unasked offer", 60, lambda: sql(offered) == "2160000")
 
