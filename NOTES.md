@@ -63,7 +63,8 @@ None.
   unless someone asks for a lower one.
 - Each unasked offer follows the order's last successful request for a makeup. It has that flow, and
   takes the first opening from the usual start or the request's `not_before`, whichever is later. A
-  new request replaces both choices, and one that it leaves out goes back to the usual.
+  new request replaces both choices, and one that it leaves out goes back to the usual. A request that
+  an older version didn't save doesn't count.
 - A request for a makeup above the order's flow gets 400, after 404 and before any 409.
 - A makeup is rounded up to a second, so running all of it can leave a little unordered water.
 - An order has one open (offered or accepted) makeup at a time, of at most 31 days. If that falls

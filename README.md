@@ -1,39 +1,100 @@
 # Irrigation orders and makeups
 
-An irrigation district's HTTP service, on Postgres. It compares farmers' water orders with gate
-readings, and schedules makeup runs where the canals have room.
+This is an HTTP service for an irrigation district. It compares the water that farmers ordered with
+the water that reached their gates, and schedules a makeup run when the district has fallen short.
+It keeps its data in Postgres.
 
-Farmers order a flow at a gate for some hours. Ditch riders record what went through the gate, and
-what the farmer turned away. The service credits each reading to the orders that it runs across,
-decides whose doing a shortfall was, and offers a makeup run for the district's share. Where a
-canal has terms, a debt can be paid off in money instead, and a small one always is. Managers see
-what's owed along each canal, move gates between sections, and close each month into bills.
-NOTES.md has the finer rules.
+A farmer orders a flow at a field gate for some hours. A ditch rider, who opens the gates, records
+a reading of what went through and what the farmer turned away. The service credits that water to
+the orders that it ran across. If the district still owes some, the service offers a makeup at a
+time when the canals have room. Where a manager has given a canal terms, a debt can be paid off in
+money instead, and a small one is paid off unasked. Managers see what's owed along each canal, and
+close each month into bills. NOTES.md has the finer rules.
 
 ## Running it
-Postgres 14 or later has to be installed. This serves port 8080, on a development database:
+You need Stet, and Postgres 14 or later. This starts a development database, and serves port 8080:
 
     export ADMIN_TOKEN=choose-a-long-secret
     stet run
 
-`stet release` builds it into out/, to run on the Postgres that `DATABASE_URL` names. `HOST` and
-`PORT` say where it listens, and `HOSTS` lists the names that it answers to. Keep its clock within
-four minutes of the database's, or a request that stops a running makeup can fail with 500.
+`ADMIN_TOKEN` has to be at least 16 bytes long. It signs in the first manager, even once that
+account has been given a token of its own.
 
-`ADMIN_TOKEN` signs in the first manager, even once that account has been given a token of its own.
-In another shell that has it, and with GNU `date`:
+For real use, `stet release` builds the server into out/. It runs on the Postgres that `DATABASE_URL`
+names. `HOST` and `PORT` say where it listens, and `HOSTS` lists the names that it answers to. Keep its
+clock within four minutes of the database's, or a request that stops a running makeup can fail with 500.
 
-    post() { curl -s "127.0.0.1:8080$1" -H "Authorization: Bearer $ADMIN_TOKEN" --json "$2"; echo; }
+## From an order to a bill
+Run these steps on a new database, in a second Bash shell with `curl` and GNU `date`. They take about
+an hour, because that's the shortest order. Each reply is shown as a comment, and your dates will differ.
+
+**1. Set up a farmer with a gate on a canal.** Flows and capacities are in litres a second.
+
+    export ADMIN_TOKEN=choose-a-long-secret
+    get() { curl -s "127.0.0.1:8080$1" -H "Authorization: Bearer $ADMIN_TOKEN" "${@:2}"; echo; }
+    post() { get "$1" --json "$2"; }
+
     post /accounts '{"name": "Ann", "role": "farmer"}'
+    # {"id":2}
     post /canals '{"name": "Main"}'
+    # {"id":1,"name":"Main"}
     post /sections '{"canal_id": 1, "name": "Head", "capacity": 500}'
+    # {"id":1,"canal_id":1,"name":"Head","capacity":500,"above":[]}
     post /gates '{"section_id": 1, "farmer_id": 2, "name": "North field"}'
+    # {"id":1,"section_id":1,"farmer_id":2,"name":"North field"}
 
-    start=$(date -u -d '2 seconds' +%FT%TZ)
+**2. Order 100 L/s for an hour,** starting a minute from now. That comes to 360,000 litres.
+
+    start=$(date -u -d '1 minute' +%FT%TZ)
     post /orders '{"gate_id": 1, "flow": 100, "starts_at": "'$start'", "hours": 1}'
-    sleep 5
+    # {"id":1,"gate_id":1,"flow":100,"starts_at":"2027-01-07T23:22:57.000Z",
+    #  "ends_at":"2027-01-08T00:22:57.000Z","status":"booked","ordered":360000,
+    #  "delivered":0,"turned_away":0,"paid_off":0,"owed":0}
+
+**3. Wait for that hour to end, and record a reading.** Ann took 60 L/s and turned away 25, so the
+district owes her the other 15, which is 54,000 litres.
+
+    sleep 61m
     post /readings '{"gate_id": 1, "flow": 60, "turned_away_flow": 25,
-      "starts_at": "'$start'", "ends_at": "'$(date -u +%FT%TZ)'"}'
+      "starts_at": "'$start'", "ends_at": "'$(date -u -d "$start 1 hour" +%FT%TZ)'"}'
+    # {"id":1,…,"measured":216000,"unordered":0,"recorded_by":1,
+    #  "credits":[{"reading_id":1,"order_id":1,"delivered":216000,"turned_away":90000}]}
+    get /orders/1
+    # {"id":1,…,"status":"settled","ordered":360000,"delivered":216000,"turned_away":90000,
+    #  "paid_off":0,"owed":54000,"fault":"both"}
+
+**4. Wait a moment for the offer of a makeup, and accept it.** It starts at least 12 hours ahead.
+
+    sleep 3
+    get /makeups
+    # {"items":[{"id":1,"order_id":1,"gate_id":1,"flow":100,"starts_at":"2027-01-08T13:00:00.000Z",
+    #  "ends_at":"2027-01-08T13:09:00.000Z","litres":54000,"status":"offered"}]}
+    post /makeups/1/accept
+    # {"id":1,…,"litres":54000,"status":"accepted"}
+
+**5. See what's owed.** The water stays owed until the makeup has run, and has been read as in step 3.
+
+    get /owed
+    # {"items":[{"canal_id":1,"name":"Main","owed":54000,"without_makeup":0}]}
+
+**6. Close a month,** with a price for a megalitre of each kind of water. A month can only be closed
+from 24 hours after its end, so this one has to wait until the 2nd of the next, in UTC.
+
+    post /months/$(date -u +%Y-%m)/close '{"ordered_price": 20, "unordered_price": 100}'
+    # {"error":"riders have until a day after the month ends","code":"too_early"}
+
+To see a bill today, record some water in an earlier month, and close that one. Nobody ordered this
+water, so it's billed at the second price.
+
+    month=$(date -u -d '40 days ago' +%Y-%m)
+    post /readings '{"gate_id": 1, "flow": 50,
+      "starts_at": "'$month'-01T06:00:00Z", "ends_at": "'$month'-01T08:00:00Z"}'
+    # {"id":2,…,"measured":360000,"unordered":360000,"recorded_by":1,"credits":[]}
+    post /months/$month/close '{"ordered_price": 20, "unordered_price": 100}'
+    # {"month":"2026-11","ordered_price":20.00,"unordered_price":100.00}
+    get /bills
+    # {"items":[{"id":1,"month":"2026-11","farmer_id":2,"delivered":0,"delivered_charge":0.00,
+    #  "unordered":360000,"unordered_charge":36.00,"payoffs":0.00,"total":36.00}]}
 
 ## Routes
 Flows are in litres a second, volumes in litres, and prices for a megalitre. Times are RFC 3339, in
@@ -68,98 +129,79 @@ Changes are saved one at a time, in the order that they come, so a long one make
 | `POST /months/:month/close` | | `ordered_price`, `unordered_price`. A month is written 2027-03, and can be closed from 24 hours after its end |
 | `GET /bills` | Farmers | `month?`, `farmer_id?` |
 
-An order is `booked`, and then `settled` or `cancelled`. It shows the litres `ordered`, `delivered`,
-`turned_away`, `paid_off` and `owed`, and once it's settled, a `fault`: `nobody`, `district`, `farmer`
-or `both`. A payoff shows its `price`, the litres that were `agreed`, its `litres` and `amount` now,
-and what bills have `credited` for it.
-A bill's `total` is its two charges less its `payoffs`, and both may be negative.
-A makeup is `offered`, `accepted` and then `finished`, or else `declined`, `lapsed` or `withdrawn`.
-The reports show the litres `owed`, and as `without_makeup`, those that no open makeup will bring.
-A refusal has an `error`, and most have a `code`, such as `no_room`, or the `field` at fault.
+The replies use these words:
+- An order is `booked`, and then `settled` or `cancelled`. Once it's settled, its `fault` says whose
+  doing any shortfall was: `nobody`, `district`, `farmer` or `both`.
+- A makeup is `offered`, `accepted` and then `finished`, or else `declined`, `lapsed` or `withdrawn`.
+- A payoff shows its `price`, the litres that were `agreed`, its `litres` and `amount` now, and what
+  bills have `credited` for it.
+- The reports show the litres `owed`, and as `without_makeup`, those that no open makeup will bring.
+- A bill's `total` is its two charges less its `payoffs`, and both may be negative.
+- A refusal has an `error`, and most have a `code`, such as `no_room`, or the `field` at fault.
 
-## What's proved, and what isn't
-**Proved,** of the functions that make each decision. The proofs take the orders, readings, sections
-and prices as they're given. Finding the right ones, putting them oldest first, carrying what's due
-from one reading to the next, and acting on each answer aren't proved. Nor is how soon that happens,
-or how much memory it takes.
-- A reading's credits and its unordered water add up to exactly what was measured, and no order gets
-  more than it's due. Water is only unordered if each order that the reading overlaps is full,
-  counting what was turned away in its hours. Spare water goes to the oldest that isn't.
-- Ordered flow that a farmer turned away during a run is taken off what they're due. So is what they
-  turned away late, as NOTES.md says, but only in a reading that overlaps the run. Nothing else
-  counts as turned away.
-- If a gate takes one run at a time, a reading never counts more as turned away than the rider
-  recorded, or any flow above that of the largest run. That an old makeup counts as a run at no more
-  than its order's flow isn't proved.
-- What's owed is exactly what was ordered, less what was delivered, turned away or paid off. The
-  `fault` is the same whether or not any was paid off.
-- A makeup is planned for no more than what's owed, rounded up to a whole second of flow. If a
-  reading lowers what's owed, the part that hasn't run yet is cut to match.
-- A new payoff is for exactly what's owed, at the canal's price, to the nearest cent. A debt counts
-  as small just when it's less than the order's flow brings in `shortest_makeup` minutes.
-- A shortfall is shared among an order's payoffs, oldest first, each up to what was agreed. Together
-  they have all of it, or all that was agreed if that's less.
-- An order or a makeup is ready to be judged once it's over, if nothing is owed or it's wholly read.
-  Otherwise it's ready 24 hours after its end, and no sooner.
-- An order or a makeup is found to fit just when it has its gate to itself, and keeps each section
-  above the gate within capacity at every second. A makeup gets the earliest start that fits, from
-  the time that the search is given. The server repeats that search on a stretch of the bookings at a
-  time, and that this comes to the same is only tested. So is which sections each booking shares.
-- After a change of capacity or a move, every order stands, and each makeup that stays fits in the
-  sections that changed or that the gate joined. One is only dropped if it has no room in one of
-  those, beside the orders and the older makeups that stay.
-- A charge is the volume times the price, to the nearest cent. A bill's total is within a cent of
-  what its water costs, less its payoffs. Adding up a month's water and payoffs isn't proved.
+## How far you can trust it
+`stet prove --thorough` checks the proofs, and `stet test --thorough --scripts` runs the tests. The
+rule numbers below are those of NOTES.md.
 
-Two things are proved of the server itself:
-- No route or job saves anything before it has asked for its turn. That changes then run one at a
-  time is only tested, by test/turns.py and the scenes that race.
-- A move calls none of the four functions that give access to write a reading, a credit or a bill
-  (rule 8). That it changes no shortfall rests on the database, which checks each order against its
-  credits.
+### What's proved
+The functions that make the decisions are proved to do the following, for whatever orders, readings,
+sections and prices they're given.
+- **Every measured litre is counted once** (rule 1). It goes to one order or is unordered, and no
+  order gets more than it's due. None is unordered while an order that the reading overlaps is due any.
+- **What's owed is exact** (rules 2 and 4). It's what was ordered, less what was delivered, turned
+  away or paid off.
+- **Ordered water that a farmer turns away during a run is no longer due** (rule 2). Nor is what they
+  turn away late, as NOTES.md describes. If a gate takes one run at a time, no more counts as turned
+  away than the rider recorded, and no flow counts above that of the largest run.
+- **No run is judged early.** An order is ready to settle, or a makeup to finish, once it's over, if
+  nothing is owed or it's wholly read. Otherwise it's ready 24 hours after its end.
+- **A makeup is for no more than is owed** (rule 2), rounded up to a whole second. If a reading lowers
+  the debt, the part that hasn't run is cut to match.
+- **A new order or makeup has room** (rule 3). It has its gate to itself, and keeps each section above
+  the gate within capacity. A makeup gets the earliest start that fits, from the time that it's given.
+- **Only makeups give way to a lower capacity or a move** (rule 3). Each one that stays fits in the
+  sections concerned. One is only dropped if orders and older makeups leave it no room there.
+- **A new payoff is for exactly what's owed** (rule 4), at the canal's price, to the nearest cent. A
+  shortfall is shared among an order's payoffs, oldest first, each up to what was agreed. A debt is
+  small just when it's less than the order's flow brings in `shortest_makeup` minutes.
+- **A charge is its volume times its price,** to the nearest cent. A bill's total is within a cent of
+  what its water costs, less its payoffs.
 
-**Checked by the database at each commit,** whoever sent it. This isn't proved: a request that broke
-one of these would fail, and save nothing. src/database.tests tries each by plain SQL. The
-numbers are those of NOTES.md's rules.
+Two things are proved of the server itself. No route or job saves anything before it has asked for
+its turn. A move never asks for the access that it takes to write a reading, a credit or a bill (rule 8).
 
-| Rule | What's checked | Where that stops |
+### What the database checks
+Postgres refuses to commit a change that breaks one of these checks, whoever sends it. They aren't
+proofs: a request that broke one would fail, and save nothing. src/database/ has each one in full.
+
+| Rules | It checks that | It doesn't check |
 |-|-|-|
-| 1, 4 | Each reading and each order agrees with its credits, and no order is overfilled. A credit is for an order at the reading's gate, with a run that it overlaps, and has no more turned away than the reading does. A gate's readings don't overlap. Orders and readings are never deleted or moved, and a settled order stays settled | How a reading is split between those orders and unordered water isn't checked |
-| 2 | A new makeup is at a settled order's gate, and is for no more than it's owed, rounded up to a second. It never grows, moves or opens again. When less is owed, it has to be cut to match. A new credit has no more turned away than its reading lacked of the order's flow | It goes by the credits, so it wouldn't notice a refusal that was never credited. It doesn't check in which of a reading's seconds a refusal counted. A makeup that ends within five minutes needn't be cut |
-| 3 | No new makeup, new order, lower capacity or move of a gate leaves a section over capacity while an offered or accepted makeup runs through it | A lower capacity or a move isn't checked against runs that end within five minutes. It trusts each section's list of those above it, which can't change |
-| 5 | A farmer has one bill a month, whose volumes are their credits and unordered water in it, and whose charges follow from its prices. A month can't close with a reading unbilled. After that its prices, end, readings, credits and bills are final, and a gate never changes farmer | A bill with no readings is only checked to be for a farmer who has a payoff |
-| 4 | A new payoff is for all that a settled order is owed, at its canal's price, and leaves no makeup open. It keeps its order, price and `agreed`, and is never deleted. Its `litres` are its share of the shortfall, its `amount` follows from them, and the order's `paid_off` is their sum | It goes by the credits, like rule 2. It doesn't check that a small debt is paid off, or that a withdrawn makeup hadn't begun |
-| 7 | When a month closes, each payoff that it takes in is credited with its amount and no later one with anything, and each farmer's bills add up to what their payoffs were credited | If a payoff is marked as credited in between, that's only caught at the next closing |
-| 10 | A new makeup has any flow that's saved as its order's last request, and starts no sooner than any time that is. That flow is at most the order's | That the request is saved is only tested |
+| 1, 4 | Readings and orders agree with their credits, and no order is overfilled | How a reading is split among the orders that it overlaps |
+| 2 | A makeup is for no more than is owed, rounded up to a second, and is cut when less is | A refusal that was never credited, or the cutting of a makeup that ends within five minutes |
+| 3 | No section is over capacity while an open makeup runs through it | A lower capacity or a move against runs that end within five minutes |
+| 4 | A new payoff is for all that's owed, and each has its share of the shortfall | That a small debt is paid off |
+| 5, 7 | A month's bills match its readings, prices and payoffs, and are then final | A payoff that's wrongly marked as credited, until the next month closes |
+| 10 | A new makeup follows its order's last saved request | That the request was saved |
 
-The checks of new makeups, credits and bills don't look back at rows that were saved before they were added.
+The checks of new makeups, credits and bills don't look back at rows that are older than the checks.
 
-**Only tested:** loading the right rows for the proved functions, oldest first, and saving their
-answers; that a valid request is accepted and what's owed does get an offer, or a payoff if it's
-small; the life of an order or an offer; the reports of what's owed; who may do what (rules 6 and
-9); that a moved gate's debts go with it; that offers follow the last request, and hold nothing up;
-which query names a list takes; and requests that race or are retried.
-- src/season.tests plays random weeks across two months, and compares each credit, each payoff, each
-  bill and both reports with a plain model. In some weeks the gates move. It also sends random
-  requests at the same time.
-- src/schedule.tests compares which orders fit, when each makeup that's asked for starts, and which
-  makeups stand with a plain model, on random branching canals.
-- src/access.tests tries every route as another farmer and as a rider. It also compares a farmer's
-  replies in two worlds that differ only in a neighbour's reading or order.
-- test/large_district.py and test/breach.py run the built server with 2,000 gates and 10,000 orders,
-  and send its largest requests while others are writing.
-- test/small_debts.py gives that canal terms that pay off 20,000 debts, and bills them. That takes
-  about ten seconds, and other changes get a turn after every 2,000.
-- test/moved_gate.py moves a gate with a year of hourly orders to the end of that canal, among 6,000
-  makeups. That takes about a second, and other changes wait for it.
-- test/settling_together.py and test/settling_behind_offers.py have 2,000 orders reach their deadline
-  together. Settling them takes under five seconds, and their 1,800 offers under two minutes.
-- The scripts test/wide_canal_*.py move a gate, offer makeups and record a breach, among
-  310,000 orders along 50 sections, and 90,000 along 200. Each takes about three seconds at most.
-- test/narrowing_canal_*.py is the hard case, with offers all through the season, on a canal that narrows
-  at every section. A move then takes about five seconds. `slow/run` repeats it at larger sizes.
+### What's only tested
+No proof covers these:
+- The server gives the proved functions the right rows, oldest first, and saves their answers. This
+  takes in carrying what's due from one reading to the next, holding an old makeup to its order's
+  flow, finding the bookings that share a section, and adding up a month's water and payoffs.
+- A valid request is accepted, and a debt does get an offer or a payoff, and soon enough.
+- The reports of what's owed are right, and a moved gate's shortfalls go with it, unchanged.
+- Each caller can only see and do what their role allows (rules 6 and 9).
+- Changes do run one at a time, and requests that race or are retried do no harm.
 
-**The largest size tried** is 2,000,000 orders along 50 sections, and 1,000,000 along 200, in that hard
-case and with 6,000 offers. A breach took about ten seconds, and a move 20 to 50. Other changes wait
-meanwhile, and get 503 after 30 seconds. There's no limit on orders, but a move or a change of
-capacity may use 2 GiB and five minutes.
+The tests play random weeks and random canals against plain models, and try every route as the
+wrong caller. The scripts in test/ run the built server with 2,000 gates and up to 310,000 orders,
+where no request takes much over five seconds. `slow/run` goes on to 1,000,000 orders.
+
+### The largest size tried
+The largest canals tried had 2,000,000 orders along 50 sections, and 1,000,000 along 200. Each
+narrowed at every section and had 6,000 offers all through the season, which is the hard case. Closing
+a section took up to about ten seconds, and moving a gate took 15 to 50. Other changes wait meanwhile, and
+get 503 after 30 seconds. There's no limit on orders, but a move or a change of capacity may use
+2 GiB and five minutes.
